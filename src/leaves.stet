@@ -1,0 +1,103 @@
+// The pile of salvaged leaves, and the CSV file that lists it. Every size is in millimeters.
+import csv
+import unicode
+
+// These ranges are far wider than any vehicle needs. They catch a size in the wrong unit.
+pub type Length = Int where 100 <= it <= 5000, "must be a whole number of mm from 100 to 5000"
+pub type Thickness = F64 where 1.0 <= it <= 50.0
+pub type Width = F64 where 10.0 <= it <= 200.0, "must be from 10 to 200 mm"
+
+pub data Leaf {
+  name: Text,
+  length: Length,  // Measured along the curve.
+  thickness: Thickness,
+  width: Width,
+  arch: F64,  // The depth of the unloaded curve, from the line between its ends to its middle.
+  has_eyes: Bool = false,
+}
+
+pub data BadList { line: Int, problem: Text }
+
+table Column | is_required: Bool | expects: Str {
+  name       | true              | "a name that no other leaf has"
+  length     | true              | "a whole number of mm from 100 to 5000"
+  thickness  | true              | "from 1 to 50 mm"
+  arch       | true              | "a number of mm, at most a quarter of the length"
+  width      | false             | "from 10 to 200 mm"
+  eyes       | false             | "yes or no"
+  note       | false             | "any text"
+}
+
+// Reads the list. A leaf that gives no width has `usual_width`.
+pub fn parse(text: Str, usual_width: Width) -> List<Leaf> {
+  read_rows(text, usual_width) catch csv.ParseError(e) {
+    fail BadList { line: e.line, problem: "{e.kind.message()}" }
+  }
+}
+
+fn read_rows(text: Str, usual_width: Width) -> List<Leaf> {
+  var reader = csv.named_reader(text, csv.guess_separator(text))
+  reader.rename_columns(name => name.trim().lower_ascii())
+  check_header(reader.names)
+
+  var pile = List<Leaf>(), names = Set<Text>()
+  while reader.next() {
+    // A spreadsheet saves an empty row as a line of separators.
+    if reader.row.all(text_of_cell => text_of_cell.is_blank()) { continue }
+    leaf = read_leaf(reader, usual_width)
+    if not names.add(unicode.name_key(leaf.name)) { fail bad_cell(reader, :name) }
+    pile.push(leaf)
+  }
+
+  pile
+}
+
+// An unknown column is refused, since a misspelled `width` would change every answer unnoticed.
+fn check_header(names: [Text]) {
+  for column in Column.all {
+    if column.is_required and not names.any(name => name == column.name) {
+      fail BadList { line: 1, problem: "the header has no \"{column.name}\" column" }
+    }
+  }
+
+  if names.first_where(name => Column.from_name(name) is none) is some(unknown) {
+    known = Column.all.map(column => column.name).join(", ")
+    fail BadList { line: 1, problem: "the column \"{unknown}\" isn't one of {known}" }
+  }
+}
+
+fn read_leaf(row: csv.Reader, usual_width: Width) -> Leaf {
+  name = cell(row, :name)
+  if name.is_empty() { fail bad_cell(row, :name) }
+
+  whole_mm = cell(row, :length).to_int() else fail bad_cell(row, :length)
+  length = Length.of(whole_mm) else fail bad_cell(row, :length)
+  thickness = Thickness.of(number(row, :thickness)) else fail bad_cell(row, :thickness)
+
+  arch = number(row, :arch)
+  if arch.abs() > F64(length) / 4.0 { fail bad_cell(row, :arch) }
+
+  given_width = if cell(row, :width).is_empty() { usual_width } else { number(row, :width) }
+  width = Width.of(given_width) else fail bad_cell(row, :width)
+
+  has_eyes = match cell(row, :eyes).lower_ascii() {
+    "yes" => true
+    "no" | "" => false
+    else => fail bad_cell(row, :eyes)
+  }
+
+  Leaf { name, length, thickness, width, arch, has_eyes }
+}
+
+// An optional column that's left out reads as empty.
+fn cell(row: csv.Reader, column: Column) -> Str { unicode.trim(row.get(column.name) else "") }
+
+// Accepts a decimal comma, which a spreadsheet in Spanish writes.
+fn number(row: csv.Reader, column: Column) -> F64 {
+  cell(row, column).replace(",", ".").to_float() else fail bad_cell(row, column)
+}
+
+fn bad_cell(row: csv.Reader, column: Column) -> BadList {
+  problem = "{column.name} must be {column.expects}, not \"{cell(row, column)}\""
+  BadList { line: row.line, problem }
+}

@@ -1,0 +1,71 @@
+const header = "name,length,thickness,arch\n"
+
+fn problem_with(text: Str) -> Text {
+  _ = parse(text, 50.0) catch e { return "{e.line}: {e.problem}" }
+  "accepted"
+}
+
+test "reads a plain list" {
+  expect parse("{header}Lada 1,1200,6.5,140\nflat,600,8,0\nsagged,900,6,-12\n", 45.0) == [
+    Leaf { name: "Lada 1", length: 1200, thickness: 6.5, width: 45.0, arch: 140.0 },
+    Leaf { name: "flat", length: 600, thickness: 8.0, width: 45.0, arch: 0.0 },
+    Leaf { name: "sagged", length: 900, thickness: 6.0, width: 45.0, arch: -12.0 },
+  ]
+}
+
+test "reads what a spreadsheet in Spanish saves" {
+  text = "\u{feff}Arch; Name ;Length;Thickness;Width;Eyes;Note\r\n"
+    + "180,5;camión;1400;7,25;57;Yes;de Raúl\r\n;;;;;;\r\n90; b ;800;6;;;\r\n"
+  expect parse(text, 50.0) == [
+    Leaf {
+      name: "camión",
+      length: 1400,
+      thickness: 7.25,
+      width: 57.0,
+      arch: 180.5,
+      has_eyes: true,
+    },
+    Leaf { name: "b", length: 800, thickness: 6.0, width: 50.0, arch: 90.0 },
+  ]
+}
+
+test "refuses a header with a missing or misspelled column" {
+  expect problem_with("") == `1: the header has no "name" column`
+  expect problem_with("name,length,arch\n") == `1: the header has no "thickness" column`
+  expect problem_with("name,length,thickness,arch,widht\n")
+    == `1: the column "widht" isn't one of name, length, thickness, arch, width, eyes, note`
+}
+
+test "refuses a length that isn't in whole millimeters" {
+  length = each("", "58", "99", "5001", "1.400", "1400mm", "-900")
+  expect problem_with("{header}a,{length},6,0")
+    == "2: length must be a whole number of mm from 100 to 5000, not \"{length}\""
+}
+
+test "refuses other sizes that can't be right" {
+  expect problem_with("{header}a,900,0.25,90") == `2: thickness must be from 1 to 50 mm, not "0.25"`
+  expect problem_with("{header}a,900,nan,90") == `2: thickness must be from 1 to 50 mm, not "nan"`
+  expect problem_with("{header}a,900,6,225\nb,900,6,-226")
+    == `3: arch must be a number of mm, at most a quarter of the length, not "-226"`
+  expect problem_with("name,length,thickness,arch,width\na,900,6,90,2")
+    == `2: width must be from 10 to 200 mm, not "2"`
+  expect problem_with("name,length,thickness,arch,eyes\na,900,6,90,2")
+    == `2: eyes must be yes or no, not "2"`
+}
+
+test "refuses names that wouldn't tell two leaves apart" {
+  expect problem_with("{header}Jeep,900,6,90\njeep ,800,6,70")
+    == `3: name must be a name that no other leaf has, not "jeep"`
+  expect problem_with("{header},900,6,90")
+    == `2: name must be a name that no other leaf has, not ""`
+}
+
+test "a decimal comma between commas isn't read as two sizes" {
+  expect parse("{header}a,900,6,5,90", 50.0) fails BadList { line: 2, .. }
+}
+
+test "a damaged list is read or refused, and never crashes" (position: u8, new_byte: u8) {
+  var bytes = copy "name,length,thickness,arch,width,eyes\n\"a\",900,6.5,90,45,yes\n".bytes
+  bytes[Int(position) % bytes.size] = new_byte
+  _ = problem_with(bytes.utf8_lossy())
+}
