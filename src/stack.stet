@@ -1,0 +1,193 @@
+// How a clamped stack of leaves bends. Sizes are in mm, forces in newtons and stresses in MPa.
+//
+// The spring is symmetric, so this models one half. Each leaf is a slender beam that sticks out of
+// the clamp with a small slope. The car presses down on the top leaf's tip, and every other leaf's
+// tip either pushes up on the leaf above it, or hangs clear of it.
+//
+// While the same tips touch, everything is linear in the load. More load can close a gap but never
+// opens one, so the stack is solved exactly by closing the gaps one at a time.
+import ./leaves { Leaf }
+
+const steel_modulus = 206_000.0
+
+// One half of a leaf, after it's been cut.
+pub type Strip {
+  reach: F64,  // From the clamp's edge to the tip.
+  curvature: F64,
+  arch: F64,
+  stiffness: F64,  // The bending moment for each unit of curvature.
+  section: F64,    // The bending moment for each unit of stress.
+}
+
+// Cutting a leaf keeps its curvature, so its arch falls with the square of its length.
+pub fn Strip.new(leaf: Leaf, length: Int, clamp_length: Int) -> Strip {
+  require length > clamp_length
+
+  curvature = 8.0 * leaf.arch / F64(leaf.length).powi(2)
+  Strip {
+    reach: F64(length - clamp_length) / 2.0,
+    curvature,
+    arch: curvature * F64(length).powi(2) / 8.0,
+    stiffness: steel_modulus * leaf.width * leaf.thickness.powi(3) / 12.0,
+    section: leaf.width * leaf.thickness.powi(2) / 6.0,
+  }
+}
+
+// How far the unloaded strip curves up at this distance from the clamp.
+fn Strip.rise(self, distance: F64) -> F64 { @curvature * distance * distance / 2.0 }
+
+// How far a newton at the tip moves the strip at this distance from the clamp. That's also how far
+// a newton at this distance moves the tip.
+fn Strip.flex(self, distance: F64) -> F64 {
+  distance * distance * (3.0 * @reach - distance) / (6.0 * @stiffness)
+}
+
+// A leaf in the stack. The top leaf's tip meets the car, so it has no use for `is_touching`,
+// `preload` or `share`.
+type Layer {
+  strip: Strip,
+  is_touching: Bool = false,
+  // With the leaves below it, the tip stands `lift - give * force` above its unloaded place.
+  lift: F64 = 0.0,
+  give: F64 = 0.0,
+  // To stay on the leaf above, the tip needs a force of `preload + share * that leaf's force`.
+  preload: F64 = 0.0,
+  share: F64 = 0.0,
+}
+
+// The load at which the next tip meets the leaf above it.
+data Touch { layer: Int, load: F64 }
+
+pub type Stack {
+  layers: List<Layer>,
+  load: F64,                              // On one end of the top leaf.
+  pub readonly peak_stresses: List<F64>,  // Each leaf's greatest, since the clamp was tightened.
+}
+
+// Tightens the clamp on strips that are listed from the top down. A leaf with more curve than the
+// one above it is then pressing on that leaf before there's any load.
+pub fn Stack.clamped(strips: [Strip]) -> Stack {
+  require not strips.is_empty()
+  require every i in 1..strips.size { strips[i].reach < strips[i - 1].reach }
+
+  var stack = Stack {
+    layers: strips.map(strip => Layer { strip }),
+    load: 0.0,
+    peak_stresses: List.filled(strips.size, 0.0),
+  }
+
+  stack.couple_from(strips.size - 1)
+  while stack.first_overlap() is some(layer) { stack.close_gap(layer) }
+  stack.record_stresses()
+  stack
+}
+
+// Raises the load on each end of the top leaf. Stress is linear in the load between one touch and
+// the next, so no peak is missed by looking only at those.
+pub fn Stack.load_to(edit self, load: F64) {
+  while @next_touch() is some(touch) and touch.load < load {
+    @load = touch.load
+    @record_stresses()
+    @close_gap(touch.layer)
+  }
+
+  @load = load
+  @record_stresses()
+}
+
+// The top leaf's arch.
+pub fn Stack.height(self) -> F64 {
+  top = @layers[0]
+  top.strip.arch + top.lift - top.give * @load
+}
+
+// The whole spring's stiffness in N/mm, for a small bounce about the present load.
+pub fn Stack.rate(self) -> F64 { 2.0 / @layers[0].give }
+
+// The force with which each lower leaf's tip pushes on the leaf above, from the second leaf down.
+pub fn Stack.contact_forces(self) -> List<F64> {
+  // Contacts only push.
+  claim every force in result { force >= 0.0 }
+
+  var forces = List<F64>(), force = @load
+  for layer in @layers[1..] {
+    force = layer.push(force)
+    forces.push(force)
+  }
+
+  forces
+}
+
+// Each leaf's greatest stress at the present load.
+pub fn Stack.stresses(self) -> List<F64> {
+  forces = @contact_forces()
+  List.filled_by(@layers.size, i => {
+    strip = @layers[i].strip
+    at_tip = if i == 0 { @load } else { forces[i - 1] }
+    if i == forces.size { return at_tip * strip.reach / strip.section }
+
+    // The moment is linear between the forces, so it peaks at the clamp or at the next leaf's tip.
+    support = @layers[i + 1].strip.reach
+    at_clamp = at_tip * strip.reach - forces[i] * support
+    max(at_clamp.abs(), at_tip * (strip.reach - support)) / strip.section
+  })
+}
+
+// A tip that would have to pull lifts off instead.
+fn Layer.push(self, force_above: F64) -> F64 {
+  needed = @preload + @share * force_above
+  if needed > 0.0 { needed } else { 0.0 }
+}
+
+fn Stack.record_stresses(edit self) {
+  for i, stress in @stresses() { @peak_stresses[i] = max(@peak_stresses[i], stress) }
+}
+
+// The highest tip that's pressing on the leaf above, but isn't yet counted as touching it.
+fn Stack.first_overlap(self) -> Int? {
+  for i, force in @contact_forces() {
+    if force > 0.0 and not @layers[i + 1].is_touching { return i + 1 }
+  }
+
+  none
+}
+
+// Load doesn't cross a gap, so only the highest gap can close next.
+fn Stack.next_touch(self) -> Touch? {
+  layer = 1 + try @layers[1..].find_where(lower => not lower.is_touching)
+
+  // Work up from that tip, whose force is still zero as it touches, to the load on top.
+  var force = 0.0
+  for lower in reverse @layers[1..=layer] { force = (force - lower.preload) / lower.share }
+  Touch { layer, load: force }
+}
+
+fn Stack.close_gap(edit self, layer: Int) {
+  @layers[layer].is_touching = true
+  @couple_from(layer - 1)
+}
+
+// Works out how each leaf responds, from this one up to the top. A leaf sees all those below it as
+// one spring under the next tip.
+fn Stack.couple_from(edit self, lowest: Int) {
+  for i in reverse 0..=lowest {
+    strip = @layers[i].strip
+    var lift = 0.0, give = strip.flex(strip.reach)
+
+    if edit @layers.get(i + 1) is some(lower) {
+      at = lower.strip.reach
+      overlap = lower.strip.rise(at) + lower.lift - strip.rise(at)
+      give_of_both = at.powi(3) / (3.0 * strip.stiffness) + lower.give
+      lower.preload = overlap / give_of_both
+      lower.share = strip.flex(at) / give_of_both
+
+      if lower.is_touching {
+        lift = lower.preload * strip.flex(at)
+        give -= lower.share * strip.flex(at)
+      }
+    }
+
+    @layers[i].lift = lift
+    @layers[i].give = give
+  }
+}
