@@ -1,0 +1,93 @@
+// What the member asks of the springs, and how a stack would ride on that car.
+import math { tau }
+import ./leaves { Leaf, Length }
+import ./stack { Stack, Strip }
+
+const gravity = 9.80665
+
+// The shackle swings to take up this much difference between a leaf with eyes and the span.
+pub const shackle_play = 10
+
+pub type Kilograms = F64 where 1.0 <= it <= 50_000.0, "must be from 1 to 50000 kg"
+pub type Height = F64 where -1000.0 <= it <= 1000.0, "must be from -1000 to 1000 mm"
+pub type Tolerance = F64 where 0.1 <= it <= 1000.0, "must be from 0.1 to 1000 mm"
+pub type Stress = F64 where 10.0 <= it <= 3000.0, "must be from 10 to 3000 MPa"
+pub type Hertz = F64 where 0.5 <= it <= 10.0, "must be from 0.5 to 10 Hz"
+pub type ClampLength = Int where 0 <= it <= 500, "must be a whole number of mm from 0 to 500"
+pub type LeafCount = Int where 1 <= it <= 30, "must be from 1 to 30"
+
+// Loads are for the whole axle.
+pub data Car {
+  load: Kilograms,
+  full_load: F64,
+  height: Height,
+  tolerance: Tolerance,
+  stress_limit: Stress,
+  bounce: Hertz,
+  span: Length,
+  clamp_length: ClampLength,
+  max_leaves: LeafCount,
+} where load <= full_load
+
+// A leaf, by its position in the pile, and the length that it's cut to.
+pub data Cut { leaf: Size, length: Int }
+
+pub data Ride {
+  height: F64,
+  full_height: F64,
+  bounce: F64,                // In hertz, at the parked load.
+  peak_stresses: List<F64>,   // For each leaf, at any load up to the full one.
+  contact_forces: List<F64>,  // For each leaf below the top one, at the parked load.
+  full_contact_forces: List<F64>,
+}
+
+// The cuts are listed from the top down.
+pub fn Car.ride(self, pile: [Leaf], cuts: [Cut]) -> Ride {
+  claim every force in result.contact_forces { force >= 0.0 }
+  claim every force in result.full_contact_forces { force >= 0.0 }
+
+  var spring = Stack.clamped(cuts.map(cut => Strip(pile[cut.leaf], cut.length, @clamp_length)))
+  spring.load_to(force_on_each_end(@load))
+  height = spring.height()
+  contact_forces = spring.contact_forces()
+
+  newtons_per_meter = spring.rate() * 1000.0
+  bounce = (newtons_per_meter / (@load / 2.0)).sqrt() / tau
+
+  spring.load_to(force_on_each_end(@full_load))
+  Ride {
+    height,
+    full_height: spring.height(),
+    bounce,
+    peak_stresses: spring.peak_stresses,
+    contact_forces,
+    full_contact_forces: spring.contact_forces(),
+  }
+}
+
+// An axle has two springs, and each spring has two ends.
+fn force_on_each_end(axle_load: F64) -> F64 { axle_load * gravity / 4.0 }
+
+pub fn Ride.peak_stress(self) -> F64 { @peak_stresses.max() else panic("a stack has a leaf") }
+
+// The leaves that can go on top, each with the length that it would have there. If the pile has
+// leaves with eyes, those are the only ones, and they can't be cut.
+pub fn top_cuts(pile: [Leaf], span: Int) -> List<Cut> {
+  needs_eyes = pile.any(leaf => leaf.has_eyes)
+  var tops = List<Cut>()
+  for at, leaf in pile {
+    if leaf.has_eyes and (leaf.length - span).abs() <= shackle_play {
+      tops.push(Cut { leaf: at, length: leaf.length })
+    } else if not needs_eyes and leaf.length >= span {
+      tops.push(Cut { leaf: at, length: span })
+    }
+  }
+
+  tops
+}
+
+// The longest leaf's length that both sides can have as their span.
+pub fn longest_span(pile: [Leaf]) -> Length? {
+  lengths = Set.of(pile.map(leaf => leaf.length)).keys().sorted().reversed()
+  Length.of(try lengths.first_where(span => top_cuts(pile, span).size >= 2))
+}

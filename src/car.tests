@@ -1,0 +1,41 @@
+import ./fixtures { leaf, sedan, with_eyes }
+
+test "a ride agrees with a hand calculation" {
+  // Each end carries 1593.6 N, 650 mm from the clamp. With I = 14062.5, it sags 50.357 mm.
+  ride = sedan().ride([leaf(1400, 15.0, 120.0)], [Cut { leaf: 0, length: 1400 }])
+  expect ride.height.to_fixed(2) == "69.64"
+  expect ride.full_height.to_fixed(2) == "44.46"
+
+  // A linear spring bounces like a pendulum that's as long as its sag.
+  expect ride.bounce.to_fixed(3) == ((9806.65 / 50.357).sqrt() / tau).to_fixed(3)
+
+  // At full load, 2390.4 N at 650 mm acts on a section of 1875 mm³.
+  expect ride.peak_stress().to_fixed(1) == "828.7"
+}
+
+test "a helper leaf that only touches at full load leaves the bounce alone" {
+  // The helper's tip stands at 7.7 mm. The leaf above is at 12.0 mm parked, and would sink to 3.0.
+  pile = [leaf(1400, 15.0, 120.0), leaf(800, 15.0, 10.0)]
+  alone = sedan().ride(pile, [Cut { leaf: 0, length: 1400 }])
+  helped = sedan().ride(pile, [Cut { leaf: 0, length: 1400 }, Cut { leaf: 1, length: 800 }])
+  expect helped.contact_forces == [0.0] and helped.full_contact_forces[0] > 0.0
+  expect helped.bounce == alone.bounce and helped.full_height > alone.full_height
+}
+
+test "with no eyes in the pile, any long enough leaf is cut to the span" {
+  expect top_cuts([leaf(1500), leaf(1399), leaf(1400)], 1400)
+    == [Cut { leaf: 0, length: 1400 }, Cut { leaf: 2, length: 1400 }]
+}
+
+test "leaves with eyes go on top whole, if the shackle can reach them" {
+  pile = [leaf(1500)] + [1389, 1390, 1410, 1411].map(length => with_eyes(leaf(length)))
+  expect top_cuts(pile, 1400) == [Cut { leaf: 2, length: 1390 }, Cut { leaf: 3, length: 1410 }]
+}
+
+test "the longest span needs a top leaf for each side" {
+  expect longest_span([leaf(900), leaf(1500), leaf(1400)]) == 1400
+  expect longest_span([1500, 1204, 1200].map(length => with_eyes(leaf(length)))) == 1204
+  expect longest_span([with_eyes(leaf(1400)), leaf(1400)]) is none
+  expect longest_span([leaf(1400)]) is none
+  expect longest_span([]) is none
+}
