@@ -1,0 +1,130 @@
+// The rules that a pair of springs has to meet. Only `approve` can make an Offer, and only an Offer
+// is printed, so the search is free to propose anything.
+import ./car { Car, Cut, Ride, shackle_play }
+import ./leaves { Leaf }
+
+// The two sides' bounce frequencies may differ by this fraction of the lower one.
+pub const bounce_mismatch = 0.05
+
+pub data Spring { cuts: List<Cut>, ride: Ride }
+pub type Offer { pub readonly left: Spring, pub readonly right: Spring }
+
+// Returns the pair with its figures, or none if it breaks a rule.
+pub fn approve(car: Car, pile: [Leaf], left: [Cut], right: [Cut]) -> Offer? {
+  claim if result is some(offer) { offer.left.cuts == left and offer.right.cuts == right }
+  claim if result is some(offer) { is_sound(car, pile, offer) }
+
+  if left.any(cut => right.any(other => other.leaf == cut.leaf)) { return none }
+  offer = Offer { left: try safe_spring(car, pile, left), right: try safe_spring(car, pile, right) }
+  if is_matched(car, offer.left.ride, offer.right.ride) { offer } else { none }
+}
+
+fn safe_spring(car: Car, pile: [Leaf], cuts: [Cut]) -> Spring? {
+  claim if result is some(spring) { spring.cuts == cuts and is_sound_spring(car, pile, spring) }
+
+  if not (can_stack(car, pile, cuts) and has_top(car, pile, cuts)) { return none }
+  ride = car.ride(pile, cuts)
+  if is_safe(car, ride) { Spring { cuts: copy cuts, ride } } else { none }
+}
+
+// Whether these cuts can be made, and clamped in this order.
+pub fn can_stack(car: Car, pile: [Leaf], cuts: [Cut]) -> Bool {
+  1 <= cuts.size <= car.max_leaves
+    and cuts.all(
+      cut => cut.leaf < pile.size and car.clamp_length < cut.length <= pile[cut.leaf].length
+    )
+    and cuts[1..].all(cut => not pile[cut.leaf].has_eyes)
+    and is_stepped(cuts)
+}
+
+fn is_stepped(cuts: [Cut]) -> Bool {
+  claim if result { repeats_no_leaf(cuts) and gets_shorter(cuts) }
+
+  for i, lower in cuts {
+    if cuts[..i].any(upper => upper.leaf == lower.leaf or upper.length <= lower.length) {
+      return false
+    }
+  }
+
+  true
+}
+
+fn has_top(car: Car, pile: [Leaf], cuts: [Cut]) -> Bool {
+  top = cuts[0]
+  leaf = pile[top.leaf]
+  if leaf.has_eyes {
+    return top.length == leaf.length and (top.length - car.span).abs() <= shackle_play
+  }
+
+  top.length == car.span and not pile.any(other => other.has_eyes)
+}
+
+pub fn is_safe(car: Car, ride: Ride) -> Bool {
+  ride.peak_stresses.all(stress => stress <= car.stress_limit)
+}
+
+pub fn is_matched(car: Car, left: Ride, right: Ride) -> Bool {
+  (left.height - car.height).abs() <= car.tolerance
+    and (right.height - car.height).abs() <= car.tolerance
+    and (left.height - right.height).abs() <= car.tolerance
+    and (left.full_height - right.full_height).abs() <= car.tolerance
+    and (left.bounce - right.bounce).abs() <= bounce_mismatch * min(left.bounce, right.bounce)
+}
+
+// The promises, written apart from the code that checks them.
+
+pub spec fn is_sound(car: Car, pile: [Leaf], offer: Offer) -> Bool {
+  is_sound_spring(car, pile, offer.left)
+    and is_sound_spring(car, pile, offer.right)
+    and shares_no_leaf(offer.left.cuts, offer.right.cuts)
+    and sits_level(car, offer.left.ride, offer.right.ride)
+}
+
+spec fn is_sound_spring(car: Car, pile: [Leaf], spring: Spring) -> Bool {
+  is_never_longer(pile, spring.cuts)
+    and repeats_no_leaf(spring.cuts)
+    and gets_shorter(spring.cuts)
+    and reaches_hangers(car, spring.cuts)
+    and only_pushes(spring.ride)
+    and is_within_limit(car, spring)
+}
+
+spec fn is_never_longer(pile: [Leaf], cuts: [Cut]) -> Bool {
+  every cut in cuts { cut.leaf < pile.size and cut.length <= pile[cut.leaf].length }
+}
+
+spec fn repeats_no_leaf(cuts: [Cut]) -> Bool {
+  every i in 0..cuts.size {
+    every j in 0..i { cuts[j].leaf != cuts[i].leaf }
+  }
+}
+
+spec fn shares_no_leaf(left: [Cut], right: [Cut]) -> Bool {
+  every cut in left {
+    every other in right { cut.leaf != other.leaf }
+  }
+}
+
+spec fn gets_shorter(cuts: [Cut]) -> Bool {
+  every i in 1..cuts.size { cuts[i].length < cuts[i - 1].length }
+}
+
+spec fn reaches_hangers(car: Car, cuts: [Cut]) -> Bool {
+  cuts.size > 0 and car.span - 10 <= cuts[0].length <= car.span + 10
+}
+
+spec fn only_pushes(ride: Ride) -> Bool {
+  (every force in ride.contact_forces { force >= 0.0 })
+    and (every force in ride.full_contact_forces { force >= 0.0 })
+}
+
+spec fn is_within_limit(car: Car, spring: Spring) -> Bool {
+  every stress in spring.ride.peak_stresses { stress <= car.stress_limit }
+}
+
+spec fn sits_level(car: Car, left: Ride, right: Ride) -> Bool {
+  (left.height - car.height).abs() <= car.tolerance
+    and (right.height - car.height).abs() <= car.tolerance
+    and (left.height - right.height).abs() <= car.tolerance
+    and (left.full_height - right.full_height).abs() <= car.tolerance
+}

@@ -1,0 +1,82 @@
+import ./fixtures { leaf, sedan, with_eyes }
+
+// Two of each of three leaves, all with the same curve.
+fn pile() -> List<Leaf> {
+  one_side = [leaf(1400, 11.0, 196.0), leaf(1000, 11.0, 100.0), leaf(600, 11.0, 36.0)]
+  one_side[..] + one_side
+}
+
+fn cuts(pairs: [(Size, Int)]) -> List<Cut> { pairs.map(((at, length)) => Cut { leaf: at, length }) }
+fn good_left() -> List<Cut> { cuts([(0, 1400), (1, 1000), (2, 550)]) }
+fn good_right() -> List<Cut> { cuts([(3, 1400), (4, 1000), (5, 550)]) }
+fn good_ride() -> Ride { sedan().ride(pile(), good_left()) }
+
+// No stress or height would be refused, so only the way that the leaves are cut can be.
+fn lenient() -> Car { Car { ..sedan(), tolerance: 1000.0, stress_limit: 3000.0 } }
+
+fn is_approved(asked: Car, stock: [Leaf] = pile(), left: [Cut] = good_left()) -> Bool {
+  is_approved_left = approve(asked, stock, left, good_right()) is not none
+  expect is_approved_left == (approve(asked, stock, good_right(), left) is not none)
+  is_approved_left
+}
+
+test "a good pair is offered with its own figures" {
+  left = cuts([(0, 1400), (1, 995), (2, 550)])
+  offer = approve(lenient(), pile(), left, good_right()) else panic("it's a good pair")
+  expect offer.left == Spring { cuts: left, ride: sedan().ride(pile(), left) }
+  expect offer.right == Spring { cuts: good_right(), ride: good_ride() }
+}
+
+test "a leaf isn't used twice" {
+  expect not is_approved(lenient(), left: cuts([(0, 1400), (1, 1000), (1, 550)]))
+  expect not is_approved(lenient(), left: cuts([(0, 1400), (1, 1000), (5, 550)]))
+}
+
+test "a leaf isn't stretched or made up" {
+  expect is_approved(lenient(), left: cuts([(0, 1400), (1, 1000), (2, 600)]))
+  expect not is_approved(lenient(), left: cuts([(0, 1400), (1, 1001), (2, 550)]))
+  expect not is_approved(lenient(), left: cuts([(0, 1400), (1, 1000), (6, 550)]))
+}
+
+test "a stack steps down, sticks out of the clamp and fits its bolts" {
+  expect can_stack(sedan(), pile(), cuts([(0, 1400), (1, 600), (2, 599), (5, 101)]))
+  expect not can_stack(sedan(), pile(), cuts([(0, 1400), (1, 600), (2, 600)]))
+  expect not can_stack(sedan(), pile(), cuts([(0, 1400), (2, 550), (1, 1000)]))
+  expect not can_stack(sedan(), pile(), cuts([(0, 1400), (1, 100)]))
+  expect not can_stack(sedan(), pile(), [])
+  expect is_approved(Car { ..lenient(), max_leaves: 3 })
+  expect not is_approved(Car { ..lenient(), max_leaves: 2 })
+}
+
+test "the top leaf reaches the hangers, and keeps its eyes" {
+  expect not is_approved(Car { ..lenient(), span: 1401 })
+
+  var stock = pile()
+  stock[0] = with_eyes(stock[0])
+  expect not is_approved(lenient(), stock)
+  stock[3] = with_eyes(stock[3])
+  expect is_approved(Car { ..lenient(), span: 1410 }, stock)
+  expect not is_approved(Car { ..lenient(), span: 1411 }, stock)
+  expect not is_approved(lenient(), stock, cuts([(0, 1395), (1, 1000), (2, 550)]))
+  stock[1] = with_eyes(stock[1])
+  expect not is_approved(lenient(), stock)
+}
+
+test "the stress limit is exact, and is judged at full load" {
+  at_limit = Car { ..lenient(), stress_limit: good_ride().peak_stress() }
+  expect is_approved(at_limit)
+  expect not is_approved(Car { ..at_limit, full_load: at_limit.full_load + 0.01 })
+}
+
+test "both sides stand at the height, and ride alike" {
+  ride = good_ride()
+  asked = Car { ..sedan(), height: ride.height }
+  expect is_approved(Car { ..asked, height: ride.height + each(-4.9, 4.9) })
+  expect not is_approved(Car { ..asked, height: ride.height + each(-5.1, 5.1) })
+
+  high = Ride { ..ride, height: ride.height + 3.0 }
+  expect is_matched(asked, high, Ride { ..ride, bounce: ride.bounce * 1.049 })
+  expect not is_matched(asked, high, Ride { ..ride, height: ride.height - 3.0 })
+  expect not is_matched(asked, ride, Ride { ..ride, full_height: ride.full_height - 5.1 })
+  expect not is_matched(asked, ride, Ride { ..ride, bounce: ride.bounce * 1.051 })
+}
