@@ -1,0 +1,57 @@
+// How good a pair of springs is, for steering the search. Less is better.
+import ./car { Car, Ride }
+import ./leaves { Leaf }
+import ./offer { Spring, bounce_mismatch }
+
+pub data Score {
+  overstress: F64,  // How far the worse side is over the limit, as a fraction of the limit.
+  miss: F64,        // How far the pair is from the height and from matching, in millimeters.
+  drawback: F64,    // What's left to choose between pairs that could both be offered.
+}
+
+pub fn Score.new(car: Car, pile: [Leaf], left: Spring, right: Spring) -> Score {
+  peak_stress = max(left.ride.peak_stress(), right.ride.peak_stress())
+  Score {
+    overstress: excess(peak_stress, car.stress_limit) / car.stress_limit,
+    miss: miss(car, left.ride, right.ride),
+    drawback: drawback(car, pile, left)
+      + drawback(car, pile, right)
+      + unevenness(left.ride, right.ride),
+  }
+}
+
+// Safety comes first, then meeting the request, and only then taste.
+pub fn Score.rank(self) -> (F64, F64, F64) { (@overstress, @miss, @drawback) }
+
+// One number that trades the three off, so that a search can cross bad pairs to reach good ones.
+pub fn Score.blend(self, taste: F64) -> F64 {
+  40.0 * @overstress + 0.05 * @miss + taste * @drawback
+}
+
+// A percent of difference in bounce counts as a millimeter.
+fn miss(car: Car, left: Ride, right: Ride) -> F64 {
+  lower_bounce = min(left.bounce, right.bounce)
+  excess(left.height - car.height, car.tolerance)
+    + excess(right.height - car.height, car.tolerance)
+    + excess(left.height - right.height, car.tolerance)
+    + excess(left.full_height - right.full_height, car.tolerance)
+    + 100.0 * excess(left.bounce - right.bounce, bounce_mismatch * lower_bounce) / lower_bounce
+}
+
+fn excess(amount: F64, allowed: F64) -> F64 { max(amount.abs() - allowed, 0.0) }
+
+// These weights are a matter of taste. One more leaf is as bad as 2.5 mm of height, 1% of bounce,
+// 2.5% of the stress limit, or five more leaves to cut.
+fn drawback(car: Car, pile: [Leaf], spring: Spring) -> F64 {
+  ride = spring.ride
+  0.02 * (ride.height - car.height).abs()
+    + 5.0 * (ride.bounce / car.bounce).ln().abs()
+    + 2.0 * ride.peak_stress() / car.stress_limit
+    + 0.05 * F64(spring.cuts.size)
+    + 0.01 * F64(spring.cuts.count(cut => cut.length < pile[cut.leaf].length))
+}
+
+fn unevenness(left: Ride, right: Ride) -> F64 {
+  0.02 * ((left.height - right.height).abs() + (left.full_height - right.full_height).abs())
+    + 5.0 * (left.bounce / right.bounce).ln().abs()
+}

@@ -1,0 +1,123 @@
+import ./fixtures { leaf, sedan, with_eyes }
+
+// A leaf with this curvature, in millionths per millimeter.
+fn curved(length: Int, thickness: F64, curvature: Int) -> Leaf {
+  leaf(length, thickness, F64(curvature * length * length) / 8e6)
+}
+
+// Makes up a spring, and a car that it only just suits. The pile has the makings of two such
+// springs, too long and mixed up with other leaves.
+fn planted(seed: Int) -> (Car, List<Leaf>) {
+  var rng = random.new(seed), pile = List<Leaf>(), cuts = List<Cut>()
+  count = 3 + rng.below(4)
+  for i in 0..count {
+    length = 1400 - i * (1300 / count / 5 * 5)
+    thickness = 6.5 + F64(rng.below(7)) / 2.0
+    curvature = 650 + 20 * i + rng.below(100)
+    cuts.push(Cut { leaf: pile.size, length })
+    for _ in 0..2 {
+      pile.push(curved(length + rng.below(200), thickness, curvature))
+    }
+  }
+
+  ride = sedan().ride(pile, cuts)
+  for _ in 0..6 {
+    pile.push(curved(400 + rng.below(1100), 5.0 + F64(rng.below(10)) / 2.0, 200 + rng.below(800)))
+  }
+
+  rng.shuffle(edit pile)
+  stress_limit = ride.peak_stress() * 1.01
+  (Car { ..sedan(), height: ride.height, tolerance: 1.0, stress_limit, max_leaves: count }, pile)
+}
+
+test "finds a pair when one is known to exist" {
+  (asked, pile) = planted(each(0..12))
+  _ = best_pair(asked, pile, 20_000)
+}
+
+test "on a small pile, finds the best of every possible pair" {
+  // Each side has a top leaf and at most one more, so all the choices can be tried.
+  pile = [
+    curved(1400, 13.0, 560),
+    curved(1400, 12.5, 600),
+    curved(900, 11.0, 600),
+    curved(800, 13.0, 650),
+  ]
+  asked = Car { ..sedan(), height: 75.0, stress_limit: 1000.0, max_leaves: 2 }
+  var least = F64.infinity()
+  for (one, other) in [(2, 3), (3, 2)] {
+    for left in stacks_of(pile, 0, one) {
+      for right in stacks_of(pile, 1, other) {
+        found = offer.approve(asked, pile, left, right) else continue
+        least = min(least, Score(asked, pile, found.left, found.right).drawback)
+      }
+    }
+  }
+
+  best = best_pair(asked, pile, 10_000)
+  expect (Score(asked, pile, best.left, best.right).drawback - least).abs() < 1e-9
+}
+
+fn stacks_of(pile: [Leaf], top: Size, lower: Size) -> List<List<Cut>> {
+  top_cut = Cut { leaf: top, length: 1400 }
+  var stacks: List<List<Cut>> = [[top_cut]]
+  for length in 105..=pile[lower].length by 5 {
+    stacks.push([top_cut, Cut { leaf: lower, length }])
+  }
+
+  stacks
+}
+
+test "the same question gets the same answer" {
+  (tight, pile) = planted(0)
+  asked = Car { ..tight, tolerance: 5.0, stress_limit: 900.0 }
+  expect best_pair(asked, pile, 3000).left == best_pair(asked, pile, 3000).left
+}
+
+test "each side needs a top leaf" {
+  expect best_pair(sedan(), [], 100) fails :no_top_leaves
+  expect best_pair(sedan(), [leaf(1400), leaf(1399)], 100) fails :no_top_leaves
+  expect best_pair(sedan(), [with_eyes(leaf(1400)), leaf(1400)], 100) fails :no_top_leaves
+}
+
+test "an overstressed pair isn't offered, even at just the right height" {
+  // These stand at 69.6 mm, and reach 828.7 MPa at full load.
+  pile = [leaf(1400, 15.0, 120.0), leaf(1400, 15.0, 120.0)]
+  _ = best_pair(Car { ..sedan(), height: 70.0, stress_limit: 829.0 }, pile, 100)
+  expect best_pair(Car { ..sedan(), height: 70.0, stress_limit: 828.0 }, pile, 100) fails :too_weak(
+    _
+  )
+  expect best_pair(sedan(), pile, 100) fails :no_match(_, _)
+}
+
+type TenthsOfMm = Int where 10 <= it <= 500
+type Percent = Int where -25 <= it <= 25
+data Drawn { length: leaves.Length, thickness: TenthsOfMm, arch: Percent, has_eyes: Bool }
+
+test "any pile and car get a pair or a reason, and never a crash" (
+  draws: List<Drawn>,
+  load: car.Kilograms,
+  height: car.Height,
+  clamp_length: car.ClampLength,
+  max_leaves: car.LeafCount,
+) {
+  pile = draws.map(drawn => {
+    plain = leaf(drawn.length, F64(drawn.thickness) / 10.0, F64(drawn.length * drawn.arch) / 100.0)
+    Leaf { ..plain, has_eyes: drawn.has_eyes }
+  })
+
+  span = car.longest_span(pile) else 1400
+  asked = Car {
+    ..sedan(),
+    load,
+    full_load: 1.5 * load,
+    height,
+    tolerance: 300.0,
+    span,
+    clamp_length,
+    max_leaves,
+  }
+
+  found = best_pair(asked, pile, 40) catch _ { return }
+  expect found.left.ride.bounce > 0.0 and found.left.ride.full_height < found.left.ride.height
+}
