@@ -1,0 +1,71 @@
+import ./car { Cut }
+import ./fixtures { leaf, sedan, with_eyes }
+
+fn pile() -> List<Leaf> {
+  [
+    Leaf { ..leaf(1400, 15.0, 120.0), name: "camión" },
+    Leaf { ..leaf(1425, 15.0, 125.0), name: "bus" },
+    Leaf { ..leaf(800, 12.5, 6.0), name: "helper" },
+  ]
+}
+
+fn sheet_for(asked: Car, stock: [Leaf] = pile()) -> Text {
+  left = [Cut { leaf: 0, length: 1400 }, Cut { leaf: 2, length: 700 }]
+  pair = offer.approve(asked, stock, left, [Cut { leaf: 1, length: 1400 }]) else panic("it's sound")
+  sheet(asked, stock, pair)
+}
+
+test "the sheet gives each side's own figures and cuts" {
+  expect sheet_for(Car { ..sedan(), height: 70.0 }) == """
+    A pair with a span of 1400 mm, for an axle that carries 650 kg parked and 975 kg at full load.
+
+                              Left  Right  Wanted
+    Height parked (mm)        69.6   70.3  70 +/- 5
+    Height at full load (mm)  46.2   45.1
+    Bounce (Hz)               2.22   2.22  near 1.4
+    Peak stress (MPa)          795    829  at most 900
+
+    This pair rides noticeably harder than you wanted.
+
+    Left spring, from the top down
+    Leaf    Thickness   Length  Off each end  Peak stress  Tip parked  Tip full
+    camión      15 mm  1400 mm         whole      795 MPa
+    helper    12.5 mm   700 mm         50 mm       48 MPa       clear     207 N
+
+    Right spring, from the top down
+    Leaf  Thickness   Length  Off each end  Peak stress  Tip parked  Tip full
+    bus       15 mm  1400 mm       12.5 mm      829 MPa
+
+    """
+}
+
+test "the bounce gets a remark only when it's far off" {
+  asked = Car { ..sedan(), height: 70.0 }
+  expect not sheet_for(Car { ..asked, bounce: 2.0 }).contains("noticeably")
+  expect sheet_for(Car { ..asked, bounce: 3.0 }).contains("noticeably softer")
+}
+
+test "a leaf's name can't control the terminal" {
+  var stock = pile()
+  stock[0].name = "a\u{1b}[2J"
+  expect not sheet_for(Car { ..sedan(), height: 70.0 }, stock).has('\u{1b}')
+}
+
+test "a refusal says what's lacking" {
+  expect refusal(sedan(), pile(), :no_top_leaves)
+    == "each side needs a leaf that's at least as long as the 1400 mm span"
+  expect refusal(sedan(), [with_eyes(leaf(900))], :no_top_leaves)
+    == "each side needs a leaf with eyes that's within 10 mm of the 1400 mm span"
+
+  // It's rounded up, so that it never looks as if it met the limit.
+  expect refusal(sedan(), pile(), :too_weak(900.2)).ends_with("The strongest reaches 901 MPa.")
+
+  left = sedan().ride(pile(), [Cut { leaf: 0, length: 1400 }])
+  right = sedan().ride(pile(), [Cut { leaf: 1, length: 1400 }])
+  expect refusal(sedan(), pile(), :no_match(left, right)) == """
+    no safe, matched pair was found that stands at 60 +/- 5 mm.
+    The nearest safe pair has
+      one side at 69.6 mm parked, 44.5 mm at full load and 2.22 Hz
+      the other at 70.3 mm parked, 45.1 mm at full load and 2.22 Hz
+    """
+}
