@@ -91,6 +91,15 @@ pub fn refusal(car: Car, pile: [Leaf], reason: NoPair) -> Text {
   }
 }
 
+// Why no span could be chosen, when none was given.
+pub fn no_span(pile: [Leaf]) -> Text {
+  if pile.any(leaf => leaf.has_eyes) {
+    "each side needs a leaf with eyes, and no two are within {shackle_play} mm of the same length"
+  } else {
+    "a pair needs at least two leaves"
+  }
+}
+
 fn stance(ride: Ride) -> Text {
   "{ride.height.to_fixed(1)} mm parked, {ride.full_height.to_fixed(1)} mm at full load "
     + "and {ride.bounce.to_fixed(2)} Hz"
