@@ -39,6 +39,7 @@ pub data Ride {
   peak_stresses: List<F64>,   // For each leaf, at any load up to the full one.
   contact_forces: List<F64>,  // For each leaf below the top one, at the parked load.
   full_contact_forces: List<F64>,
+  bowing: F64,  // At full load. See Stack.bowing.
 }
 
 // The cuts are listed from the top down.
@@ -62,6 +63,7 @@ pub fn Car.ride(self, pile: [Leaf], cuts: [Cut]) -> Ride {
     peak_stresses: spring.peak_stresses,
     contact_forces,
     full_contact_forces: spring.contact_forces(),
+    bowing: spring.bowing(),
   }
 }
 

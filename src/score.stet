@@ -41,12 +41,14 @@ fn miss(car: Car, left: Ride, right: Ride) -> F64 {
 fn excess(amount: F64, allowed: F64) -> F64 { max(amount.abs() - allowed, 0.0) }
 
 // These weights are a matter of taste. One more leaf is as bad as 2.5 mm of height, 1% of bounce,
-// 2.5% of the stress limit, or five more leaves to cut.
+// 2.5% of the stress limit, or five more leaves to cut. Bowing weighs heavily, or the search would
+// favor stacks that only look good because the model ignores it.
 fn drawback(car: Car, pile: [Leaf], spring: Spring) -> F64 {
   ride = spring.ride
   0.02 * (ride.height - car.height).abs()
     + 5.0 * (ride.bounce / car.bounce).ln().abs()
     + 2.0 * ride.peak_stress() / car.stress_limit
+    + 100.0 * ride.bowing
     + 0.05 * F64(spring.cuts.size)
     + 0.01 * F64(spring.cuts.count(cut => cut.length < pile[cut.leaf].length))
 }

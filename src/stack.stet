@@ -36,11 +36,15 @@ pub fn Strip.new(leaf: Leaf, length: Int, clamp_length: Int) -> Strip {
 // How far the unloaded strip curves up at this distance from the clamp.
 fn Strip.rise(self, distance: F64) -> F64 { @curvature * distance * distance / 2.0 }
 
-// How far a newton at the tip moves the strip at this distance from the clamp. That's also how far
-// a newton at this distance moves the tip.
-fn Strip.flex(self, distance: F64) -> F64 {
-  distance * distance * (3.0 * @reach - distance) / (6.0 * @stiffness)
+// How far a newton at one distance from the clamp moves the strip at another. It's the same either
+// way round.
+fn Strip.flex_between(self, one: F64, other: F64) -> F64 {
+  near = min(one, other)
+  near * near * (3.0 * max(one, other) - near) / (6.0 * @stiffness)
 }
+
+// The same, between this distance and the tip.
+fn Strip.flex(self, distance: F64) -> F64 { @flex_between(distance, @reach) }
 
 // A leaf in the stack. The top leaf's tip meets the car, so it has no use for `is_touching`,
 // `preload` or `share`.
@@ -77,7 +81,7 @@ pub fn Stack.clamped(strips: [Strip]) -> Stack {
   }
 
   stack.couple_from(strips.size - 1)
-  while stack.first_overlap() is some(layer) { stack.close_gap(layer) }
+  while stack.first_pressing() is some(layer) { stack.close_gap(layer) }
   stack.record_stresses()
   stack
 }
@@ -133,6 +137,30 @@ pub fn Stack.stresses(self) -> List<F64> {
   })
 }
 
+// The model lets a leaf bow into its neighbor between the clamp and the tip, where real leaves
+// would meet and shift their stresses. This adds up how deep they go at a few places, each as a
+// fraction of its distance from the clamp. The nearer to zero, the more the model can be trusted.
+pub fn Stack.bowing(self) -> F64 {
+  forces = [@load] + @contact_forces() + [0.0]
+  var total = 0.0
+  for i in 1..@layers.size {
+    for fraction in [0.15, 0.5] {
+      at = fraction * @layers[i].strip.reach
+      total += max(@level(i, at, forces) - @level(i - 1, at, forces), 0.0) / at
+    }
+  }
+
+  total
+}
+
+// Where a leaf stands at this distance from the clamp, given the force on each tip.
+fn Stack.level(self, layer: Int, distance: F64, forces: [F64]) -> F64 {
+  strip = @layers[layer].strip
+  unsupported = strip.rise(distance) - forces[layer] * strip.flex(distance)
+  lower = @layers.get(layer + 1) else return unsupported
+  unsupported + forces[layer + 1] * strip.flex_between(distance, lower.strip.reach)
+}
+
 // A tip that would have to pull lifts off instead.
 fn Layer.push(self, force_above: F64) -> F64 {
   needed = @preload + @share * force_above
@@ -144,7 +172,7 @@ fn Stack.record_stresses(edit self) {
 }
 
 // The highest tip that's pressing on the leaf above, but isn't yet counted as touching it.
-fn Stack.first_overlap(self) -> Int? {
+fn Stack.first_pressing(self) -> Int? {
   for i, force in @contact_forces() {
     if force > 0.0 and not @layers[i + 1].is_touching { return i + 1 }
   }
@@ -177,7 +205,7 @@ fn Stack.couple_from(edit self, lowest: Int) {
     if edit @layers.get(i + 1) is some(lower) {
       at = lower.strip.reach
       overlap = lower.strip.rise(at) + lower.lift - strip.rise(at)
-      give_of_both = at.powi(3) / (3.0 * strip.stiffness) + lower.give
+      give_of_both = strip.flex_between(at, at) + lower.give
       lower.preload = overlap / give_of_both
       lower.share = strip.flex(at) / give_of_both
 

@@ -53,6 +53,15 @@ test "a peak on the way to the load isn't missed" {
   expect stack.stresses()[0] < 650.0
 }
 
+test "bowing shows where leaves would meet short of the tip" {
+  expect loaded([leaf(1200, 6.0, 160.0), leaf(600, 6.0, 40.0)], 400.0).bowing() == 0.0
+
+  // The top leaf flattens most near the clamp, so it reaches a flatter leaf there first.
+  pile = [leaf(1200, 6.0, 160.0), leaf(600, 12.0, 20.0)]
+  expect loaded(pile, 100.0).bowing() == 0.0
+  expect loaded(pile, 160.0).bowing() > 0.0 and loaded(pile, 160.0).contact_forces() == [0.0]
+}
+
 // The rest checks the solver against the beam equation, integrated numerically.
 
 type Step = Int where 1 <= it <= 300
