@@ -4,15 +4,14 @@ import ./leaves { Leaf }
 import ./offer { Spring, bounce_mismatch }
 
 pub data Score {
-  overstress: F64,  // How far the worse side is over the limit, as a fraction of the limit.
+  overstress: F64,  // How far the two sides are over the limit, as a fraction of the limit.
   miss: F64,        // How far the pair is from the height and from matching, in millimeters.
   drawback: F64,    // What's left to choose between pairs that could both be offered.
 }
 
 pub fn Score.new(car: Car, pile: [Leaf], left: Spring, right: Spring) -> Score {
-  peak_stress = max(left.ride.peak_stress(), right.ride.peak_stress())
   Score {
-    overstress: excess(peak_stress, car.stress_limit) / car.stress_limit,
+    overstress: overstress(car, left.ride) + overstress(car, right.ride),
     miss: miss(car, left.ride, right.ride),
     drawback: drawback(car, pile, left)
       + drawback(car, pile, right)
@@ -25,7 +24,11 @@ pub fn Score.rank(self) -> (F64, F64, F64) { (@overstress, @miss, @drawback) }
 
 // One number that trades the three off, so that a search can cross bad pairs to reach good ones.
 pub fn Score.blend(self, taste: F64) -> F64 {
-  40.0 * @overstress + 0.05 * @miss + taste * @drawback
+  12.0 * @overstress + 0.05 * @miss + taste * @drawback
+}
+
+fn overstress(car: Car, ride: Ride) -> F64 {
+  excess(ride.peak_stress(), car.stress_limit) / car.stress_limit
 }
 
 // A percent of difference in bounce counts as a millimeter.

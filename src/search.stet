@@ -9,6 +9,10 @@ import ./score { Score }
 
 const runs = 16
 
+// These were tuned, along with Score.blend, on requests that a pile can only just meet.
+const first_temperature = 0.5
+const last_temperature = 0.02
+
 // Cuts are marked to this many millimeters, unless a leaf is left whole.
 const cut_step = 5
 
@@ -52,8 +56,6 @@ fn Search.anneal(self, run: Size, steps: Size) -> Pair {
 
   // When few pairs meet the request, taste leads away from them, so some runs give it little say.
   taste = [1.0, 0.3, 0.1, 0.02][run % 4]
-  first_temperature = 2.0
-  last_temperature = 0.005 * taste
 
   for step in 0..steps {
     next = @neighbor(pair, edit rng) else continue
