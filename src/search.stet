@@ -9,6 +9,9 @@ import ./score { Score }
 
 const runs = 16
 
+// When few pairs meet the request, taste leads away from them, so some runs give it little say.
+const tastes = [1.0, 0.3, 0.1, 0.02]
+
 // These were tuned, along with Score.blend, on requests that a pile can only just meet.
 const first_temperature = 0.5
 const last_temperature = 0.02
@@ -26,8 +29,16 @@ pub fn best_pair(car: Car, pile: [Leaf], steps: Size) -> Offer {
   tops = top_cuts(pile, car.span).filter(top => offer.can_stack(car, pile, [top]))
   if tops.size < 2 { fail NoPair.no_top_leaves }
 
-  search = Search { car, pile, tops }
-  found = parallel.filled_by(runs, run => search.anneal(run, steps))
+  found = parallel.filled_by(runs, run => {
+    var rng = random.new(run), choices = copy tops
+    rng.shuffle(edit choices)
+
+    // Half the runs keep the top leaves that they start with. Left free, they'd all drift to those
+    // that are easiest to build on, which may not be the ones that can meet the request.
+    if run >= runs / 2 { choices.truncate(2) }
+    Search { car, pile, tops: choices }.anneal(steps, tastes[run % tastes.size], edit rng)
+  })
+
   best = found.min_by(pair => pair.rank()) else panic("there's at least one run")
   [left, right] = best.springs
 
@@ -48,14 +59,9 @@ type Pair { springs: [Spring; 2], score: Score }
 fn Pair.rank(self) -> (F64, F64, F64) { @score.rank() }
 
 // Returns the best pair that one run passes through.
-fn Search.anneal(self, run: Size, steps: Size) -> Pair {
-  var rng = random.new(run), tops = copy @tops
-  rng.shuffle(edit tops)
-  var pair = @scored([@spring([tops[0]]), @spring([tops[1]])])
+fn Search.anneal(self, steps: Size, taste: F64, edit rng: Rng) -> Pair {
+  var pair = @scored([@spring([@tops[0]]), @spring([@tops[1]])])
   var best = pair
-
-  // When few pairs meet the request, taste leads away from them, so some runs give it little say.
-  taste = [1.0, 0.3, 0.1, 0.02][run % 4]
 
   for step in 0..steps {
     next = @neighbor(pair, edit rng) else continue
