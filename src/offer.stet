@@ -6,6 +6,10 @@ import ./leaves { Leaf }
 // The two sides' bounce frequencies may differ by this fraction of the lower one.
 pub const bounce_mismatch = 0.05
 
+// A lower leaf sticks out of the clamp by at least this much at each end. A shorter stub is no
+// slender beam, and the model would have it carry tons.
+const least_reach = 50
+
 pub data Spring { cuts: List<Cut>, ride: Ride }
 pub type Offer { pub readonly left: Spring, pub readonly right: Spring }
 
@@ -33,7 +37,9 @@ pub fn can_stack(car: Car, pile: [Leaf], cuts: [Cut]) -> Bool {
     and cuts.all(
       cut => cut.leaf < pile.size and car.clamp_length < cut.length <= pile[cut.leaf].length
     )
-    and cuts[1..].all(cut => not pile[cut.leaf].has_eyes)
+    and cuts[1..].all(cut => {
+      not pile[cut.leaf].has_eyes and cut.length >= car.clamp_length + 2 * least_reach
+    })
     and is_stepped(cuts)
 }
 

@@ -39,10 +39,11 @@ test "a leaf isn't stretched or made up" {
 }
 
 test "a stack steps down, sticks out of the clamp and fits its bolts" {
-  expect can_stack(sedan(), pile(), cuts([(0, 1400), (1, 600), (2, 599), (5, 101)]))
+  expect can_stack(sedan(), pile(), cuts([(0, 1400), (1, 600), (2, 599), (5, 200)]))
   expect not can_stack(sedan(), pile(), cuts([(0, 1400), (1, 600), (2, 600)]))
   expect not can_stack(sedan(), pile(), cuts([(0, 1400), (2, 550), (1, 1000)]))
-  expect not can_stack(sedan(), pile(), cuts([(0, 1400), (1, 100)]))
+  expect not can_stack(sedan(), pile(), cuts([(0, 1400), (1, 199)]))
+  expect not can_stack(sedan(), pile(), cuts([(0, 100)]))
   expect not can_stack(sedan(), pile(), [])
   expect is_approved(Car { ..lenient(), max_leaves: 3 })
   expect not is_approved(Car { ..lenient(), max_leaves: 2 })
