@@ -44,6 +44,7 @@ pub data Ride {
 
 // The cuts are listed from the top down.
 pub fn Car.ride(self, pile: [Leaf], cuts: [Cut]) -> Ride {
+  claim result.peak_stresses.size == cuts.size
   claim every force in result.contact_forces { force >= 0.0 }
   claim every force in result.full_contact_forces { force >= 0.0 }
 

@@ -91,6 +91,7 @@ spec fn is_sound_spring(car: Car, pile: [Leaf], spring: Spring) -> Bool {
     and repeats_no_leaf(spring.cuts)
     and gets_shorter(spring.cuts)
     and reaches_hangers(car, spring.cuts)
+    and identical(spring.ride, car.ride(pile, spring.cuts))
     and only_pushes(spring.ride)
     and is_within_limit(car, spring)
 }
@@ -125,7 +126,8 @@ spec fn only_pushes(ride: Ride) -> Bool {
 }
 
 spec fn is_within_limit(car: Car, spring: Spring) -> Bool {
-  every stress in spring.ride.peak_stresses { stress <= car.stress_limit }
+  stresses = spring.ride.peak_stresses
+  stresses.size == spring.cuts.size and every stress in stresses { stress <= car.stress_limit }
 }
 
 spec fn sits_level(car: Car, left: Ride, right: Ride) -> Bool {
