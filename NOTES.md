@@ -5,6 +5,7 @@
 - **What is "full load"?** The spec has one axle load. That's taken as the parked car's, and the full load is an option, half as much again unless given.
 - **What is the stress limit?** An option, 900 MPa unless given. Nobody has measured the club's steel, and rust pits and fatigue aren't modeled.
 - **How long is the top leaf?** The spec doesn't say, but it has to reach the car's hangers, so the span is an option.
+- **Is an offer that misses the height of any use?** Taken as no. The nearest safe pair's heights are reported, but not its cuts.
 
 ## Rules that must always hold
 1. No leaf is used twice, on one side or across both.
@@ -13,3 +14,14 @@
 4. Leaves only push on each other. A tip that would have to pull lifts off.
 5. I'm never offered a stack that passes the stress limit under full load, or on the way there.
 6. The pair that I'm offered stands at the height I asked for, and its two sides match.
+
+## Other rules
+- The stress limit also applies to the clamped spring with no load, since a leaf that yields on the bench loses the curve that was measured.
+- A leaf with eyes fits if it's within 10 mm of the span. If the pile has any, both top leaves must have eyes.
+- A lower leaf sticks out of the clamp by at least 50 mm at each end.
+- A lower leaf is left whole, or cut to a multiple of 5 mm.
+- The same list and options always give the same sheet.
+- The sheet remarks on a bounce that's more than 15% from the wanted one, but the pair is still offered.
+- A leaf is 100 to 5000 mm long, 1 to 50 mm thick and 10 to 200 mm wide, and its arch is at most a quarter of its length. Anything else is refused as a mistake.
+- An unknown column is refused, and so are names that differ only in case. The list has to be UTF-8.
+- Steel's modulus is 206 GPa.
