@@ -65,14 +65,14 @@ Real leaves can also meet short of their tips, and the search steers away from s
 **Checked on every run.** The search isn't proved, but its answer goes through a final check, and it's proved that any pair that passes the check keeps these rules:
 
 - No leaf is used twice, on one side or across both, and none is made longer.
-- Each leaf is shorter than the one above it, and the top one is within 10 mm of the span.
-- Its figures are the model's for exactly those cuts. In them, no leaf's peak stress is over the limit, both sides are within the tolerance of the height, and they're within it of each other, parked and full.
+- Each leaf is shorter than the one above it. A side has at most `--max-leaves`, and each lower leaf sticks out of the clamp by at least 50 mm at each end.
+- A leaf with eyes only goes on top, and is never cut. If the pile has any, both top leaves have eyes and are within 10 mm of the span. Otherwise they're exactly the span.
+- Its figures are the model's for exactly those cuts. In them, no leaf's peak stress is over the limit, both sides are within the tolerance of the height, and they're within it of each other, parked and full. Each side's bounce is within 5% of the other's.
 
 **Proved.** The model never gives a contact a pulling force.
 
 **Only tested.**
 
 - That the model's forces, heights, bounce and stresses are right. They're compared with hand calculations, and with the beam equation on generated stacks.
-- The match in bounce, the handling of eyes, and the limits on the number of leaves and on short ones.
 - That the search finds a pair when there is one. It's tried on piles with a pair planted in them, and against every possible pair of a small pile.
 - Reading the list and printing the sheet. test/audit.py works the built program's sheets out again with a separate solver, on piles of up to 20,000 leaves.

@@ -84,13 +84,17 @@ pub spec fn is_sound(car: Car, pile: [Leaf], offer: Offer) -> Bool {
     and is_sound_spring(car, pile, offer.right)
     and shares_no_leaf(offer.left.cuts, offer.right.cuts)
     and sits_level(car, offer.left.ride, offer.right.ride)
+    and bounces_alike(offer.left.ride, offer.right.ride)
 }
 
 spec fn is_sound_spring(car: Car, pile: [Leaf], spring: Spring) -> Bool {
   is_never_longer(pile, spring.cuts)
     and repeats_no_leaf(spring.cuts)
     and gets_shorter(spring.cuts)
-    and reaches_hangers(car, spring.cuts)
+    and spring.cuts.size <= car.max_leaves
+    and reaches_hangers(car, pile, spring.cuts)
+    and keeps_eyes(pile, spring.cuts)
+    and clears_clamp(car, spring.cuts)
     and identical(spring.ride, car.ride(pile, spring.cuts))
     and only_pushes(spring.ride)
     and is_within_limit(car, spring)
@@ -116,8 +120,32 @@ spec fn gets_shorter(cuts: [Cut]) -> Bool {
   every i in 1..cuts.size { cuts[i].length < cuts[i - 1].length }
 }
 
-spec fn reaches_hangers(car: Car, cuts: [Cut]) -> Bool {
-  cuts.size > 0 and car.span - 10 <= cuts[0].length <= car.span + 10
+// If any leaf has eyes, the top one has. Otherwise it's cut to the span.
+spec fn reaches_hangers(car: Car, pile: [Leaf], cuts: [Cut]) -> Bool {
+  top = cuts.first() else return false
+  if any leaf in pile { leaf.has_eyes } {
+    has_eyes(pile, top) and car.span - 10 <= top.length <= car.span + 10
+  } else {
+    top.length == car.span
+  }
+}
+
+// A leaf with eyes only goes on top, and is never cut.
+spec fn keeps_eyes(pile: [Leaf], cuts: [Cut]) -> Bool {
+  every i, cut in cuts {
+    if has_eyes(pile, cut) { i == 0 and cut.length == pile[cut.leaf].length }
+  }
+}
+
+spec fn has_eyes(pile: [Leaf], cut: Cut) -> Bool {
+  cut.leaf < pile.size and pile[cut.leaf].has_eyes
+}
+
+// Every leaf sticks out of the clamp, and a lower one by 50 mm at each end.
+spec fn clears_clamp(car: Car, cuts: [Cut]) -> Bool {
+  every i, cut in cuts {
+    cut.length > car.clamp_length and (i == 0 or (cut.length - car.clamp_length) / 2 >= 50)
+  }
 }
 
 spec fn only_pushes(ride: Ride) -> Bool {
@@ -135,4 +163,10 @@ spec fn sits_level(car: Car, left: Ride, right: Ride) -> Bool {
     and (right.height - car.height).abs() <= car.tolerance
     and (left.height - right.height).abs() <= car.tolerance
     and (left.full_height - right.full_height).abs() <= car.tolerance
+}
+
+// Whichever side is taken as the measure, the other's bounce is within 5% of it.
+spec fn bounces_alike(left: Ride, right: Ride) -> Bool {
+  difference = (left.bounce - right.bounce).abs()
+  difference <= 0.05 * left.bounce and difference <= 0.05 * right.bounce
 }
