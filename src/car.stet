@@ -2,6 +2,7 @@
 import math { tau }
 import ./leaves { Leaf, Length }
 import ./stack { Stack, Strip }
+import ./statics { Loading }
 
 const gravity = 9.80665
 
@@ -48,8 +49,15 @@ pub fn Car.ride(self, pile: [Leaf], cuts: [Cut]) -> Ride {
   claim every force in result.contact_forces { force >= 0.0 }
   claim every force in result.full_contact_forces { force >= 0.0 }
 
-  var spring = Stack.clamped(cuts.map(cut => Strip(pile[cut.leaf], cut.length, @clamp_length)))
+  // Each leaf's peak is at least its stress with no load, when parked, and at full load.
+  claim @covers_stresses(result, pile, cuts, statics.unloaded(self, pile, cuts))
+  claim @covers_stresses(result, pile, cuts, statics.parked(self, result))
+  claim @covers_stresses(result, pile, cuts, statics.fully_loaded(self, result))
+
+  var spring = @clamped(pile, cuts)
+  proof stresses_follow_statics(self, pile, cuts, spring, 0.0)
   spring.load_to(force_on_each_end(@load))
+  proof stresses_follow_statics(self, pile, cuts, spring, @load)
   height = spring.height()
   contact_forces = spring.contact_forces()
 
@@ -57,6 +65,7 @@ pub fn Car.ride(self, pile: [Leaf], cuts: [Cut]) -> Ride {
   bounce = (newtons_per_meter / (@load / 2.0)).sqrt() / tau
 
   spring.load_to(force_on_each_end(@full_load))
+  proof stresses_follow_statics(self, pile, cuts, spring, @full_load)
   Ride {
     height,
     full_height: spring.height(),
@@ -66,6 +75,14 @@ pub fn Car.ride(self, pile: [Leaf], cuts: [Cut]) -> Ride {
     full_contact_forces: spring.contact_forces(),
     bowing: spring.bowing(),
   }
+}
+
+// The spring on the bench, with its clamp tightened and no load.
+pub fn Car.clamped(self, pile: [Leaf], cuts: [Cut]) -> Stack {
+  claim @is_built_from(result, pile, cuts) and identical(result.load, 0.0)
+  claim result.peaks_are_up_to_date()
+
+  Stack.clamped(cuts.map(cut => Strip(pile[cut.leaf], cut.length, @clamp_length)))
 }
 
 // An axle has two springs, and each spring has two ends.
@@ -93,4 +110,36 @@ pub fn top_cuts(pile: [Leaf], span: Int) -> List<Cut> {
 pub fn longest_span(pile: [Leaf]) -> Length? {
   lengths = Set.of(pile.map(leaf => leaf.length)).keys().sorted().reversed()
   Length.of(try lengths.first_where(span => top_cuts(pile, span).size >= 2))
+}
+
+// The terms that the claims use.
+
+spec fn Car.covers_stresses(self, ride: Ride, pile: [Leaf], cuts: [Cut], loading: Loading) -> Bool {
+  every place, peak in ride.peak_stresses {
+    stack.covers(peak, statics.stress(self, pile, cuts, loading, place))
+  }
+}
+
+spec fn Car.is_built_from(self, spring: Stack, pile: [Leaf], cuts: [Cut]) -> Bool {
+  spring.strips().size == cuts.size and every place, cut in cuts {
+    cut.leaf < pile.size
+      and identical(spring.strips()[place].reach, statics.reach(self, cut))
+      and identical(spring.strips()[place].section, statics.section(pile[cut.leaf]))
+  }
+}
+
+proof fn stresses_follow_statics(
+  car: Car,
+  pile: [Leaf],
+  cuts: [Cut],
+  spring: Stack,
+  axle_load: F64,
+) {
+  require car.is_built_from(spring, pile, cuts),
+    identical(spring.load, force_on_each_end(axle_load))
+
+  spec loading = Loading { axle_load, contacts: spring.contact_forces() }
+  claim every place, stress in spring.stresses() {
+    identical(stress, statics.stress(car, pile, cuts, loading, place))
+  }
 }

@@ -2,6 +2,7 @@
 // is printed, so the search is free to propose anything.
 import ./car { Car, Cut, Ride, shackle_play }
 import ./leaves { Leaf }
+import ./statics { Loading }
 
 // The two sides' bounce frequencies may differ by this fraction of the lower one.
 pub const bounce_mismatch = 0.05
@@ -70,6 +71,8 @@ pub fn is_safe(car: Car, ride: Ride) -> Bool {
 }
 
 pub fn is_matched(car: Car, left: Ride, right: Ride) -> Bool {
+  claim result == (sits_level(car, left, right) and bounces_alike(left, right))
+
   (left.height - car.height).abs() <= car.tolerance
     and (right.height - car.height).abs() <= car.tolerance
     and (left.height - right.height).abs() <= car.tolerance
@@ -98,6 +101,9 @@ spec fn is_sound_spring(car: Car, pile: [Leaf], spring: Spring) -> Bool {
     and identical(spring.ride, car.ride(pile, spring.cuts))
     and only_pushes(spring.ride)
     and is_within_limit(car, spring)
+    and bears(car, pile, spring.cuts, statics.unloaded(car, pile, spring.cuts))
+    and bears(car, pile, spring.cuts, statics.parked(car, spring.ride))
+    and bears(car, pile, spring.cuts, statics.fully_loaded(car, spring.ride))
 }
 
 spec fn is_never_longer(pile: [Leaf], cuts: [Cut]) -> Bool {
@@ -156,6 +162,13 @@ spec fn only_pushes(ride: Ride) -> Bool {
 spec fn is_within_limit(car: Car, spring: Spring) -> Bool {
   stresses = spring.ride.peak_stresses
   stresses.size == spring.cuts.size and every stress in stresses { stress <= car.stress_limit }
+}
+
+// Whatever the ride's figures say, these forces stress no leaf beyond the limit.
+spec fn bears(car: Car, pile: [Leaf], cuts: [Cut], loading: Loading) -> Bool {
+  every place in 0..cuts.size {
+    statics.stress(car, pile, cuts, loading, place) <= car.stress_limit
+  }
 }
 
 spec fn sits_level(car: Car, left: Ride, right: Ride) -> Bool {

@@ -69,6 +69,29 @@ test "the stress limit is exact, and is judged at full load" {
   expect not is_approved(Car { ..at_limit, full_load: at_limit.full_load + 0.01 })
 }
 
+// Whether two springs of these two leaves, left whole, would be offered under this limit.
+fn twins_pass(top: Leaf, lower: Leaf, asked: Car, stress_limit: F64) -> Bool {
+  left = cuts([(0, top.length), (1, lower.length)])
+  right = cuts([(2, top.length), (3, lower.length)])
+  approve(Car { ..asked, stress_limit }, [top, lower, top, lower], left, right) is not none
+}
+
+test "a stack that's only overstressed on the bench is refused" {
+  // By hand, clamping the thick, curved leaf puts 733.2 N on the flat one, 600 mm from the clamp.
+  // That's 824.9 MPa, which the car's weight then eases.
+  (top, lower) = (leaf(1400, 8.0, 0.0), leaf(1300, 20.0, 150.0))
+  expect twins_pass(top, lower, lenient(), 825.0)
+  expect not twins_pass(top, lower, lenient(), 824.0)
+}
+
+test "a stack that's only overstressed on the way to the load is refused" {
+  // The top leaf reaches 659.2 MPa as it meets the thick one, and is under 650 at this load.
+  (top, lower) = (leaf(1200, 5.0, 160.0), leaf(1100, 20.0, 0.0))
+  asked = Car { ..lenient(), load: 163.0, full_load: 163.0, span: 1200, clamp_length: 0 }
+  expect twins_pass(top, lower, asked, 660.0)
+  expect not twins_pass(top, lower, asked, 659.0)
+}
+
 test "both sides stand at the height, and ride alike" {
   ride = good_ride()
   asked = Car { ..sedan(), height: ride.height }

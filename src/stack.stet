@@ -12,11 +12,11 @@ const steel_modulus = 206_000.0
 
 // One half of a leaf, after it's been cut.
 pub type Strip {
-  reach: F64,  // From the clamp's edge to the tip.
+  pub readonly reach: F64,  // From the clamp's edge to the tip.
   curvature: F64,
   arch: F64,
-  stiffness: F64,  // The bending moment for each unit of curvature.
-  section: F64,    // The bending moment for each unit of stress.
+  stiffness: F64,             // The bending moment for each unit of curvature.
+  pub readonly section: F64,  // The bending moment for each unit of stress.
 }
 
 // Cutting a leaf keeps its curvature, so its arch falls with the square of its length.
@@ -64,15 +64,19 @@ data Touch { layer: Int, load: F64 }
 
 pub type Stack {
   layers: List<Layer>,
-  load: F64,                              // On one end of the top leaf.
+  pub readonly load: F64,                 // On one end of the top leaf.
   pub readonly peak_stresses: List<F64>,  // Each leaf's greatest, since the clamp was tightened.
 }
+  claim @peak_stresses.size == @layers.size > 0
 
 // Tightens the clamp on strips that are listed from the top down. A leaf with more curve than the
 // one above it is then pressing on that leaf before there's any load.
 pub fn Stack.clamped(strips: [Strip]) -> Stack {
   require not strips.is_empty()
   require every i in 1..strips.size { strips[i].reach < strips[i - 1].reach }
+
+  claim identical(result.strips(), strips) and identical(result.load, 0.0)
+  claim result.peaks_are_up_to_date()
 
   var stack = Stack {
     layers: strips.map(strip => Layer { strip }),
@@ -89,6 +93,9 @@ pub fn Stack.clamped(strips: [Strip]) -> Stack {
 // Raises the load on each end of the top leaf. Stress is linear in the load between one touch and
 // the next, so no peak is missed by looking only at those.
 pub fn Stack.load_to(edit self, load: F64) {
+  claim identical(@strips(), (old self).strips()) and identical(@load, load)
+  claim @peaks_are_up_to_date() and covers_all(@peak_stresses, old @peak_stresses)
+
   while @next_touch() is some(touch) and touch.load < load {
     @load = touch.load
     @record_stresses()
@@ -219,3 +226,16 @@ fn Stack.couple_from(edit self, lowest: Int) {
     @layers[i].give = give
   }
 }
+
+// The terms that the claims use.
+
+// A peak that isn't a number meets no limit, so it can't hide a stress.
+pub spec fn covers(peak: F64, stress: F64) -> Bool { stress <= peak or peak.is_nan() }
+
+spec fn covers_all(peaks: [F64], stresses: [F64]) -> Bool {
+  peaks.size == stresses.size and every i in 0..peaks.size { covers(peaks[i], stresses[i]) }
+}
+
+pub spec fn Stack.strips(self) -> [Strip] { @layers.map(layer => layer.strip) }
+
+pub spec fn Stack.peaks_are_up_to_date(self) -> Bool { covers_all(@peak_stresses, @stresses()) }
