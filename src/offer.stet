@@ -19,6 +19,13 @@ pub fn approve(car: Car, pile: [Leaf], left: [Cut], right: [Cut]) -> Offer? {
   claim if result is some(offer) { offer.left.cuts == left and offer.right.cuts == right }
   claim if result is some(offer) { is_sound(car, pile, offer) }
 
+  // No pair that keeps the rules is refused.
+  claim every pair: Offer {
+    if pair.left.cuts == left and pair.right.cuts == right and is_sound(car, pile, pair) {
+      result is not none
+    }
+  }
+
   if left.any(cut => right.any(other => other.leaf == cut.leaf)) { return none }
   offer = Offer { left: try safe_spring(car, pile, left), right: try safe_spring(car, pile, right) }
   if is_matched(car, offer.left.ride, offer.right.ride) { offer } else { none }
@@ -26,6 +33,9 @@ pub fn approve(car: Car, pile: [Leaf], left: [Cut], right: [Cut]) -> Offer? {
 
 fn safe_spring(car: Car, pile: [Leaf], cuts: [Cut]) -> Spring? {
   claim if result is some(spring) { spring.cuts == cuts and is_sound_spring(car, pile, spring) }
+  claim every spring: Spring {
+    if spring.cuts == cuts and is_sound_spring(car, pile, spring) { identical(result, spring) }
+  }
 
   if not (can_stack(car, pile, cuts) and has_top(car, pile, cuts)) { return none }
   ride = car.ride(pile, cuts)
@@ -45,7 +55,7 @@ pub fn can_stack(car: Car, pile: [Leaf], cuts: [Cut]) -> Bool {
 }
 
 fn is_stepped(cuts: [Cut]) -> Bool {
-  claim if result { repeats_no_leaf(cuts) and gets_shorter(cuts) }
+  claim result == (repeats_no_leaf(cuts) and gets_shorter(cuts))
 
   for i, lower in cuts {
     if cuts[..i].any(upper => upper.leaf == lower.leaf or upper.length <= lower.length) {
