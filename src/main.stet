@@ -6,6 +6,7 @@ import io
 import system
 import ./car { Car }
 import ./leaves { Leaf }
+import ./offer
 import ./report
 import ./search
 
@@ -43,6 +44,9 @@ Options is cli.Cli {
   clamp as "--clamp MM"
 }
 
+// Nothing reaches standard output but a sheet from `run`, or the help.
+claim never uses Stdout except [run, cli.read, cli.report]
+
 // Each case holds the message for the user.
 type Failure = no_pair(Text) | bad_input(Text) | write_failed(Text)
 
@@ -56,6 +60,8 @@ fn read_pile(options: Options) -> List<Leaf> {
 }
 
 fn describe_car(options: Options, pile: [Leaf]) -> Car {
+  claim if succeeds { is_as_asked(result, options) }
+
   span = options.span else car.longest_span(pile) else fail Failure.no_pair(report.no_span(pile))
   if span <= options.clamp {
     fail Failure.bad_input("the {span} mm span has to be longer than the {options.clamp} mm clamp")
@@ -74,7 +80,34 @@ fn describe_car(options: Options, pile: [Leaf]) -> Car {
   }
 }
 
+spec fn is_as_asked(asked: Car, options: Options) -> Bool {
+  asked.load == options.load
+    and asked.full_load == (options.full_load else (1.5 * options.load))
+    and asked.height == options.height
+    and asked.tolerance == options.tolerance
+    and asked.stress_limit == options.stress_limit
+    and asked.bounce == options.bounce
+    and asked.span == (options.span else asked.span)
+    and asked.clamp_length == options.clamp
+    and asked.max_leaves == options.max_leaves
+}
+
 fn run(options: Options) {
+  // A sheet is only made for a pair that's sound for the list that was read and the car described.
+  claim before report.sheet(asked, pile, pair) {
+    offer.is_sound(asked, pile, pair)
+      and is_as_asked(asked, options)
+      and last read_pile(_) returned listed
+      and identical(listed, pile)
+  }
+
+  // That sheet is all that's printed.
+  claim if succeeds {
+    any report.sheet(_, _, _) returned sheet { io.printed() == sheet.bytes }
+  }
+
+  claim if fails Failure.no_pair(_) or fails Failure.bad_input(_) { io.printed() == [] }
+
   pile = read_pile(options)
   asked = describe_car(options, pile)
   pair = search.best_pair(asked, pile, options.effort * steps_per_effort) catch reason {

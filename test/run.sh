@@ -31,5 +31,11 @@ expect_text err 'no safe, matched pair was found that stands at -20 +/- 5 mm'
 expect_exit 2 "$PROGRAM" missing --load 650 --height 60
 expect_text err 'no such file or folder'
 
+# A sheet that couldn't be saved isn't reported as a success.
+if [ -w /dev/full ]; then
+  expect_exit 3 sh -c '"$@" > /dev/full' sh "$PROGRAM" "$pile" --load 650 --height 60 --effort 2
+  expect_text err 'the output is incomplete'
+fi
+
 expect_exit 0 "$PROGRAM" --help
 expect_text out usage
