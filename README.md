@@ -70,7 +70,7 @@ Real leaves can also meet short of their tips, and the search steers away from s
 - Its figures are the model's for exactly those cuts. In them, no leaf's peak stress is over the limit, both sides are within the tolerance of the height, and they're within it of each other, parked and full. Each side's bounce is within 5% of the other's.
 - No leaf's stress is over the limit when the spring is clamped with no load, parked, or at full load. That stress is worked out apart from the solver, from the leaf's measurements, the axle load and the model's contact forces.
 
-**Proved.** The final check refuses no pair that keeps those rules. The model never gives a contact a pulling force. A leaf's peak stress is at least its stress at each of those three loads. A sheet is only made for a pair that passed the check, against the list as it was read and the options as they were given. Nothing else but the help goes to standard output, so a refusal prints nothing there.
+**Proved.** The final check refuses no pair that keeps those rules. The model never gives a contact a pulling force. A leaf's peak stress is at least its stress at each of those three loads. A sheet is only made for a pair that passed the check, against the list as it was read and the options as they were given. Nothing else but the help goes to standard output, so a refusal prints nothing there. The "nearest safe pair" of a refusal is within the stress limit.
 
 **Only tested.**
 

@@ -26,6 +26,14 @@ pub type NoPair = no_top_leaves | too_weak(least_stress: F64) | no_match(left: R
 pub fn best_pair(car: Car, pile: [Leaf], steps: Size) -> Offer {
   claim if succeeds { offer.is_sound(car, pile, result) }
 
+  // A refusal's figures bear it out.
+  claim if fails NoPair.too_weak(stress) { not stress <= car.stress_limit }
+  claim if fails NoPair.no_match(left, right) {
+    offer.is_safe(car, left)
+      and offer.is_safe(car, right)
+      and not offer.is_matched(car, left, right)
+  }
+
   tops = top_cuts(pile, car.span).filter(top => offer.can_stack(car, pile, [top]))
   if tops.size < 2 { fail NoPair.no_top_leaves }
 
@@ -141,6 +149,8 @@ fn Pair.uses_leaf(self, leaf: Size) -> Bool {
 
 // The leaf at about the length that's wanted, or whole if it's no longer than that.
 fn Search.cut(self, leaf: Size, wanted: Int) -> Cut {
+  claim result.leaf == leaf and (result.length == @pile[leaf].length or result.length % 5 == 0)
+
   whole = @pile[leaf].length
   Cut { leaf, length: if wanted >= whole { whole } else { wanted - wanted % cut_step } }
 }

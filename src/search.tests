@@ -90,6 +90,26 @@ test "an overstressed pair isn't offered, even at just the right height" {
   expect best_pair(sedan(), pile, 100) fails :no_match(_, _)
 }
 
+test "one weak side is enough to refuse, and its stress is the one reported" {
+  // By hand, the thinner leaf reaches 951.3 MPa and the thicker 828.7.
+  (strong, weak) = (leaf(1400, 15.0, 120.0), leaf(1400, 14.0, 131.0))
+  pile = each([strong, weak], [weak, strong])
+  _ = best_pair(Car { ..sedan(), height: 70.0 }, pile, 100) catch :too_weak(stress) {
+    expect stress.to_fixed(1) == "951.3"
+    return
+  }
+
+  panic("an overstressed pair was offered")
+}
+
+test "a lower leaf is left whole, or cut to a multiple of 5 mm" {
+  (tight, pile) = planted(each(0..12))
+  found = best_pair(Car { ..tight, tolerance: 1000.0, stress_limit: 3000.0 }, pile, 500)
+  lower = found.left.cuts[1..] + found.right.cuts[1..]
+  expect lower.any(cut => cut.length < pile[cut.leaf].length)
+  expect lower.all(cut => cut.length == pile[cut.leaf].length or cut.length % 5 == 0)
+}
+
 type TenthsOfMm = Int where 10 <= it <= 500
 type Percent = Int where -25 <= it <= 25
 data Drawn { length: leaves.Length, thickness: TenthsOfMm, arch: Percent, has_eyes: Bool }
