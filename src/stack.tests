@@ -1,3 +1,5 @@
+import random
+
 fn leaf(length: leaves.Length, thickness: leaves.Thickness, arch: F64) -> Leaf {
   Leaf { name: "leaf", length, thickness, width: 50.0, arch }
 }
@@ -67,7 +69,7 @@ test "bowing shows where leaves would meet short of the tip" {
 type Step = Int where 1 <= it <= 300
 type TenthsOfMm = Int where 10 <= it <= 500
 type Percent = Int where -25 <= it <= 25
-data Drawn { shorter_by: Step, thickness: TenthsOfMm, arch: Percent }
+data Drawn { shorter_by: Step, thickness: TenthsOfMm, arch: Percent, width: leaves.Width }
 type Draws = List<Drawn> where 1 <= it.size <= 8
 
 const clamp = 80
@@ -76,7 +78,8 @@ fn pile_of(draws: [Drawn]) -> List<Leaf> {
   var length = 2500
   draws.map(drawn => {
     length -= drawn.shorter_by
-    leaf(length, F64(drawn.thickness) / 10.0, F64(length * drawn.arch) / 100.0)
+    plain = leaf(length, F64(drawn.thickness) / 10.0, F64(length * drawn.arch) / 100.0)
+    Leaf { ..plain, width: drawn.width }
   })
 }
 
@@ -124,13 +127,11 @@ fn Beam.stress(self) -> F64 {
 }
 
 // Only one set of forces can meet these conditions, so this checks that they're the right ones.
-test "no tip pulls, passes through a leaf, or pushes across a gap" (draws: Draws, load: u16) {
-  pile = pile_of(draws)
-  stack = loaded(pile, F64(load), clamp)
-  beams = beams_of(pile, F64(load), stack.contact_forces())
+fn expect_balance(pile: [Leaf], stack: Stack, load: F64) {
+  beams = beams_of(pile, load, stack.contact_forces())
 
   // The soft extremes sag by kilometers, so rounding is judged against the top leaf's sag alone.
-  rounding = 1e-9 * (1000.0 + beams_of(pile[..1], F64(load), [])[0].sag(beams[0].reach))
+  rounding = 1e-9 * (1000.0 + beams_of(pile[..1], load, [])[0].sag(beams[0].reach))
   for i in 1..beams.size {
     gap = beams[i - 1].level(beams[i].reach) - beams[i].level(beams[i].reach)
     expect beams[i].down >= 0.0 and gap >= -rounding
@@ -139,6 +140,10 @@ test "no tip pulls, passes through a leaf, or pushes across a gap" (draws: Draws
 
   expect (stack.height() - (pile[0].arch - beams[0].sag(beams[0].reach))).abs() <= rounding
   for i, stress in stack.stresses() { expect is_near(stress, beams[i].stress()) }
+}
+
+test "no tip pulls, passes through a leaf, or pushes across a gap" (draws: Draws, load: u16) {
+  expect_balance(pile_of(draws), loaded(pile_of(draws), F64(load), clamp), F64(load))
 }
 
 test "the rate is how much force the next millimeter takes" (draws: Draws, load: u16) {
@@ -156,5 +161,51 @@ test "no lighter load stresses a leaf beyond its peak" (draws: Draws, load: u16)
     for i, stress in loaded(pile_of(draws), F64(Int(load) * part) / 20.0, clamp).stresses() {
       expect stress <= peaks[i] or is_near(stress, peaks[i])
     }
+  }
+}
+
+// Drawn stacks are mostly extreme ones, and a drawn load is seldom near one at which a gap closes.
+// So the rest uses leaves like a club's, in stacks of up to the most that's allowed.
+fn likely_pile(seed: Int) -> List<Leaf> {
+  var rng = random.new(seed), length = 1700
+  count = 2 + rng.below(29)
+  List.filled_by(count, _ => {
+    length -= 1 + rng.below(1500 / count)
+    arch = F64((200 + rng.below(900)) * length * length) / 8e6
+    Leaf { ..leaf(length, 5.0 + 7.0 * rng.float(), arch), width: 40.0 + 30.0 * rng.float() }
+  })
+}
+
+fn touching_count(pile: [Leaf], load: F64) -> Int {
+  loaded(pile, load, clamp).contact_forces().count(force => force > 0.0)
+}
+
+// The loads in this range at which another tip starts to push, found by halving it.
+fn closing_loads(pile: [Leaf], low: F64, high: F64) -> List<F64> {
+  if touching_count(pile, low) == touching_count(pile, high) { return [] }
+  if high - low < 1e-7 { return [high] }
+  middle = (low + high) / 2.0
+  closing_loads(pile, low, middle) + closing_loads(pile, middle, high)
+}
+
+const heavy_load = 20_000.0
+
+test "a stack that's loaded in stages balances just before and after each gap closes" (seed: Int) {
+  pile = likely_pile(seed)
+  near_closings = closing_loads(pile, 0.0, heavy_load).flat_map(at => [at * 0.9999, at * 1.0001])
+  var stack = loaded(pile, 0.0, clamp)
+  for load in ([0.0, heavy_load] + near_closings).sorted() {
+    stack.load_to(load)
+    expect_balance(pile, stack, load)
+  }
+}
+
+test "a peak is the greatest stress on the way, and no more" (seed: Int) {
+  pile = likely_pile(seed)
+  loads =
+    List.filled_by(21, part => heavy_load * F64(part) / 20.0) + closing_loads(pile, 0.0, heavy_load)
+  stresses = loads.map(load => loaded(pile, load, clamp).stresses())
+  for i, peak in loaded(pile, heavy_load, clamp).peak_stresses {
+    expect is_near(peak, stresses.map(at_load => at_load[i]).max() else panic("there are loads"))
   }
 }
