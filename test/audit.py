@@ -11,10 +11,14 @@ import re
 import subprocess
 from collections import namedtuple
 
-MODULUS, WIDTH, CLAMP, SPAN, LIMIT, TOLERANCE = 206_000, 50, 100, 1400, 900, 5
-LOAD, FULL_LOAD = 650, 975
+MODULUS, SPAN = 206_000, 1400
 
-Leaf = namedtuple("Leaf", "length thickness arch")
+Leaf = namedtuple("Leaf", "length thickness arch width eyes", defaults=(50, False))
+Bent = namedtuple("Bent", "height stresses forces")
+
+# An option that has its documented default is left off the command line.
+DEFAULTS = dict(tolerance=5, stress_limit=900, clamp=100, max_leaves=10, effort=20)
+Car = namedtuple("Car", ["height", "load", "full_load", *DEFAULTS], defaults=[650, 975, *DEFAULTS.values()])
 
 
 def solve_linear(matrix, values):
@@ -46,15 +50,15 @@ def contact_forces(matrix, free_gaps):
             forces = {k: f for k, f in moved.items() if f > 1e-9}
 
 
-def bend(cuts, axle_load, points=1):
-    """Returns the height and each leaf's stress, if each lower leaf can touch at this many points."""
+def bend(cuts, clamp, axle_load, points=1):
+    """Solves the stack, if each lower leaf can touch at this many points."""
     load = axle_load * 9.80665 / 4
-    reach = [(length - CLAMP) / 2 for _, length in cuts]
+    reach = [(length - clamp) / 2 for _, length in cuts]
     curve = [4 * leaf.arch / leaf.length**2 for leaf, _ in cuts]
 
     def flex(i, x, y):
         near, far = sorted((x, y))
-        return 2 * near**2 * (3 * far - near) / (MODULUS * WIDTH * cuts[i][0].thickness ** 3)
+        return 2 * near**2 * (3 * far - near) / (MODULUS * cuts[i][0].width * cuts[i][0].thickness ** 3)
 
     # A contact (i, x) pushes leaf i down, and the leaf above it up.
     def sign(leaf, i):
@@ -74,8 +78,21 @@ def bend(cuts, axle_load, points=1):
     stresses = []
     for (leaf, _), on_leaf in zip(cuts, pushes):
         moments = [sum(f * max(x - at, 0) for x, f in on_leaf) for at in [0] + [x for x, _ in on_leaf]]
-        stresses.append(6 * max(map(abs, moments)) / (WIDTH * leaf.thickness**2))
-    return height, stresses
+        stresses.append(6 * max(map(abs, moments)) / (leaf.width * leaf.thickness**2))
+    return Bent(height, stresses, [forces.get(k, 0) for k in range(len(contacts))])
+
+
+def peak_stresses(cuts, car):
+    """Returns each leaf's greatest stress from no load to full, looking closely where a gap closes."""
+
+    def states(low, high):
+        ends = [bend(cuts, car.clamp, load) for load in (low, high)]
+        before, after = ([force > 0 for force in end.forces] for end in ends)
+        if before == after or high - low < 0.001:
+            return ends
+        return states(low, (low + high) / 2) + states((low + high) / 2, high)
+
+    return [max(of_leaf) for of_leaf in zip(*(state.stresses for state in states(0, car.full_load)))]
 
 
 def make_pile(seed, count):
@@ -88,50 +105,130 @@ def make_pile(seed, count):
     return pile
 
 
-def audit(pile, height, options=""):
-    listing = "name,length,thickness,arch\n"
-    listing += "".join(f"{name},{leaf.length},{leaf.thickness},{leaf.arch}\n" for name, leaf in pile.items())
-    command = [os.environ["PROGRAM"], *f"- --load {LOAD} --height {height} --span {SPAN} {options}".split()]
-    sheet = subprocess.run(command, input=listing, stdout=subprocess.PIPE, text=True, check=True).stdout
+def make_mixed_pile(seed):
+    """Three main leaves with eyes, one of them too long, and spares of many widths and curves."""
+    rng = random.Random(seed)
+    leaves = [Leaf(SPAN + extra, 7, rng.randrange(150, 200), eyes=True) for extra in (-10, 7, 11)]
+    for _ in range(21):
+        length = rng.randrange(300, 1600)
+        arch = round(rng.uniform(200, 1100) * length**2 / 8e6)
+        leaves.append(Leaf(length, rng.randrange(60, 111) / 10, arch, rng.choice([45, 50, 60])))
+    return named(leaves)
+
+
+def named(leaves):
+    return {f"leaf-{i}": leaf for i, leaf in enumerate(leaves)}
+
+
+def run_program(pile, car):
+    listing = "name,length,thickness,arch,width,eyes\n"
+    for name, leaf in pile.items():
+        listing += f"{name},{leaf.length},{leaf.thickness},{leaf.arch},{leaf.width},{'yes' if leaf.eyes else 'no'}\n"
+
+    command = [os.environ["PROGRAM"], "-", "--span", str(SPAN)]
+    for option, value in car._asdict().items():
+        if value != DEFAULTS.get(option):
+            command += ["--" + option.replace("_", "-"), str(value)]
+    return subprocess.run(command, input=listing, stdout=subprocess.PIPE, text=True, check=True).stdout
+
+
+def audit_cuts(pile, car, rows):
+    """Checks that one side's rows can be cut and clamped, and returns each leaf with its length."""
+    cuts = [(pile[row["name"]], int(row["length"])) for row in rows]
+    assert len(cuts) <= car.max_leaves
+    assert all(upper > lower for (_, upper), (_, lower) in zip(cuts, cuts[1:])), "not stepped"
+    for (leaf, length), row in zip(cuts, rows):
+        off_each_end = float(row["trim"] or 0)
+        assert off_each_end >= 0 and length + 2 * off_each_end == leaf.length, "a cut is wrong"
+        assert float(row["thickness"]) == leaf.thickness
+
+    top, top_length = cuts[0]
+    if any(leaf.eyes for leaf in pile.values()):
+        assert top.eyes and top_length == top.length and abs(top_length - SPAN) <= 10
+    else:
+        assert top_length == SPAN
+
+    for leaf, length in cuts[1:]:
+        assert not leaf.eyes and length >= car.clamp + 100
+        assert length == leaf.length or length % 5 == 0
+    return cuts
+
+
+ROW = re.compile(
+    r"^(?P<name>leaf-\d+) +(?P<thickness>\S+) mm +(?P<length>\d+) mm +(?:whole|(?P<trim>\S+) mm) +(?P<peak>\d+) MPa"
+    r"(?: +(?P<parked>clear|\d+ N) +(?P<full>clear|\d+ N))?$",
+    re.M,
+)
+
+
+def audit(pile, car):
+    """Checks the sheet against every rule, and returns each side's cuts."""
+    sheet = run_program(pile, car)
     print(sheet)
 
     used = re.findall(r"^leaf-\d+", sheet, re.M)
     assert len(set(used)) == len(used), "a leaf is used twice"
+    assert len(ROW.findall(sheet)) == len(used), "a row can't be read"
 
     summary, *lists = sheet.split("from the top down")
     assert len(lists) == 2
+    pair, rides = [], []
     for side, cutting_list in enumerate(lists):
 
         def printed(label):
             return float(summary.split(label)[1].split()[side])
 
-        rows = re.findall(r"^(leaf-\d+) +\S+ mm +(\d+) mm +(whole|\S+ mm) +(\d+) MPa", cutting_list, re.M)
-        cuts = [(pile[name], int(length)) for name, length, _, _ in rows]
-        assert cuts[0][1] == SPAN
-        assert all(upper > lower for (_, upper), (_, lower) in zip(cuts, cuts[1:])), "not stepped"
-        for (leaf, length), (_, _, trim, _) in zip(cuts, rows):
-            off_each_end = 0 if trim == "whole" else float(trim.split()[0])
-            assert off_each_end >= 0 and length + 2 * off_each_end == leaf.length, "a cut is wrong"
+        rows = list(ROW.finditer(cutting_list))
+        cuts = audit_cuts(pile, car, rows)
 
-        parked, _ = bend(cuts, LOAD)
-        full, full_stresses = bend(cuts, FULL_LOAD)
-        assert abs(parked - height) <= TOLERANCE and max(full_stresses) <= LIMIT
-        assert abs(parked - printed("Height parked (mm)")) <= 0.051
-        assert abs(full - printed("Height at full load (mm)")) <= 0.051
-        assert all(stress - 0.51 <= int(row[3]) <= LIMIT for stress, row in zip(full_stresses, rows))
-        assert printed("Peak stress (MPa)") == max(int(row[3]) for row in rows)
+        parked, full = bend(cuts, car.clamp, car.load), bend(cuts, car.clamp, car.full_load)
+        assert abs(parked.height - car.height) <= car.tolerance
+        assert abs(parked.height - printed("Height parked (mm)")) <= 0.051
+        assert abs(full.height - printed("Height at full load (mm)")) <= 0.051
 
-        meters_per_kg = (parked - bend(cuts, LOAD + 0.01)[0]) / 0.01 / 1000
-        bounce = math.sqrt(9.80665 / meters_per_kg / LOAD) / math.tau
+        for peak, row in zip(peak_stresses(cuts, car), rows):
+            assert abs(peak - int(row["peak"])) <= 0.51 and max(peak, int(row["peak"])) <= car.stress_limit
+        assert printed("Peak stress (MPa)") == max(int(row["peak"]) for row in rows)
+
+        for column, state in [("parked", parked), ("full", full)]:
+            for force, row in zip(state.forces, rows[1:]):
+                assert row[column] == "clear" if force == 0 else abs(force - int(row[column][:-2])) <= 0.51
+
+        meters_per_kg = (parked.height - bend(cuts, car.clamp, car.load + 0.01).height) / 0.01 / 1000
+        bounce = math.sqrt(9.80665 / meters_per_kg / car.load) / math.tau
         assert abs(bounce - printed("Bounce (Hz)")) <= 0.0051
 
-        # Letting the leaves touch anywhere hardly changes the answer.
-        assert abs(bend(cuts, LOAD, points=12)[0] - parked) <= 0.5
-        assert max(bend(cuts, FULL_LOAD, points=12)[1]) <= 1.02 * max(full_stresses)
+        pair.append(cuts)
+        rides.append((parked.height, full.height, bounce))
+
+    heights, full_heights, bounces = zip(*rides)
+    assert max(heights) - min(heights) <= car.tolerance
+    assert max(full_heights) - min(full_heights) <= car.tolerance
+    assert max(bounces) <= 1.05 * min(bounces)
+    return pair
+
+
+def audit_plain_pile(pile, car):
+    for cuts in audit(pile, car):
+        # On these piles, letting the leaves touch anywhere hardly changes the answer. That shows
+        # that the search steers away from bowing, but it doesn't hold for every pile.
+        parked, fine_parked = (bend(cuts, car.clamp, car.load, points) for points in (1, 12))
+        full, fine_full = (bend(cuts, car.clamp, car.full_load, points) for points in (1, 12))
+        assert abs(fine_parked.height - parked.height) <= 0.5
+        assert max(fine_full.stresses) <= 1.02 * max(full.stresses)
 
 
 for seed in range(8):
-    audit(make_pile(seed, 24), height=60 + 10 * (seed % 4), options="--effort 8")
+    audit_plain_pile(make_pile(seed, 24), Car(height=60 + 10 * (seed % 4), effort=8))
 
 # This is far more than any club has.
-audit(make_pile(0, 20_000), height=60, options="--max-leaves 30")
+audit_plain_pile(make_pile(0, 20_000), Car(height=60, max_leaves=30))
+
+for seed in range(8):
+    options = dict(tolerance=3 + seed, stress_limit=1100 - 25 * seed, clamp=20 * seed, max_leaves=5 + seed % 3)
+    audit(make_mixed_pile(seed), Car(height=90, load=500 + 30 * seed, full_load=1000, effort=4, **options))
+
+# The top leaves are too weak alone at full load, and the flat helpers only touch them on the way.
+tops, helpers = [Leaf(SPAN, 12, 170)] * 2, [Leaf(1000, 16, 10, 60)] * 2
+for cuts in audit(named(tops + helpers), Car(height=125, load=300, effort=1)):
+    assert bend(cuts, 100, 300).forces == [0] and bend(cuts, 100, 975).forces[0] > 0
