@@ -53,6 +53,27 @@ test "refuses other sizes that can't be right" {
     == `2: eyes must be yes or no, not "2"`
 }
 
+test "each size is accepted up to its limits, and no further" {
+  columns = "name,length,thickness,arch,width\n"
+  expect problem_with("{columns}least,100,1,-25,10\nmost,5000,50,1250,200") == "accepted"
+
+  (sizes, culprit) = each(
+    ("900,0.99,90,50", "thickness"),
+    ("900,50.01,90,50", "thickness"),
+    ("900,6,225.01,50", "arch"),
+    ("900,6,1e999,50", "arch"),
+    ("900,6,nan,50", "arch"),
+    ("900,6,90,9.99", "width"),
+    ("900,6,90,200.01", "width"),
+  )
+  expect problem_with("{columns}a,{sizes}").starts_with("2: {culprit} must be")
+}
+
+test "refuses a column that's given twice" {
+  expect problem_with("name,length,thickness,arch,Thickness\na,900,6,90,7")
+    == "1: two columns have the same name"
+}
+
 test "refuses names that wouldn't tell two leaves apart" {
   expect problem_with("{header}Jeep,900,6,90\njeep ,800,6,70")
     == `3: name must be a name that no other leaf has, not "jeep"`

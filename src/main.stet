@@ -101,6 +101,8 @@ fn run(options: Options) {
       and identical(listed, pile)
   }
 
+  claim before search.best_pair(_, _, steps) { steps == options.effort * steps_per_effort }
+
   // That sheet is all that's printed.
   claim if succeeds {
     any report.sheet(_, _, _) returned sheet { io.printed() == sheet.bytes }

@@ -43,6 +43,10 @@ test "the bounce gets a remark only when it's far off" {
   asked = Car { ..sedan(), height: 70.0 }
   expect not sheet_for(Car { ..asked, bounce: 2.0 }).contains("noticeably")
   expect sheet_for(Car { ..asked, bounce: 3.0 }).contains("noticeably softer")
+
+  // The pair bounces at 2.221 Hz, which is 15% above 1.931 and 15% below 2.613.
+  expect not sheet_for(Car { ..asked, bounce: each(1.94, 2.61) }).contains("noticeably")
+  expect sheet_for(Car { ..asked, bounce: each(1.93, 2.62) }).contains("noticeably")
 }
 
 test "a leaf's name can't control the terminal" {

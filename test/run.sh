@@ -24,6 +24,13 @@ expect_exit 0 "$PROGRAM" "$pile" --load 650 --height 60
 expect_text out 'chevy-main-a'
 expect_text out 'chevy-main-b'
 
+# The search runs on every core, and its answer doesn't depend on how many there are.
+if taskset -c 0 true 2> /dev/null; then
+  mv out on_every_core
+  expect_exit 0 taskset -c 0 "$PROGRAM" "$pile" --load 650 --height 60
+  cmp out on_every_core
+fi
+
 # A spring can sag past flat, so a height can be negative.
 expect_exit 1 "$PROGRAM" "$pile" --load 650 --height -20 --effort 2
 expect_text err 'no safe, matched pair was found that stands at -20 +/- 5 mm'
@@ -39,3 +46,4 @@ fi
 
 expect_exit 0 "$PROGRAM" --help
 expect_text out usage
+expect_text out 'the most leaves on one side (10 by default)'
