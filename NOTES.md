@@ -4,6 +4,7 @@
 - **What is "height"?** Taken as the loaded spring's arch: from the line between the top leaf's ends down to its middle. That sets the ride height when the spring hangs under the axle, as on most old sedans. With the spring over the axle, the stack's thickness adds to it.
 - **What is "full load"?** The spec has one axle load. That's taken as the parked car's, and the full load is an option, half as much again unless given.
 - **What is the stress limit?** An option, 900 MPa unless given. Nobody has measured the club's steel, and rust pits and fatigue aren't modeled.
+- **Should the stress limit allow for leaves that meet short of their tips?** Taken as no, since the spec's model has contact at the tips only. Rule 5 holds in that model, and a real spring can pass the limit. No margin is added, so the member has to leave one.
 - **How long is the top leaf?** The spec doesn't say, but it has to reach the car's hangers, so the span is an option.
 - **Is an offer that misses the height of any use?** Taken as no. The nearest safe pair's heights are reported, but not its cuts.
 

@@ -26,7 +26,7 @@ That takes a second or two, and prints:
     Right spring, from the top down
     ...
 
-"Off each end" keeps the center bolt's hole in the middle. "Tip" is how hard a leaf's tip pushes on the leaf above, or "clear" if it doesn't touch. "Peak stress" is the most that a leaf sees at any load up to the full one.
+"Off each end" keeps the center bolt's hole in the middle. "Tip" is how hard a leaf's tip pushes on the leaf above, or "clear" if it doesn't touch. "Peak stress" is the most that a leaf sees at any load up to the full one, in [the model](#the-model). A real leaf can see more.
 
 ## Measuring the leaves
 
@@ -47,7 +47,7 @@ List them in a CSV file like [examples/pile.csv](examples/pile.csv), in millimet
 - `--load` is the kilograms on the axle's two springs together when the car is parked, without the weight of the axle and wheels. `--full-load` is the most that they'll carry, 1.5 times that by default.
 - `--height` is the top leaf's arch under the parked load. To raise a sagging car by 30 mm, measure its arch as it stands, and add 30.
 - `--span` is the length of the top leaf that the car takes, along its curve. Without it you get the longest that the pile has two of, so give it unless the car's own main leaves are the longest.
-- `--stress-limit` is 900 MPa by default, which supposes sound spring steel. Lower it for pitted leaves, and leave out any that are cracked.
+- `--stress-limit` is 900 MPa by default, which supposes sound spring steel. It holds in [the model](#the-model) only. Lower it for pitted leaves, and leave out any that are cracked.
 - `--help` lists the rest.
 
 A pair is offered only if both sides are within `--tolerance` (5 mm) of the height, within that of each other both parked and full, and within 5% of each other's bounce. Among those, the search favors a bounce near `--bounce` (1.4 Hz), low stress and few leaves.
@@ -58,7 +58,9 @@ If it finds no pair, it says how near it came and exits with 1. The search can m
 
 Each leaf is a slender steel beam of even thickness, rigid inside the clamp, which presses on the leaf above only at its tip. The model leaves out friction, the shackle's angle, the bolt hole, bumps, braking and fatigue, and it hasn't been compared with a real spring. So cut a little long, and try the spring on the car.
 
-Real leaves can also meet short of their tips, and the search steers away from stacks where they would. On 274 springs offered from random piles, a model with contact all along the leaves found at most 2% more stress and half a millimeter of difference in height.
+**The stress limit holds in this model only.** Real leaves can also meet short of their tips, which can stress them more than the sheet says, and beyond the limit. The search prefers stacks where they wouldn't meet, but nothing refuses one where they would, and no bound on the extra stress is known. So leave a margin in `--stress-limit`.
+
+In one trial of 394 offered springs, a model with contact all along the leaves put four of them 3% to 12% above their sheets, and two of those over the limit. Another pile could do worse. One of the four reaches 700 MPa in this model, and 776 MPa with twelve contacts along each leaf. test/audit.py has its leaves.
 
 ## What's proved and what's tested
 

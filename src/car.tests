@@ -22,6 +22,23 @@ test "a helper leaf that only touches at full load leaves the bounce alone" {
   expect helped.bounce == alone.bounce and helped.full_height > alone.full_height
 }
 
+test "the stress is that of contact at the tips, even where the leaves would meet short of them" {
+  // This is README.md's example. test/audit.py finds 776 MPa with contact all along the leaves.
+  sizes = [
+    (1397, 6.1, 203.0, 45.0),
+    (1202, 10.1, 149.0, 50.0),
+    (1076, 10.2, 68.0, 50.0),
+    (390, 9.4, 15.0, 55.0),
+    (515, 10.3, 20.0, 45.0),
+  ]
+  pile =
+    sizes.map(((length, thickness, arch, width)) => Leaf { ..leaf(length, thickness, arch), width })
+  lengths = [1355, 1202, 775, 390, 260]
+  cuts = List.filled_by(5, i => Cut { leaf: i, length: lengths[i] })
+  ride = Car { ..sedan(), full_load: 1041.0, clamp_length: 80 }.ride(pile, cuts)
+  expect ride.peak_stress().to_fixed(1) == "699.6" and ride.bowing > 0.0
+}
+
 test "with no eyes in the pile, any long enough leaf is cut to the span" {
   expect top_cuts([leaf(1500), leaf(1399), leaf(1400)], 1400)
     == [Cut { leaf: 0, length: 1400 }, Cut { leaf: 2, length: 1400 }]

@@ -232,3 +232,13 @@ for seed in range(8):
 tops, helpers = [Leaf(SPAN, 12, 170)] * 2, [Leaf(1000, 16, 10, 60)] * 2
 for cuts in audit(named(tops + helpers), Car(height=125, load=300, effort=1)):
     assert bend(cuts, 100, 300).forces == [0] and bend(cuts, 100, 975).forces[0] > 0
+
+# README.md's example of an offered spring whose stress is higher if the leaves can touch anywhere.
+bowed = [
+    (Leaf(1397, 6.1, 203, 45), 1355),
+    (Leaf(1202, 10.1, 149, 50), 1202),
+    (Leaf(1076, 10.2, 68, 50), 775),
+    (Leaf(390, 9.4, 15, 55), 390),
+    (Leaf(515, 10.3, 20, 45), 260),
+]
+assert [round(max(bend(bowed, 80, 1041, points).stresses)) for points in (1, 12)] == [700, 776]
