@@ -93,6 +93,8 @@ pub fn Stack.clamped(strips: [Strip]) -> Stack {
 // Raises the load on each end of the top leaf. Stress is linear in the load between one touch and
 // the next, so no peak is missed by looking only at those.
 pub fn Stack.load_to(edit self, load: F64) {
+  require load >= @load  // A gap that has closed is never opened again.
+
   claim identical(@strips(), (old self).strips()) and identical(@load, load)
   claim @peaks_are_up_to_date() and covers_all(@peak_stresses, old @peak_stresses)
 
