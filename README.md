@@ -64,18 +64,28 @@ In one trial of 394 offered springs, a model with contact all along the leaves p
 
 ## What's proved and what's tested
 
-**Checked on every run.** The search isn't proved, but its answer goes through a final check, and it's proved that any pair that passes the check keeps these rules:
+All of this is about [the model](#the-model), and not about a real spring.
+
+**Checked on every run.** The search isn't proved, but its answer goes through a final check. It's proved that a pair passes that check if it keeps these rules, and only then:
 
 - No leaf is used twice, on one side or across both, and none is made longer.
-- Each leaf is shorter than the one above it. A side has at most `--max-leaves`, and each lower leaf sticks out of the clamp by at least 50 mm at each end.
+- Each leaf is shorter than the one above it. A side has at most `--max-leaves`. The top leaf is longer than the clamp, and each lower leaf sticks out of it by at least 50 mm at each end.
 - A leaf with eyes only goes on top, and is never cut. If the pile has any, both top leaves have eyes and are within 10 mm of the span. Otherwise they're exactly the span.
-- Its figures are the model's for exactly those cuts. In them, no leaf's peak stress is over the limit, both sides are within the tolerance of the height, and they're within it of each other, parked and full. Each side's bounce is within 5% of the other's.
-- No leaf's stress is over the limit when the spring is clamped with no load, parked, or at full load. That stress is worked out apart from the solver, from the leaf's measurements, the axle load and the model's contact forces.
+- Its figures are the model's for exactly those cuts. In them, both sides are within the tolerance of the height, and within it of each other, parked and full. Each side's bounce is within 5% of the other's.
+- No leaf's peak stress is over the limit, and nor is its stress when the spring is clamped with no load, parked, or at full load.
 
-**Proved.** The final check refuses no pair that keeps those rules. The model never gives a contact a pulling force. A leaf's peak stress is at least its stress at each of those three loads. A sheet is only made for a pair that passed the check, against the list as it was read and the options as they were given. Nothing else but the help goes to standard output, so a refusal prints nothing there. The "nearest safe pair" of a refusal is within the stress limit.
+**Proved.**
+
+- A leaf's peak stress is at least its stress at each of those three loads, or else isn't a number, which the check refuses. The claims work that stress out apart from the solver, at the clamp's edge and at the next leaf's tip, from the leaf's measurements, the axle load and the contact forces. They take those forces from the solver.
+- The model never gives a contact a pulling force.
+- A sheet is only made for a pair that keeps the rules above, for the leaves that were read and the car that the options describe. Once the options are accepted, nothing but that sheet goes to standard output, so a refusal prints nothing there.
+
+The proofs are about runs that end. They don't rule out a crash, or a run that never ends.
 
 **Only tested.**
 
-- That the model's forces, heights, bounce and stresses are right. They're compared with hand calculations, and with the beam equation on generated stacks.
+- That the model's contact forces, heights and bounce are right, and that a leaf is stressed most at one of those two places. They're compared with hand calculations, and with the beam equation on generated stacks of up to 30 leaves.
+- That the peak stress covers the loads in between those three, and isn't overstated.
 - That the search finds a pair when there is one. It's tried on piles with a pair planted in them, and against every possible pair of a small pile.
-- Reading the list and printing the sheet. test/audit.py works the built program's sheets out again with a separate solver, on piles of up to 20,000 leaves.
+- That a lower leaf is whole or cut to a multiple of 5 mm, the choice of a span when you give none, and that the same question gets the same sheet.
+- Reading the list and the options, and the words and numbers on the sheet. test/audit.py works the built program's sheets out again with a separate solver, on piles of up to 20,000 leaves.
