@@ -77,6 +77,8 @@ fn has_top(car: Car, pile: [Leaf], cuts: [Cut]) -> Bool {
 }
 
 pub fn is_safe(car: Car, ride: Ride) -> Bool {
+  claim result == every stress in ride.peak_stresses { stress <= car.stress_limit }
+
   ride.peak_stresses.all(stress => stress <= car.stress_limit)
 }
 

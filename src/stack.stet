@@ -119,6 +119,8 @@ pub fn Stack.rate(self) -> F64 { 2.0 / @layers[0].give }
 
 // The force with which each lower leaf's tip pushes on the leaf above, from the second leaf down.
 pub fn Stack.contact_forces(self) -> List<F64> {
+  claim result.size == @layers.size - 1
+
   // Contacts only push.
   claim every force in result { force >= 0.0 }
 
