@@ -94,11 +94,24 @@ test "one weak side is enough to refuse, and its stress is the one reported" {
   // By hand, the thinner leaf reaches 951.3 MPa and the thicker 828.7.
   (strong, weak) = (leaf(1400, 15.0, 120.0), leaf(1400, 14.0, 131.0))
   pile = each([strong, weak], [weak, strong])
-  _ = best_pair(Car { ..sedan(), height: 70.0 }, pile, 100) catch :too_weak(stress) {
-    expect stress.to_fixed(1) == "951.3"
-    return
-  }
+  expect stress_of_refusal(Car { ..sedan(), height: 70.0 }, pile).to_fixed(1) == "951.3"
+}
 
+test "the strongest pair isn't one that's strong on one side only" {
+  // Both lower leaves under the thinner top leaf would leave the thicker alone, at 1295 MPa.
+  pile = [
+    curved(1400, 12.0, 800),
+    curved(1400, 10.0, 800),
+    curved(1000, 6.0, 800),
+    curved(1000, 9.0, 800),
+  ]
+  asked = Car { ..sedan(), tolerance: 1000.0 }
+  expect stress_of_refusal(asked, pile).ceil() == 1120.0
+  expect best_pair(Car { ..asked, stress_limit: 1119.0 }, pile, 5000) fails :too_weak(_)
+}
+
+fn stress_of_refusal(asked: Car, pile: [Leaf]) -> F64 {
+  _ = best_pair(asked, pile, 5000) catch :too_weak(stress) { return stress }
   panic("an overstressed pair was offered")
 }
 
