@@ -41,3 +41,17 @@ test "safety ranks before the height, and the height before taste" {
 }
 
 fn twin_rank(side: Spring) -> (F64, F64, F64) { Score(sedan(), pile(), side, side).rank() }
+
+type Overstress = Int where 901 <= it <= 3000
+
+test "of two unsafe pairs, the one with the lower peak ranks first" (
+  one: (Overstress, Overstress),
+  other: (Overstress, Overstress),
+) {
+  if max(one.0, one.1) < max(other.0, other.1) { expect stressed_rank(one) < stressed_rank(other) }
+}
+
+fn stressed_rank(stresses: (Overstress, Overstress)) -> (F64, F64, F64) {
+  sides = [stresses.0, stresses.1].map(stress => spring(60.0, 30.0, 1.4, F64(stress)))
+  Score(sedan(), pile(), sides[0], sides[1]).rank()
+}

@@ -110,6 +110,25 @@ test "the strongest pair isn't one that's strong on one side only" {
   expect best_pair(Car { ..asked, stress_limit: 1119.0 }, pile, 5000) fails :too_weak(_)
 }
 
+test "on a small pile, a refusal gives the least stress of every possible pair" {
+  var rng = random.new(each(0..24))
+  pile = [1400, 1400, 1000, 900].map(length => {
+    curved(length, 6.0 + 6.0 * rng.float(), 600 + rng.below(300))
+  })
+
+  asked = Car { ..sedan(), stress_limit: 600.0, max_leaves: 2 }
+  least = min(
+    max(least_stress(asked, pile, 0, 2), least_stress(asked, pile, 1, 3)),
+    max(least_stress(asked, pile, 0, 3), least_stress(asked, pile, 1, 2)),
+  )
+  expect stress_of_refusal(asked, pile) == least
+}
+
+fn least_stress(asked: Car, pile: [Leaf], top: Size, lower: Size) -> F64 {
+  stacks = stacks_of(pile, top, lower).filter(cuts => offer.can_stack(asked, pile, cuts))
+  stacks.map(cuts => asked.ride(pile, cuts).peak_stress()).min() else panic("a top leaf is a stack")
+}
+
 fn stress_of_refusal(asked: Car, pile: [Leaf]) -> F64 {
   _ = best_pair(asked, pile, 5000) catch :too_weak(stress) { return stress }
   panic("an overstressed pair was offered")
