@@ -4,14 +4,16 @@ import ./leaves { Leaf }
 import ./offer { Spring, bounce_mismatch }
 
 pub data Score {
-  overstress: F64,  // How far the two sides are over the limit, as a fraction of the limit.
-  miss: F64,        // How far the pair is from the height and from matching, in millimeters.
-  drawback: F64,    // What's left to choose between pairs that could both be offered.
+  overstress: F64,        // How far the weaker side is over the limit, as a fraction of the limit.
+  total_overstress: F64,  // The same for both sides together, so that easing either one counts.
+  miss: F64,              // How far the pair is from the height and from matching, in millimeters.
+  drawback: F64,          // What's left to choose between pairs that could both be offered.
 }
 
 pub fn Score.new(car: Car, pile: [Leaf], left: Spring, right: Spring) -> Score {
   Score {
-    overstress: overstress(car, left.ride) + overstress(car, right.ride),
+    overstress: max(overstress(car, left.ride), overstress(car, right.ride)),
+    total_overstress: overstress(car, left.ride) + overstress(car, right.ride),
     miss: miss(car, left.ride, right.ride),
     drawback: drawback(car, pile, left)
       + drawback(car, pile, right)
@@ -24,7 +26,7 @@ pub fn Score.rank(self) -> (F64, F64, F64) { (@overstress, @miss, @drawback) }
 
 // One number that trades the three off, so that a search can cross bad pairs to reach good ones.
 pub fn Score.blend(self, taste: F64) -> F64 {
-  12.0 * @overstress + 0.05 * @miss + taste * @drawback
+  12.0 * @total_overstress + 0.05 * @miss + taste * @drawback
 }
 
 fn overstress(car: Car, ride: Ride) -> F64 {
