@@ -73,3 +73,20 @@ test "a refusal says what's lacking" {
       the other at 70.3 mm parked, 45.1 mm at full load and 2.22 Hz
     """
 }
+
+// Two leaves alike, which stand at 69.643 mm and reach 828.66 MPa.
+fn twins() -> List<Leaf> { [leaf(1400, 15.0, 120.0), leaf(1400, 15.0, 120.0)] }
+
+// The sheet for these two leaves, one on each side, or the refusal if they don't match.
+fn answer_for(asked: Car, stock: [Leaf]) -> Text {
+  (left, right) = ([Cut { leaf: 0, length: 1400 }], [Cut { leaf: 1, length: 1400 }])
+  if offer.approve(asked, stock, left, right) is some(pair) { return sheet(asked, stock, pair) }
+  refusal(asked, stock, :no_match(asked.ride(stock, left), asked.ride(stock, right)))
+}
+
+test "a figure that's close to its limit gets the decimals that show which side it's on" {
+  near_limit = answer_for(Car { ..sedan(), height: 70.0, stress_limit: 828.7 }, twins())
+  expect near_limit.contains("828.7  828.7  at most 828.7") and near_limit.count("828.7 MPa") == 2
+  expect answer_for(Car { ..sedan(), height: 74.62 }, twins()).contains("69.64  74.62 +/- 5")
+  expect answer_for(Car { ..sedan(), height: 64.6 }, twins()).contains("at 69.64 mm parked")
+}
