@@ -1,3 +1,4 @@
+import random
 import ./car { Cut }
 import ./fixtures { leaf, sedan, with_eyes }
 
@@ -89,4 +90,53 @@ test "a figure that's close to its limit gets the decimals that show which side 
   expect near_limit.contains("828.7  828.7  at most 828.7") and near_limit.count("828.7 MPa") == 2
   expect answer_for(Car { ..sedan(), height: 74.62 }, twins()).contains("69.64  74.62 +/- 5")
   expect answer_for(Car { ..sedan(), height: 64.6 }, twins()).contains("at 69.64 mm parked")
+}
+
+// The numbers that follow this label on its line, in billionths, so that they compare as a reader
+// would compare them.
+fn figures(text: Str, label: Str) -> List<Int> {
+  (_, some(rest)) = text.cut_text(label) else panic("the label is printed")
+  rest.cut('\n').0.words().filter_map(word => billionths(try word.to_float()))
+}
+
+fn billionths(number: F64) -> Int { (number * 1e9).round().to_int() else panic("it's a figure") }
+
+// The height parked, the height at full load and the bounce, for each side.
+fn printed_stances(answer: Str) -> List<List<Int>> {
+  if answer.starts_with("no safe") {
+    return [figures(answer, "one side at"), figures(answer, "the other at")]
+  }
+
+  rows = ["parked (mm)", "full load (mm)", "(Hz)"].map(label => figures(answer, label))
+  List.filled_by(2, side => rows.map(row => row[side]))
+}
+
+test "the printed figures meet the request just when the pair does" (seed: Int) {
+  var rng = random.new(seed)
+  for _ in 0..50 {
+    // The thinner leaf is about 5% softer in bounce, and its arch makes up for that when parked.
+    stock = [leaf(1400, 15.0, 120.0), leaf(1400, 14.5 + 0.05 * rng.float(), 125.0 + rng.float())]
+    thinner = sedan().ride(stock, [Cut { leaf: 1, length: 1400 }])
+    tolerance = (1.5 + 1.5 * rng.float()).round_to(2)
+    asked = Car {
+      ..sedan(),
+      height: (69.643 + tolerance - 0.2 + 0.3 * rng.float()).round_to(2),
+      tolerance,
+      stress_limit: (thinner.peak_stress() + 0.01 + rng.float()).round_to(2),
+    }
+
+    answer = answer_for(asked, stock)
+    [left, right] = printed_stances(answer) else panic("a pair has two sides")
+    gaps = [left[0], right[0]].map(height => height - billionths(asked.height))
+      + [left[0] - right[0], left[1] - right[1]]
+    looks_matched = gaps.all(gap => gap.abs() <= billionths(tolerance))
+      and 100 * max(left[2], right[2]) <= 105 * min(left[2], right[2])
+    expect looks_matched == answer.starts_with("A pair")
+
+    if looks_matched {
+      stresses =
+        figures(answer, "(MPa)") + figures(answer.cut_text("Right spring").1 else "", "whole")
+      expect stresses.max() == billionths(asked.stress_limit)
+    }
+  }
 }
