@@ -22,6 +22,7 @@
 - A lower leaf sticks out of the clamp by at least 50 mm at each end.
 - A lower leaf is left whole, or cut to a multiple of 5 mm.
 - The same list and options always give the same sheet.
+- A height, a bounce or a stress gets more decimals where rounding would carry it across its limit.
 - The sheet remarks on a bounce that's more than 15% from the wanted one, but the pair is still offered.
 - A leaf is 100 to 5000 mm long, 1 to 50 mm thick and 10 to 200 mm wide, and its arch is at most a quarter of its length. Anything else is refused as a mistake.
 - An unknown column is refused, and so are names that differ only in case. The list has to be UTF-8.

@@ -3,35 +3,49 @@ import unicode
 import ./car { Car, Ride, shackle_play }
 import ./leaves { Leaf }
 import ./offer { Offer, Spring }
+import ./score
 import ./search { NoPair }
 
 // A bounce that's further than this fraction from the wanted one gets a remark.
 const noticeable_bounce = 0.15
 
+// No figure gets more than this many decimals beyond its usual ones.
+const most_extra_places = 9
+
 pub fn sheet(car: Car, pile: [Leaf], pair: Offer) -> Text {
   loads = "{car.load.to_fixed(0)} kg parked and {car.full_load.to_fixed(0)} kg at full load"
+  places = Places(car, pair.left.ride, pair.right.ride)
   "A pair with a span of {car.span} mm, for an axle that carries {loads}.\n\n"
-    + summary(car, pair.left.ride, pair.right.ride)
+    + summary(car, pair.left.ride, pair.right.ride, places)
     + bounce_remark(car, pair.left.ride, pair.right.ride)
-    + "\nLeft spring, from the top down\n{cutting_list(pile, pair.left)}"
-    + "\nRight spring, from the top down\n{cutting_list(pile, pair.right)}"
+    + "\nLeft spring, from the top down\n{cutting_list(pile, pair.left, places)}"
+    + "\nRight spring, from the top down\n{cutting_list(pile, pair.right, places)}"
 }
 
-fn summary(car: Car, left: Ride, right: Ride) -> Text {
+fn summary(car: Car, left: Ride, right: Ride, places: Places) -> Text {
   rows: List<List<Text>> = [
     ["", "Left", "Right", "Wanted"],
     [
       "Height parked (mm)",
-      left.height.to_fixed(1),
-      right.height.to_fixed(1),
+      figure(left.height, places.height),
+      figure(right.height, places.height),
       "{car.height} +/- {car.tolerance}",
     ],
-    ["Height at full load (mm)", left.full_height.to_fixed(1), right.full_height.to_fixed(1)],
-    ["Bounce (Hz)", left.bounce.to_fixed(2), right.bounce.to_fixed(2), "near {car.bounce}"],
+    [
+      "Height at full load (mm)",
+      figure(left.full_height, places.height),
+      figure(right.full_height, places.height),
+    ],
+    [
+      "Bounce (Hz)",
+      figure(left.bounce, places.bounce),
+      figure(right.bounce, places.bounce),
+      "near {car.bounce}",
+    ],
     [
       "Peak stress (MPa)",
-      left.peak_stress().to_fixed(0),
-      right.peak_stress().to_fixed(0),
+      figure(left.peak_stress(), places.stress),
+      figure(right.peak_stress(), places.stress),
       "at most {car.stress_limit}",
     ],
   ]
@@ -45,7 +59,7 @@ fn bounce_remark(car: Car, left: Ride, right: Ride) -> Text {
   "\nThis pair rides noticeably {if ratio > 1.0 { "harder" } else { "softer" }} than you wanted.\n"
 }
 
-fn cutting_list(pile: [Leaf], spring: Spring) -> Text {
+fn cutting_list(pile: [Leaf], spring: Spring, places: Places) -> Text {
   var rows: List<List<Text>> = [
     ["Leaf", "Thickness", "Length", "Off each end", "Peak stress", "Tip parked", "Tip full"],
   ]
@@ -58,7 +72,7 @@ fn cutting_list(pile: [Leaf], spring: Spring) -> Text {
       "{leaf.thickness} mm",
       "{cut.length} mm",
       if waste == 0 { "whole" } else { "{F64(waste) / 2.0} mm" },
-      "{spring.ride.peak_stresses[i].to_fixed(0)} MPa",
+      "{figure(spring.ride.peak_stresses[i], places.stress)} MPa",
     ]
 
     if i > 0 {
@@ -85,9 +99,12 @@ pub fn refusal(car: Car, pile: [Leaf], reason: NoPair) -> Text {
     :too_weak(stress) =>
       "no pair was found that stays within {car.stress_limit} MPa up to full load.\n"
         + "The strongest reaches {stress.ceil()} MPa."
-    :no_match(left, right) =>
+    :no_match(left, right) => {
+      places = Places(car, left, right)
       "no safe, matched pair was found that stands at {car.height} +/- {car.tolerance} mm.\n"
-        + "The nearest safe pair has\n  one side at {stance(left)}\n  the other at {stance(right)}"
+        + "The nearest safe pair has\n"
+        + "  one side at {stance(left, places)}\n  the other at {stance(right, places)}"
+    }
   }
 }
 
@@ -100,7 +117,45 @@ pub fn no_span(pile: [Leaf]) -> Text {
   }
 }
 
-fn stance(ride: Ride) -> Text {
-  "{ride.height.to_fixed(1)} mm parked, {ride.full_height.to_fixed(1)} mm at full load "
-    + "and {ride.bounce.to_fixed(2)} Hz"
+fn stance(ride: Ride, places: Places) -> Text {
+  "{figure(ride.height, places.height)} mm parked, "
+    + "{figure(ride.full_height, places.height)} mm at full load "
+    + "and {figure(ride.bounce, places.bounce)} Hz"
 }
+
+// How many decimals each kind of figure is printed with.
+data Places { height: Int, bounce: Int, stress: Int }
+
+// The usual ones, or more where rounding would carry a figure of this safe pair across its limit.
+fn Places.new(car: Car, left: Ride, right: Ride) -> Places {
+  extra = fewest_places(more => {
+    miss = score.miss(car, rounded(left, 1 + more, 2 + more), rounded(right, 1 + more, 2 + more))
+
+    // A float is a hair off the decimal that it stands for.
+    (miss < 1e-11) == offer.is_matched(car, left, right)
+  })
+
+  peak = max(left.peak_stress(), right.peak_stress())
+  stress = fewest_places(places => peak.round_to(places) <= car.stress_limit)
+  Places { height: 1 + extra, bounce: 2 + extra, stress }
+}
+
+fn fewest_places(is_enough: fn(Int) -> Bool) -> Int {
+  for places in 0..most_extra_places {
+    if is_enough(places) { return places }
+  }
+
+  most_extra_places
+}
+
+fn rounded(ride: Ride, height_places: Int, bounce_places: Int) -> Ride {
+  Ride {
+    ..ride,
+    height: ride.height.round_to(height_places),
+    full_height: ride.full_height.round_to(height_places),
+    bounce: ride.bounce.round_to(bounce_places),
+  }
+}
+
+// Near a tie, `to_fixed` alone can round the other way from `round_to`, which chose the places.
+fn figure(amount: F64, places: Int) -> Text { amount.round_to(places).to_fixed(places) }

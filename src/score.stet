@@ -34,7 +34,7 @@ fn overstress(car: Car, ride: Ride) -> F64 {
 }
 
 // A percent of difference in bounce counts as a millimeter.
-fn miss(car: Car, left: Ride, right: Ride) -> F64 {
+pub fn miss(car: Car, left: Ride, right: Ride) -> F64 {
   lower_bounce = min(left.bounce, right.bounce)
   excess(left.height - car.height, car.tolerance)
     + excess(right.height - car.height, car.tolerance)
