@@ -81,6 +81,12 @@ test "refuses names that wouldn't tell two leaves apart" {
     == `2: name must be a name that no other leaf has, not ""`
 }
 
+test "refuses names that differ only in what can't be seen" {
+  lookalike = each("jeep 1\u{200e}", "\u{feff}jeep 1", "jeep\u{a0}1", "jeep  1")
+  expect problem_with("{header}jeep 1,900,6,90\n{lookalike},900,6,90").starts_with("3: name must")
+  expect problem_with("{header}\u{200b},900,6,90").starts_with("2: name must")
+}
+
 test "a decimal comma between commas isn't read as two sizes" {
   expect parse("{header}a,900,6,5,90", 50.0) fails BadList { line: 2, .. }
 }
