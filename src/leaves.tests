@@ -87,6 +87,30 @@ test "refuses names that differ only in what can't be seen" {
   expect problem_with("{header}\u{200b},900,6,90").starts_with("2: name must")
 }
 
+// What a reader sees of a name in a table.
+fn as_seen(name: Str) -> Text {
+  var seen = ""
+  for c in unicode.format_table([[name]], [:left]).chars {
+    if c.is_space() { seen.push(' ') } else if unicode.char_width(c) > 0 { seen.push_char(c) }
+  }
+
+  seen.words().list().join(" ")
+}
+
+test "the leaves of a list that's accepted can be told apart on the sheet" {
+  pieces =
+    " \t\n\u{1}\u{a0}\u{ad}\u{200b}\u{200e}\u{202e}\u{2028}\u{3000}\u{feff}\u{fffd}a".char_list()
+  names = pieces.flat_map(c => ["{c}", "a{c}", "{c}a", "a{c}a", "a {c}a"].map(name => copy name))
+  for one in names {
+    for other in names {
+      _ = parse("{header}\"{one}\",900,6,90\n\"{other}\",900,6,90", 50.0) catch _ { continue }
+      expect as_seen(one) != "" and as_seen(one) != as_seen(other)
+    }
+  }
+
+  expect problem_with("{header}año,900,6,90\nano,900,6,90\na no,900,6,90") == "accepted"
+}
+
 test "a decimal comma between commas isn't read as two sizes" {
   expect parse("{header}a,900,6,5,90", 50.0) fails BadList { line: 2, .. }
 }
