@@ -25,5 +25,5 @@
 - A height, a bounce or a stress gets more decimals where rounding would carry it across its limit.
 - The sheet remarks on a bounce that's more than 15% from the wanted one, but the pair is still offered.
 - A leaf is 100 to 5000 mm long, 1 to 50 mm thick and 10 to 200 mm wide, and its arch is at most a quarter of its length. Anything else is refused as a mistake.
-- An unknown column is refused, and so are names that differ only in case. The list has to be UTF-8.
+- An unknown column is refused, and so are names that differ only in case, in the width of their spaces, or in characters that the sheet can't show. The list has to be UTF-8.
 - Steel's modulus is 206 GPa.

@@ -45,11 +45,23 @@ fn read_rows(text: Str, usual_width: Width) -> List<Leaf> {
     // A spreadsheet saves an empty row as a line of separators.
     if reader.row.all(text_of_cell => text_of_cell.is_blank()) { continue }
     leaf = read_leaf(reader, usual_width)
-    if not names.add(unicode.name_key(leaf.name)) { fail bad_cell(reader, :name) }
+    if not names.add(name_key(leaf.name)) { fail bad_cell(reader, :name) }
     pile.push(leaf)
   }
 
   pile
+}
+
+// Two names with the same key could be taken for one leaf's. It leaves out case, the width of a
+// space, and whatever the sheet shows as nothing or as U+FFFD.
+fn name_key(name: Str) -> Text {
+  var visible = ""
+  for c in name.chars {
+    is_hidden = c.is_unsafe_to_print() or unicode.is_default_ignorable(c) or c == '\u{fffd}'
+    if not is_hidden { visible.push_char(c) }
+  }
+
+  unicode.name_key(unicode.words(visible).join(" "))
 }
 
 // An unknown column is refused, since a misspelled `width` would change every answer unnoticed.
@@ -68,7 +80,7 @@ fn check_header(names: [Text]) {
 
 fn read_leaf(row: csv.Reader, usual_width: Width) -> Leaf {
   name = cell(row, :name)
-  if name.is_empty() { fail bad_cell(row, :name) }
+  if name_key(name).is_empty() { fail bad_cell(row, :name) }
 
   whole_mm = cell(row, :length).to_int() else fail bad_cell(row, :length)
   length = Length.of(whole_mm) else fail bad_cell(row, :length)
