@@ -68,6 +68,19 @@ test "prints no sheet when there's no pair to offer" with scenarios {
   })
 }
 
+test "a refusal doesn't call for top leaves that the pile has" with scenarios {
+  header = "name,length,thickness,arch,eyes\n"
+  with_tool(() => {
+    far_apart = "{header}a,1400,15,120,yes\nb,1420,15,124,yes\n"
+    expect run_command("- {request} --span 1410", input: far_apart).exit_code == 0
+    expect run_command("- {request}", input: far_apart).stderr.contains("--span")
+
+    stubs = "{header}a,300,15,20,yes\nb,305,15,20,yes\n"
+    expect run_command("- {request} --clamp 300", input: stubs)
+      == stopped(1, "each side needs a top leaf that's longer than the 300 mm clamp")
+  })
+}
+
 test "refuses a list that can't be read" with scenarios {
   with_tool(() => {
     expect run_command("x {request}") == stopped(2, "\"x\": no such file or folder")
