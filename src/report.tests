@@ -140,3 +140,23 @@ test "the printed figures meet the request just when the pair does" (seed: Int) 
     }
   }
 }
+
+test "a refusal for want of main leaves is true of the pile" {
+  lengths = [300, 300 + each(0..=25)]
+  stock = lengths.map(length => with_eyes(leaf(length)))
+  expect (car.longest_span(stock) is none) == (lengths[1] - lengths[0] > 10)
+  if car.longest_span(stock) is none {
+    expect no_span(stock).contains("no two are within 10 mm of each other")
+  }
+
+  for span in 285..=340 {
+    for clamp_length in [100, span - 1] {
+      asked = Car { ..sedan(), span, clamp_length }
+      _ = search.best_pair(asked, stock, 0) catch reason {
+        said = refusal(asked, stock, reason)
+        expect said.contains("mm span") == lengths.any(length => (length - span).abs() > 10)
+        expect not said.contains("mm clamp") or lengths[0] <= clamp_length
+      }
+    }
+  }
+}
