@@ -63,7 +63,8 @@ test "prints no sheet when there's no pair to offer" with scenarios {
     )
       == stopped(
         1,
-        "each side needs a leaf with eyes, and no two are within 10 mm of the same length",
+        "each side needs a leaf with eyes, and no two are within 10 mm of each other.\n"
+          + "If two are within 10 mm of the car's span, give it by --span.",
       )
   })
 }

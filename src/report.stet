@@ -96,6 +96,8 @@ pub fn refusal(car: Car, pile: [Leaf], reason: NoPair) -> Text {
     :no_top_leaves if pile.any(leaf => leaf.has_eyes) =>
       "each side needs a leaf with eyes that's within {shackle_play} mm of the {car.span} mm span"
     :no_top_leaves => "each side needs a leaf that's at least as long as the {car.span} mm span"
+    :tops_within_clamp =>
+      "each side needs a top leaf that's longer than the {car.clamp_length} mm clamp"
     :too_weak(stress) =>
       "no pair was found that stays within {car.stress_limit} MPa up to full load.\n"
         + "The strongest reaches {stress.ceil()} MPa."
@@ -111,7 +113,8 @@ pub fn refusal(car: Car, pile: [Leaf], reason: NoPair) -> Text {
 // Why no span could be chosen, when none was given.
 pub fn no_span(pile: [Leaf]) -> Text {
   if pile.any(leaf => leaf.has_eyes) {
-    "each side needs a leaf with eyes, and no two are within {shackle_play} mm of the same length"
+    "each side needs a leaf with eyes, and no two are within {shackle_play} mm of each other.\n"
+      + "If two are within {shackle_play} mm of the car's span, give it by --span."
   } else {
     "a pair needs at least two leaves"
   }

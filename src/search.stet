@@ -20,7 +20,11 @@ const last_temperature = 0.02
 const cut_step = 5
 
 // Why there's no offer. The last two hold the nearest that the search came.
-pub type NoPair = no_top_leaves | too_weak(least_stress: F64) | no_match(left: Ride, right: Ride)
+pub type NoPair =
+  | no_top_leaves
+  | tops_within_clamp
+  | too_weak(least_stress: F64)
+  | no_match(left: Ride, right: Ride)
 
 // Each run tries `steps` changes. The seeds are fixed, so a question always gets the same answer.
 pub fn best_pair(car: Car, pile: [Leaf], steps: Size) -> Offer {
@@ -34,8 +38,10 @@ pub fn best_pair(car: Car, pile: [Leaf], steps: Size) -> Offer {
       and not offer.is_matched(car, left, right)
   }
 
-  tops = top_cuts(pile, car.span).filter(top => offer.can_stack(car, pile, [top]))
-  if tops.size < 2 { fail NoPair.no_top_leaves }
+  spanning = top_cuts(pile, car.span)
+  if spanning.size < 2 { fail NoPair.no_top_leaves }
+  tops = spanning.filter(top => offer.can_stack(car, pile, [top]))
+  if tops.size < 2 { fail NoPair.tops_within_clamp }
 
   found = parallel.filled_by(runs, run => {
     var rng = random.new(run), choices = copy tops
