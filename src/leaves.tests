@@ -36,6 +36,11 @@ test "refuses a header with a missing or misspelled column" {
     == `1: the column "widht" isn't one of name, length, thickness, arch, width, eyes, note`
 }
 
+test "a mistake in the header is reported at the header's own line" {
+  columns = each("name,length,arch", "name,length,thickness,arch,widht")
+  expect problem_with("\n\n{columns}\n").starts_with("3: ")
+}
+
 test "refuses a length that isn't in whole millimeters" {
   length = each("", "58", "99", "5001", "1.400", "1400mm", "-900")
   expect problem_with("{header}a,{length},6,0")
