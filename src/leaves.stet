@@ -38,7 +38,7 @@ pub fn parse(text: Str, usual_width: Width) -> List<Leaf> {
 fn read_rows(text: Str, usual_width: Width) -> List<Leaf> {
   var reader = csv.named_reader(text, csv.guess_separator(text))
   reader.rename_columns(name => name.trim().lower_ascii())
-  check_header(reader.names)
+  check_header(reader.names, reader.line)
 
   var pile = List<Leaf>(), names = Set<Text>()
   while reader.next() {
@@ -65,16 +65,16 @@ fn name_key(name: Str) -> Text {
 }
 
 // An unknown column is refused, since a misspelled `width` would change every answer unnoticed.
-fn check_header(names: [Text]) {
+fn check_header(names: [Text], line: Int) {
   for column in Column.all {
     if column.is_required and not names.any(name => name == column.name) {
-      fail BadList { line: 1, problem: "the header has no \"{column.name}\" column" }
+      fail BadList { line, problem: "the header has no \"{column.name}\" column" }
     }
   }
 
   if names.first_where(name => Column.from_name(name) is none) is some(unknown) {
     known = Column.all.map(column => column.name).join(", ")
-    fail BadList { line: 1, problem: "the column \"{unknown}\" isn't one of {known}" }
+    fail BadList { line, problem: "the column \"{unknown}\" isn't one of {known}" }
   }
 }
 
