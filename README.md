@@ -78,9 +78,10 @@ All of this is about [the model](#the-model), and not about a real spring.
 
 - A leaf's peak stress is at least its stress at each of those three loads, or else isn't a number, which the check refuses. The claims work that stress out apart from the solver, at the clamp's edge and at the next leaf's tip, from the leaf's measurements, the axle load and the contact forces. They take those forces from the solver.
 - The model never gives a contact a pulling force.
+- Each run of the search comes to an end, and so does the solver that it calls.
 - A sheet is only made for a pair that keeps the rules above, for the leaves that were read and the car that the options describe. Once the options are accepted, nothing but that sheet goes to standard output, so a refusal prints nothing there.
 
-The proofs are about runs that end. They don't rule out a crash, or a run that never ends.
+The proofs don't rule out a crash, and don't say how long a run takes.
 
 **Only tested.**
 

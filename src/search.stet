@@ -74,6 +74,8 @@ fn Pair.rank(self) -> (F64, F64, F64) { @score.rank() }
 
 // Returns the best pair that one run passes through.
 fn Search.anneal(self, steps: Size, taste: F64, edit rng: Rng) -> Pair {
+  claim terminates  // So does the solver, which it calls.
+
   var pair = @scored([@spring([@tops[0]]), @spring([@tops[1]])])
   var best = pair
 

@@ -85,7 +85,12 @@ pub fn Stack.clamped(strips: [Strip]) -> Stack {
   }
 
   stack.couple_from(strips.size - 1)
-  while stack.first_pressing() is some(layer) { stack.close_gap(layer) }
+  while stack.first_pressing() is some(layer) {
+    decreases stack.open_gaps()
+
+    stack.close_gap(layer)
+  }
+
   stack.record_stresses()
   stack
 }
@@ -99,6 +104,8 @@ pub fn Stack.load_to(edit self, load: F64) {
   claim @peaks_are_up_to_date() and covers_all(@peak_stresses, old @peak_stresses)
 
   while @next_touch() is some(touch) and touch.load < load {
+    decreases @open_gaps()
+
     @load = touch.load
     @record_stresses()
     @close_gap(touch.layer)
@@ -184,6 +191,8 @@ fn Stack.record_stresses(edit self) {
 
 // The highest tip that's pressing on the leaf above, but isn't yet counted as touching it.
 fn Stack.first_pressing(self) -> Int? {
+  claim if result is some(layer) { @is_open(layer) }
+
   for i, force in @contact_forces() {
     if force > 0.0 and not @layers[i + 1].is_touching { return i + 1 }
   }
@@ -193,6 +202,8 @@ fn Stack.first_pressing(self) -> Int? {
 
 // Load doesn't cross a gap, so only the highest gap can close next.
 fn Stack.next_touch(self) -> Touch? {
+  claim if result is some(touch) { @is_open(touch.layer) }
+
   layer = 1 + try @layers[1..].find_where(lower => not lower.is_touching)
 
   // Work up from that tip, whose force is still zero as it touches, to the load on top.
@@ -202,6 +213,8 @@ fn Stack.next_touch(self) -> Touch? {
 }
 
 fn Stack.close_gap(edit self, layer: Int) {
+  claim if (old self).is_open(layer) { @open_gaps() < (old self).open_gaps() }
+
   @layers[layer].is_touching = true
   @couple_from(layer - 1)
 }
@@ -209,6 +222,8 @@ fn Stack.close_gap(edit self, layer: Int) {
 // Works out how each leaf responds, from this one up to the top. A leaf sees all those below it as
 // one spring under the next tip.
 fn Stack.couple_from(edit self, lowest: Int) {
+  claim @touches() == (old self).touches()
+
   for i in reverse 0..=lowest {
     strip = @layers[i].strip
     var lift = 0.0, give = strip.flex(strip.reach)
@@ -243,3 +258,11 @@ spec fn covers_all(peaks: [F64], stresses: [F64]) -> Bool {
 pub spec fn Stack.strips(self) -> [Strip] { @layers.map(layer => layer.strip) }
 
 pub spec fn Stack.peaks_are_up_to_date(self) -> Bool { covers_all(@peak_stresses, @stresses()) }
+
+spec fn Stack.touches(self) -> [Bool] { @layers.map(layer => layer.is_touching) }
+
+spec fn Stack.is_open(self, layer: Int) -> Bool {
+  0 <= layer < @layers.size and not @touches()[layer]
+}
+
+spec fn Stack.open_gaps(self) -> Int { @touches().count(is_touching => not is_touching) }
