@@ -1,3 +1,5 @@
+import random
+
 const header = "name,length,thickness,arch\n"
 
 fn problem_with(text: Str) -> Text {
@@ -124,4 +126,29 @@ test "a damaged list is read or refused, and never crashes" (position: u8, new_b
   var bytes = copy "name,length,thickness,arch,width,eyes\n\"a\",900,6.5,90,45,yes\n".bytes
   bytes[Int(position) % bytes.size] = new_byte
   _ = problem_with(bytes.utf8_lossy())
+}
+
+// The claims know a leaf by its place in the pile, so they can't see a row that's read twice.
+test "each row is read as one leaf, with its own sizes" (seed: Int) {
+  var rng = random.new(seed)
+  pile = List.filled_by(rng.below(40), i => {
+    length = 100 + rng.below(4901)
+    Leaf {
+      name: "leaf {i}",
+      length,
+      thickness: 1.0 + 49.0 * rng.float(),
+      width: 10.0 + 190.0 * rng.float(),
+      arch: F64(length) * (rng.float() - 0.5) / 2.0,
+      has_eyes: rng.below(2) == 0,
+    }
+  })
+
+  var text = "name,length,thickness,width,arch,eyes\n"
+  for leaf in pile {
+    eyes = if leaf.has_eyes { "yes" } else { "no" }
+    text.add("{leaf.name},{leaf.length},{leaf.thickness},{leaf.width},{leaf.arch},{eyes}\n")
+  }
+
+  expect parse(text, 50.0) == pile
+  expect parse(text.replace(",", ";").replace(".", ","), 50.0) == pile
 }

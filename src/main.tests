@@ -47,6 +47,15 @@ test "each option reaches the model" with scenarios {
   })
 }
 
+test "with no --span, the longest two leaves set it wherever they're listed" with scenarios {
+  var listing = "name,length,thickness,arch\n"
+  for i in 0..30 { listing.add("short {i},{600 + i},7,30\n") }
+  listing.add("a,1400,15,120\nb,1425,15,125\n")
+  with_tool(() => {
+    expect run_command("- {request}", input: listing).stdout.contains("a span of 1400 mm")
+  })
+}
+
 test "prints no sheet when there's no pair to offer" with scenarios {
   with_tool(() => {
     expect run_command("pile.csv {request} --full-load 1100") == stopped(
