@@ -4,8 +4,9 @@
 - **What is "height"?** Taken as the loaded spring's arch: from the line between the top leaf's ends down to its middle. That sets the ride height when the spring hangs under the axle, as on most old sedans. With the spring over the axle, the stack's thickness adds to it.
 - **What is "full load"?** The spec has one axle load. That's taken as the parked car's, and the full load is an option, half as much again unless given.
 - **What is the stress limit?** An option, 900 MPa unless given. Nobody has measured the club's steel, and rust pits and fatigue aren't modeled.
-- **Should the stress limit allow for leaves that meet short of their tips?** Taken as no, since the spec's model has contact at the tips only. Rule 5 holds in that model, and a real spring can pass the limit. No margin is added, so the member has to leave one.
-- **How long is the top leaf?** The spec doesn't say, but it has to reach the car's hangers, so the span is an option.
+- **Should the stress limit allow for leaves that meet short of their tips?** Taken as no, since the spec's model has contact at the tips only. Rule 5 holds in that model, and a real spring can pass the limit. No margin is added, so the member has to leave one, and the sheet has no warning. The alternatives are a margin, a warning on the sheet, or a last check with contact all along the leaves.
+- **Should the stress inside the clamp count?** Taken as no: the clamp is rigid. But tightening it bends leaves of different curves to one shape, which can put some 500 MPa in one of them.
+- **How long is the top leaf?** The spec doesn't say, but it has to reach the car's hangers, so the span is an option. Without it, only the leaves' own lengths are tried, and not one that lies between two leaves with eyes.
 - **Is an offer that misses the height of any use?** Taken as no. The nearest safe pair's heights are reported, but not its cuts.
 
 ## Rules that must always hold

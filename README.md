@@ -40,7 +40,7 @@ List them in a CSV file like [examples/pile.csv](examples/pile.csv), in millimet
 | `arch` | Lay a straightedge across the loose leaf's ends, and measure down to its middle. It's negative if the leaf is bent backward. |
 | `width` | Optional. It's 50 unless you give it here or by `--width`. List only leaves that fit your clamp. |
 | `eyes` | Optional. `yes` marks a main leaf, which only goes on top and is never cut. Measure it between the eyes' centers. If no leaf has eyes, the top leaves are cut to the span, and the ends are up to you. |
-| `note` | Optional, and ignored. |
+| `note` | Optional, and ignored. Don't type `"` for "ditto": in a CSV file, all the lines up to the next `"` become part of that note. |
 
 ## Describing the car
 
@@ -52,15 +52,15 @@ List them in a CSV file like [examples/pile.csv](examples/pile.csv), in millimet
 
 A pair is offered only if both sides are within `--tolerance` (5 mm) of the height, within that of each other both parked and full, and within 5% of each other's bounce. Among those, the search favors a bounce near `--bounce` (1.4 Hz), low stress and few leaves.
 
-If it finds no pair, it says how near it came and exits with 1. The search can miss a pair that only just fits, so try `--effort 200` before you give up. Bad input exits with 2, and lost output with 3.
+If it finds no pair, it says how near it came and exits with 1. The search can miss a pair that only just fits, so try `--effort 200` before you give up. It can also miss one among hundreds of unsuitable leaves, so leave those off the list. Bad input exits with 2, lost output with 3, and a closed pipe with 141.
 
 ## The model
 
-Each leaf is a slender steel beam of even thickness, rigid inside the clamp, which presses on the leaf above only at its tip. The model leaves out friction, the shackle's angle, the bolt hole, bumps, braking and fatigue, and it hasn't been compared with a real spring. So cut a little long, and try the spring on the car.
+Each leaf is a slender steel beam of even thickness, rigid inside the clamp, which presses on the leaf above only at its tip. Its slope is taken to be small, which understates the curve of a deeply arched leaf: by about 4 mm of arch, for 185 mm in 1470. The model leaves out the stress inside the clamp, friction, the shackle's angle, the bolt hole, bumps, braking and fatigue, and it hasn't been compared with a real spring. So cut a little long, and try the spring on the car.
 
 **The stress limit holds in this model only.** Real leaves can also meet short of their tips, which can stress them more than the sheet says, and beyond the limit. The search prefers stacks where they wouldn't meet, but nothing refuses one where they would, and no bound on the extra stress is known. So leave a margin in `--stress-limit`.
 
-In one trial of 394 offered springs, a model with contact all along the leaves put four of them 3% to 12% above their sheets, and two of those over the limit. Another pile could do worse. One of the four reaches 700 MPa in this model, and 776 MPa with twelve contacts along each leaf. test/audit.py has its leaves.
+In one trial of 394 offered springs, a model with contact all along the leaves put four of them 3% to 12% above their sheets, and two of those over the limit. One of the four reaches 700 MPa in this model, and 776 MPa with twelve contacts along each leaf. In a second trial, it put 12 of 382 over the 900 MPa limit, the worst at 1052 MPa where its sheet says 894, which is 18% more. Another pile could do worse. test/audit.py has both springs' leaves.
 
 ## What's proved and what's tested
 
@@ -68,7 +68,7 @@ All of this is about [the model](#the-model), and not about a real spring.
 
 **Checked on every run.** The search isn't proved, but its answer goes through a final check. It's proved that a pair passes that check if it keeps these rules, and only then:
 
-- No leaf is used twice, on one side or across both, and none is made longer.
+- No leaf is used twice, on one side or across both, and none is made longer. That each row of the list is read as just one leaf, with a name of its own, is only tested.
 - Each leaf is shorter than the one above it. A side has at most `--max-leaves`. The top leaf is longer than the clamp, and each lower leaf sticks out of it by at least 50 mm at each end.
 - A leaf with eyes only goes on top, and is never cut. If the pile has any, both top leaves have eyes and are within 10 mm of the span. Otherwise they're exactly the span.
 - Its figures are the model's for exactly those cuts. In them, both sides are within the tolerance of the height, and within it of each other, parked and full. Each side's bounce is within 5% of the other's.
@@ -77,7 +77,7 @@ All of this is about [the model](#the-model), and not about a real spring.
 **Proved.**
 
 - A leaf's peak stress is at least its stress at each of those three loads, or else isn't a number, which the check refuses. The claims work that stress out apart from the solver, at the clamp's edge and at the next leaf's tip, from the leaf's measurements, the axle load and the contact forces. They take those forces from the solver.
-- The model never gives a contact a pulling force.
+- The model never gives a contact a pulling force. It counts a pull as zero, so this doesn't show that the forces are right.
 - Each run of the search comes to an end, and so does the solver that it calls.
 - A sheet is only made for a pair that keeps the rules above, for the leaves that were read and the car that the options describe. Once the options are accepted, nothing but that sheet goes to standard output, so a refusal prints nothing there.
 
@@ -87,6 +87,6 @@ The proofs don't rule out a crash, and don't say how long a run takes.
 
 - That the model's contact forces, heights and bounce are right, and that a leaf is stressed most at one of those two places. They're compared with hand calculations, and with the beam equation on generated stacks of up to 30 leaves.
 - That the peak stress covers the loads in between those three, and isn't overstated.
-- That the search finds a pair when there is one. It's tried on piles with a pair planted in them, and against every possible pair of a small pile.
+- That the search finds a pair when there is one. It's tried on piles with a pair planted in them, and against every possible pair of a small pile. So is the stress that a refusal gives for the strongest pair, which on a larger pile can be a few percent above the least.
 - That a lower leaf is whole or cut to a multiple of 5 mm, the choice of a span when you give none, and that the same question gets the same sheet.
 - Reading the list and the options, and the words and numbers on the sheet. test/audit.py works the built program's sheets out again with a separate solver, on piles of up to 20,000 leaves.

@@ -233,7 +233,7 @@ tops, helpers = [Leaf(SPAN, 12, 170)] * 2, [Leaf(1000, 16, 10, 60)] * 2
 for cuts in audit(named(tops + helpers), Car(height=125, load=300, effort=1)):
     assert bend(cuts, 100, 300).forces == [0] and bend(cuts, 100, 975).forces[0] > 0
 
-# README.md's example of an offered spring whose stress is higher if the leaves can touch anywhere.
+# README.md's examples of offered springs whose stress is higher if the leaves can touch anywhere.
 bowed = [
     (Leaf(1397, 6.1, 203, 45), 1355),
     (Leaf(1202, 10.1, 149, 50), 1202),
@@ -242,3 +242,12 @@ bowed = [
     (Leaf(515, 10.3, 20, 45), 260),
 ]
 assert [round(max(bend(bowed, 80, 1041, points).stresses)) for points in (1, 12)] == [700, 776]
+
+over_the_limit = [
+    (Leaf(1487, 7.1, 196), 1400),
+    (Leaf(1498, 7.8, 245), 1295),
+    (Leaf(1050, 9.0, 105, 45), 1050),
+    (Leaf(607, 7.6, 17, 55), 570),
+    (Leaf(433, 10.5, 15, 45), 205),
+]
+assert [round(max(bend(over_the_limit, 100, 1135.5, points).stresses)) for points in (1, 12)] == [894, 1052]
