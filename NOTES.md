@@ -1,13 +1,7 @@
 # Notes
 
 ## Open questions about the spec
-- **What is "height"?** Taken as the loaded spring's arch: from the line between the top leaf's ends down to its middle. That sets the ride height when the spring hangs under the axle, as on most old sedans. With the spring over the axle, the stack's thickness adds to it.
-- **What is "full load"?** The spec has one axle load. That's taken as the parked car's, and the full load is an option, half as much again unless given.
-- **What is the stress limit?** An option, 900 MPa unless given. Nobody has measured the club's steel, and rust pits and fatigue aren't modeled.
 - **Should the stress limit allow for leaves that meet short of their tips?** Taken as no, since the spec's model has contact at the tips only. Rule 5 holds in that model, and a real spring can pass the limit. No margin is added, so the member has to leave one, and the sheet has no warning. The alternatives are a margin, a warning on the sheet, or a last check with contact all along the leaves.
-- **Should the stress inside the clamp count?** Taken as no: the clamp is rigid. But tightening it bends leaves of different curves to one shape, which can put some 500 MPa in one of them.
-- **How long is the top leaf?** The spec doesn't say, but it has to reach the car's hangers, so the span is an option. Without it, only the leaves' own lengths are tried, and not one that lies between two leaves with eyes.
-- **Is an offer that misses the height of any use?** Taken as no. The nearest safe pair's heights are reported, but not its cuts.
 
 ## Rules that must always hold
 1. No leaf is used twice, on one side or across both.
@@ -18,6 +12,11 @@
 6. The pair that I'm offered stands at the height I asked for, and its two sides match.
 
 ## Other rules
+- Height is the loaded spring's arch: from the line between the top leaf's ends down to its middle. With the spring over the axle, the stack's thickness adds to the ride height.
+- Full load is 1.5 times the parked load, and the stress limit is 900 MPa, unless they're given.
+- Stress inside the clamp doesn't count.
+- Without `--span`, only the leaves' own lengths are tried, and not one that lies between two leaves with eyes.
+- A pair that misses the height isn't offered. The nearest safe pair's heights are reported, but not its cuts.
 - The stress limit also applies to the clamped spring with no load, since a leaf that yields on the bench loses the curve that was measured.
 - A leaf with eyes fits if it's within 10 mm of the span. If the pile has any, both top leaves must have eyes.
 - A lower leaf sticks out of the clamp by at least 50 mm at each end.
