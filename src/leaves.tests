@@ -152,3 +152,10 @@ test "each row is read as one leaf, with its own sizes" (seed: Int) {
   expect parse(text, 50.0) == pile
   expect parse(text.replace(",", ";").replace(".", ","), 50.0) == pile
 }
+
+const noted_header = "name,length,thickness,arch,note\n"
+
+test "ditto marks don't swallow the leaves between them" {
+  text = "{noted_header}a,900,6,90,Volga\nb,900,6,90,\"\nc,900,6,90,\nd,900,6,90,\"\ne,900,6,90,\n"
+  expect problem_with(text).starts_with("3: ") and problem_with(text).contains(`A " `)
+}

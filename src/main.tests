@@ -104,6 +104,25 @@ test "refuses a list that can't be read" with scenarios {
   })
 }
 
+test "refuses a list whose ditto marks would hide a leaf" with scenarios {
+  listing = """
+    name,length,thickness,arch,eyes,note
+    main-a,1200,9.5,170,yes,from the Volga
+    main-b,1200,10.4,158,yes,"
+    spare-c,360,8,3,no,"
+    spare-d,200,9.5,6,no,from a truck
+
+    """
+  options = "--load 300 --height 116 --tolerance 0.5 --stress-limit 1000 --effort 1"
+  with_tool(() => {
+    expect run_command("- {options}", input: listing) == stopped(
+      2,
+      "line 3: a quote isn't closed on this line, and a cell can't run over more than one. "
+        + `A " typed for "ditto" may be the cause`,
+    )
+  })
+}
+
 test "refuses options that can't be right" with scenarios {
   (options, message) = each(
     ("--height 70", "--load"),
