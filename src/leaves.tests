@@ -159,3 +159,48 @@ test "ditto marks don't swallow the leaves between them" {
   text = "{noted_header}a,900,6,90,Volga\nb,900,6,90,\"\nc,900,6,90,\nd,900,6,90,\"\ne,900,6,90,\n"
   expect problem_with(text).starts_with("3: ") and problem_with(text).contains(`A " `)
 }
+
+// Notes that a member might type, with each one's separator written as a comma.
+const closed_notes = ["", "rusty", `"rusty, but sound"`, `"was 2"" longer"`, `""`, `""""`]
+const open_notes = [`"`, `"rusty`, `"was 2"" longer`, `"""`, `"a, b`]
+
+// Lists a leaf for each note, with the note in the first or the last column.
+fn noted_list(notes: [Str], is_note_first: Bool, separator: Str, line_end: Str) -> Text {
+  thickness = if separator == ";" { "6,5" } else { "6.5" }
+  var rows: List<List<Text>> = [["name", "length", "thickness", "arch", "note"]]
+  for i, note in notes {
+    rows.push(["leaf {i}", "900", thickness, "90", note.replace(",", separator)])
+  }
+
+  if is_note_first {
+    for edit row in rows { row.reverse() }
+  }
+
+  rows.map(row => row.join(separator) + line_end).join("")
+}
+
+test "each line is read as one leaf, or the first that runs on is named" (seed: Int) {
+  var rng = random.new(seed)
+  all_notes = closed_notes[..] + open_notes
+  for (separator, line_end) in [(",", "\n"), (";", "\r\n"), ("\t", "\n")] {
+    notes = List.filled_by(2 + rng.below(5), _ => all_notes[rng.below(all_notes.size)])
+    text = noted_list(notes, rng.below(2) == 0, separator, line_end)
+    if notes.find_where(note => open_notes.has(note)) is some(row) {
+      expect problem_with(text).starts_with("{row + 2}: ") and problem_with(text).contains(`A " `)
+    } else {
+      expect parse(text, 50.0).map(leaf => leaf.name) == List.filled_by(notes.size, i => "leaf {i}")
+    }
+  }
+}
+
+test "no cell runs over a line's end, wherever it is" {
+  cell = "\"{each("\n", "\r\n", "\r")}\""
+  (text, line) = each(
+    ("name,length,thickness,arch,{cell}\na,900,6,90,", 1),
+    ("\u{feff}\n\n{noted_header}\na,900,6,90,{cell}", 5),
+    ("{noted_header}a,900,6,90,\n,,,,{cell}\n", 3),
+    ("{noted_header}{cell},900,6,90,\n", 2),
+    ("{noted_header}a,{cell},6,90,\n", 2),
+  )
+  expect problem_with(text).starts_with("{line}: ") and problem_with(text).contains(`A " `)
+}
