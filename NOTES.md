@@ -10,6 +10,7 @@
 4. Leaves only push on each other. A tip that would have to pull lifts off.
 5. I'm never offered a stack that passes the stress limit under full load, or on the way there.
 6. The pair that I'm offered stands at the height I asked for, and its two sides match.
+7. Each leaf's line in my list is read as one leaf, or else the list is refused.
 
 ## Other rules
 - Height is the loaded spring's arch: from the line between the top leaf's ends down to its middle. With the spring over the axle, the stack's thickness adds to the ride height.

@@ -40,7 +40,7 @@ List them in a CSV file like [examples/pile.csv](examples/pile.csv), in millimet
 | `arch` | Lay a straightedge across the loose leaf's ends, and measure down to its middle. It's negative if the leaf is bent backward. |
 | `width` | Optional. It's 50 unless you give it here or by `--width`. List only leaves that fit your clamp. |
 | `eyes` | Optional. `yes` marks a main leaf, which only goes on top and is never cut. Measure it between the eyes' centers. If no leaf has eyes, the top leaves are cut to the span, and the ends are up to you. |
-| `note` | Optional, and ignored. Don't type `"` for "ditto": in a CSV file, all the lines up to the next `"` become part of that note. |
+| `note` | Optional, and ignored. Don't type `"` for "ditto". It opens a quoted cell, and a list is refused if any cell runs over more than one line. |
 
 ## Describing the car
 
@@ -68,7 +68,7 @@ All of this is about [the model](#the-model), and not about a real spring.
 
 **Checked on every run.** The search isn't proved, but its answer goes through a final check. It's proved that a pair passes that check if it keeps these rules, and only then:
 
-- No leaf is used twice, on one side or across both, and none is made longer. That each row of the list is read as just one leaf, with a name of its own, is only tested.
+- No leaf is used twice, on one side or across both, and none is made longer. That each line of the list is read as just one leaf, with a name of its own, is only tested.
 - Each leaf is shorter than the one above it. A side has at most `--max-leaves`. The top leaf is longer than the clamp, and each lower leaf sticks out of it by at least 50 mm at each end.
 - A leaf with eyes only goes on top, and is never cut. If the pile has any, both top leaves have eyes and are within 10 mm of the span. Otherwise they're exactly the span.
 - Its figures are the model's for exactly those cuts. In them, both sides are within the tolerance of the height, and within it of each other, parked and full. Each side's bounce is within 5% of the other's.

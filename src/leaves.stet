@@ -36,7 +36,12 @@ pub fn parse(text: Str, usual_width: Width) -> List<Leaf> {
 }
 
 fn read_rows(text: Str, usual_width: Width) -> List<Leaf> {
-  var reader = csv.named_reader(text, csv.guess_separator(text))
+  // Only the header's line is asked, since a stray quote further down could mislead the guess.
+  lines = text.trim_prefix("\u{feff}").lines()
+  separator = csv.guess_separator(lines.first_where(line => not line.is_empty()) else "")
+  check_quotes(lines, separator)
+
+  var reader = csv.named_reader(text, separator)
   reader.rename_columns(name => name.trim().lower_ascii())
   check_header(reader.names, reader.line)
 
@@ -50,6 +55,19 @@ fn read_rows(text: Str, usual_width: Width) -> List<Leaf> {
   }
 
   pile
+}
+
+// CSV lets a quoted cell run over many lines, which would swallow the leaves on them.
+fn check_quotes(lines: [Str], separator: csv.Separator) {
+  for index, line in lines {
+    // An editor may show a lone CR as a line's end too.
+    _ = csv.rows(line.cut('\r').0, separator) catch e {
+      if e.kind is not :unclosed_quote { continue }  // The reader reports it.
+      problem = "a quote isn't closed on this line, and a cell can't run over more than one. "
+        + `A " typed for "ditto" may be the cause`
+      fail BadList { line: index + 1, problem }
+    }
+  }
 }
 
 // Two names with the same key could be taken for one leaf's. It leaves out case, the width of a
