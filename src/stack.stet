@@ -34,11 +34,11 @@ pub fn Strip.new(leaf: Leaf, length: Int, clamp_length: Int) -> Strip {
 }
 
 // How far the unloaded strip curves up at this distance from the clamp.
-fn Strip.rise(self, distance: F64) -> F64 { @curvature * distance * distance / 2.0 }
+pub fn Strip.rise(self, distance: F64) -> F64 { @curvature * distance * distance / 2.0 }
 
 // How far a newton at one distance from the clamp moves the strip at another. It's the same either
 // way round.
-fn Strip.flex_between(self, one: F64, other: F64) -> F64 {
+pub fn Strip.flex_between(self, one: F64, other: F64) -> F64 {
   near = min(one, other)
   near * near * (3.0 * max(one, other) - near) / (6.0 * @stiffness)
 }
