@@ -78,6 +78,31 @@ test "prints no sheet when there's no pair to offer" with scenarios {
   })
 }
 
+// Asks for a pair from two main leaves and two spares, each given as "length,thickness,arch".
+fn ask(options: Str, sizes: [Str; 4]) -> CommandResult {
+  listing = "name,length,thickness,arch,eyes\nmain-a,{sizes[0]},yes\nmain-b,{sizes[1]},yes\n"
+    + "spare-c,{sizes[2]},no\nspare-d,{sizes[3]},no\n"
+  run_command("- {options} --effort 1", input: listing)
+}
+
+test "a spring that's overstressed where its leaves would meet isn't offered" with scenarios {
+  // Both spares under main-a reach 899 MPa with contact at the tips, but would really reach 1169.
+  with_tool(() => {
+    refused = ask("--load 420 --height 71", ["1100,11,105", "1100,11.7,102", "400,7,3", "210,9,7"])
+    expect refused.exit_code == 1 and refused.stdout == "" and refused.stderr.contains("matched")
+  })
+}
+
+test "the strongest pair is judged by where its leaves would meet, too" with scenarios {
+  sizes = ["1000,8,165", "1000,9.7,141", "490,8,10", "270,8.5,12"]
+  with_tool(() => {
+    expect ask("--load 380 --height 105", sizes) == stopped(
+      1,
+      "no pair was found that stays within 900 MPa up to full load.\nThe strongest reaches 953 MPa.",
+    )
+  })
+}
+
 test "a refusal doesn't call for top leaves that the pile has" with scenarios {
   header = "name,length,thickness,arch,eyes\n"
   with_tool(() => {
