@@ -3,6 +3,7 @@ import math { tau }
 import ./leaves { Leaf, Length }
 import ./stack { Stack, Strip }
 import ./statics { Loading }
+import ./touching
 
 const gravity = 9.80665
 
@@ -82,7 +83,18 @@ pub fn Car.clamped(self, pile: [Leaf], cuts: [Cut]) -> Stack {
   claim @is_built_from(result, pile, cuts) and identical(result.load, 0.0)
   claim result.peaks_are_up_to_date()
 
-  Stack.clamped(cuts.map(cut => Strip(pile[cut.leaf], cut.length, @clamp_length)))
+  Stack.clamped(@strips(pile, cuts))
+}
+
+// The greatest stress in any leaf if the leaves can touch anywhere, at full load, parked or with no
+// load. It takes far longer to work out than a ride does.
+pub fn Car.touching_stress(self, pile: [Leaf], cuts: [Cut]) -> F64 {
+  loads = [@full_load, @load, 0.0].map(axle_load => force_on_each_end(axle_load))
+  touching.greatest_stress(@strips(pile, cuts), loads)
+}
+
+fn Car.strips(self, pile: [Leaf], cuts: [Cut]) -> List<Strip> {
+  cuts.map(cut => Strip(pile[cut.leaf], cut.length, @clamp_length))
 }
 
 // An axle has two springs, and each spring has two ends.

@@ -113,6 +113,7 @@ spec fn is_sound_spring(car: Car, pile: [Leaf], spring: Spring) -> Bool {
     and identical(spring.ride, car.ride(pile, spring.cuts))
     and only_pushes(spring.ride)
     and is_within_limit(car, spring)
+    and car.touching_stress(pile, spring.cuts) <= car.stress_limit
     and bears(car, pile, spring.cuts, statics.unloaded(car, pile, spring.cuts))
     and bears(car, pile, spring.cuts, statics.parked(car, spring.ride))
     and bears(car, pile, spring.cuts, statics.fully_loaded(car, spring.ride))

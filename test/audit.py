@@ -1,7 +1,7 @@
 #!/usr/bin/env python3
 """Runs the built program, $PROGRAM, on made-up piles, and audits each sheet that it prints.
 
-The figures are worked out again from the printed cuts, by a solver that shares no code or method
+The figures are worked out again from the printed cuts, by a solver that shares no code
 with the program's: once with contact at the tips, and once with contact all along the leaves.
 """
 import math
@@ -36,7 +36,7 @@ def contact_forces(matrix, free_gaps):
     forces = {}
     while True:
         gaps = [gap + sum(row[k] * f for k, f in forces.items()) for gap, row in zip(free_gaps, matrix)]
-        if min(gaps, default=0) > -1e-6:
+        if min(gaps, default=0) > -1e-9:
             return forces
         forces[gaps.index(min(gaps))] = 0
         while True:
@@ -95,6 +95,10 @@ def peak_stresses(cuts, car):
     return [max(of_leaf) for of_leaf in zip(*(state.stresses for state in states(0, car.full_load)))]
 
 
+def touching_stress(cuts, car):
+    return max(max(bend(cuts, car.clamp, load, 12).stresses) for load in (0, car.load, car.full_load))
+
+
 def make_pile(seed, count):
     rng = random.Random(seed)
     pile = {}
@@ -116,6 +120,18 @@ def make_mixed_pile(seed):
     return named(leaves)
 
 
+def make_bowing_request(seed):
+    """The makings of two springs with short, flat helpers, and a car that only just suits them at the tips."""
+    rng = random.Random(seed)
+    leaves = [Leaf(SPAN, rng.randrange(100, 130) / 10, rng.randrange(130, 200), eyes=True)]
+    for length in (rng.randrange(350, 700), rng.randrange(200, 300)):
+        leaves.append(Leaf(length, rng.randrange(60, 111) / 10, round(rng.uniform(100, 1400) * length**2 / 8e6)))
+
+    cuts = [(leaf, leaf.length) for leaf in leaves]
+    car = Car(height=round(bend(cuts, 100, 400).height), load=400, full_load=600, tolerance=1, effort=1)
+    return named(leaves * 2), car._replace(stress_limit=math.ceil(max(peak_stresses(cuts, car))))
+
+
 def named(leaves):
     return {f"leaf-{i}": leaf for i, leaf in enumerate(leaves)}
 
@@ -129,7 +145,7 @@ def run_program(pile, car):
     for option, value in car._asdict().items():
         if value != DEFAULTS.get(option):
             command += ["--" + option.replace("_", "-"), str(value)]
-    return subprocess.run(command, input=listing, stdout=subprocess.PIPE, text=True, check=True).stdout
+    return subprocess.run(command, input=listing, capture_output=True, text=True)
 
 
 def audit_cuts(pile, car, rows):
@@ -163,7 +179,9 @@ ROW = re.compile(
 
 def audit(pile, car):
     """Checks the sheet against every rule, and returns each side's cuts."""
-    sheet = run_program(pile, car)
+    answer = run_program(pile, car)
+    assert answer.returncode == 0, answer.stderr
+    sheet = answer.stdout
     print(sheet)
 
     used = re.findall(r"^leaf-\d+", sheet, re.M)
@@ -189,6 +207,9 @@ def audit(pile, car):
         for peak, row in zip(peak_stresses(cuts, car), rows):
             assert abs(peak - int(row["peak"])) <= 0.51 and max(peak, int(row["peak"])) <= car.stress_limit
         assert printed("Peak stress (MPa)") == max(int(row["peak"]) for row in rows)
+
+        touching = touching_stress(cuts, car)
+        assert touching <= car.stress_limit, f"{touching:.0f} MPa where the leaves meet, over {car.stress_limit}"
 
         for column, state in [("parked", parked), ("full", full)]:
             for force, row in zip(state.forces, rows[1:]):
@@ -232,6 +253,13 @@ for seed in range(8):
 tops, helpers = [Leaf(SPAN, 12, 170)] * 2, [Leaf(1000, 16, 10, 60)] * 2
 for cuts in audit(named(tops + helpers), Car(height=125, load=300, effort=1)):
     assert bend(cuts, 100, 300).forces == [0] and bend(cuts, 100, 975).forces[0] > 0
+
+# Some of these have a pair that's safe wherever its leaves touch, and some have none.
+bowing_requests = [make_bowing_request(seed) for seed in range(40)]
+offered = [request for request in bowing_requests if run_program(*request).returncode != 1]
+for request in offered:
+    audit(*request)
+assert 0 < len(offered) < len(bowing_requests)
 
 # README.md's examples of offered springs whose stress is higher if the leaves can touch anywhere.
 bowed = [
