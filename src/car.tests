@@ -22,8 +22,7 @@ test "a helper leaf that only touches at full load leaves the bounce alone" {
   expect helped.bounce == alone.bounce and helped.full_height > alone.full_height
 }
 
-test "the stress is that of contact at the tips, even where the leaves would meet short of them" {
-  // This is README.md's example. test/audit.py finds 776 MPa with contact all along the leaves.
+test "a ride is that of contact at the tips, even where the leaves would meet short of them" {
   sizes = [
     (1397, 6.1, 203.0, 45.0),
     (1202, 10.1, 149.0, 50.0),
@@ -35,8 +34,23 @@ test "the stress is that of contact at the tips, even where the leaves would mee
     sizes.map(((length, thickness, arch, width)) => Leaf { ..leaf(length, thickness, arch), width })
   lengths = [1355, 1202, 775, 390, 260]
   cuts = List.filled_by(5, i => Cut { leaf: i, length: lengths[i] })
-  ride = Car { ..sedan(), full_load: 1041.0, clamp_length: 80 }.ride(pile, cuts)
+  asked = Car { ..sedan(), full_load: 1041.0, clamp_length: 80 }
+  ride = asked.ride(pile, cuts)
   expect ride.peak_stress().to_fixed(1) == "699.6" and ride.bowing > 0.0
+
+  // test/audit.py finds the same with its own solver.
+  expect asked.touching_stress(pile, cuts).to_fixed(0) == "776"
+}
+
+test "the touching stress can be greatest with no load, or parked" {
+  // With no load, parked and full, test/audit.py's solver gives the first of these 1396.5, 1266.2
+  // and 1286.6 MPa, and the second 901.9, 936.8 and 915.4.
+  (pile, load, stress) = each(
+    ([leaf(1400, 11.0, 10.0), leaf(1200, 14.0, 227.0), leaf(400, 9.0, 5.0)], 300.0, "1396.5"),
+    ([leaf(1400, 11.0, 220.0), leaf(1200, 8.0, 28.0), leaf(300, 17.0, 14.0)], 400.0, "936.8"),
+  )
+  cuts = List.filled_by(3, i => Cut { leaf: i, length: pile[i].length })
+  expect Car { ..sedan(), load, full_load: 600.0 }.touching_stress(pile, cuts).to_fixed(1) == stress
 }
 
 test "with no eyes in the pile, any long enough leaf is cut to the span" {

@@ -11,8 +11,19 @@ pub const bounce_mismatch = 0.05
 // slender beam, and the model would have it carry tons.
 const least_reach = 50
 
-pub data Spring { cuts: List<Cut>, ride: Ride }
+pub data Spring { cuts: List<Cut>, ride: Ride, touching_stress: F64 }
 pub type Offer { pub readonly left: Spring, pub readonly right: Spring }
+
+pub fn Spring.new(car: Car, pile: [Leaf], cuts: [Cut]) -> Spring {
+  Spring {
+    cuts: copy cuts,
+    ride: car.ride(pile, cuts),
+    touching_stress: car.touching_stress(pile, cuts),
+  }
+}
+
+// Either figure can be the greater.
+pub fn Spring.worst_stress(self) -> F64 { max(@ride.peak_stress(), @touching_stress) }
 
 // Returns the pair with its figures, or none if it breaks a rule.
 pub fn approve(car: Car, pile: [Leaf], left: [Cut], right: [Cut]) -> Offer? {
@@ -38,8 +49,8 @@ fn safe_spring(car: Car, pile: [Leaf], cuts: [Cut]) -> Spring? {
   }
 
   if not (can_stack(car, pile, cuts) and has_top(car, pile, cuts)) { return none }
-  ride = car.ride(pile, cuts)
-  if is_safe(car, ride) { Spring { cuts: copy cuts, ride } } else { none }
+  spring = Spring(car, pile, cuts)
+  if is_safe(car, spring) { spring } else { none }
 }
 
 // Whether these cuts can be made, and clamped in this order.
@@ -76,10 +87,13 @@ fn has_top(car: Car, pile: [Leaf], cuts: [Cut]) -> Bool {
   top.length == car.span and not pile.any(other => other.has_eyes)
 }
 
-pub fn is_safe(car: Car, ride: Ride) -> Bool {
-  claim result == every stress in ride.peak_stresses { stress <= car.stress_limit }
+pub fn is_safe(car: Car, spring: Spring) -> Bool {
+  claim result
+    == (spring.touching_stress <= car.stress_limit
+      and every stress in spring.ride.peak_stresses { stress <= car.stress_limit })
 
-  ride.peak_stresses.all(stress => stress <= car.stress_limit)
+  spring.touching_stress <= car.stress_limit
+    and spring.ride.peak_stresses.all(stress => stress <= car.stress_limit)
 }
 
 pub fn is_matched(car: Car, left: Ride, right: Ride) -> Bool {
@@ -110,13 +124,18 @@ spec fn is_sound_spring(car: Car, pile: [Leaf], spring: Spring) -> Bool {
     and reaches_hangers(car, pile, spring.cuts)
     and keeps_eyes(pile, spring.cuts)
     and clears_clamp(car, spring.cuts)
-    and identical(spring.ride, car.ride(pile, spring.cuts))
+    and has_own_figures(car, pile, spring)
     and only_pushes(spring.ride)
     and is_within_limit(car, spring)
     and car.touching_stress(pile, spring.cuts) <= car.stress_limit
     and bears(car, pile, spring.cuts, statics.unloaded(car, pile, spring.cuts))
     and bears(car, pile, spring.cuts, statics.parked(car, spring.ride))
     and bears(car, pile, spring.cuts, statics.fully_loaded(car, spring.ride))
+}
+
+pub spec fn has_own_figures(car: Car, pile: [Leaf], spring: Spring) -> Bool {
+  identical(spring.ride, car.ride(pile, spring.cuts))
+    and identical(spring.touching_stress, car.touching_stress(pile, spring.cuts))
 }
 
 spec fn is_never_longer(pile: [Leaf], cuts: [Cut]) -> Bool {

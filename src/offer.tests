@@ -23,8 +23,17 @@ fn is_approved(asked: Car, stock: [Leaf] = pile(), left: [Cut] = good_left()) ->
 test "a good pair is offered with its own figures" {
   left = cuts([(0, 1400), (1, 995), (2, 550)])
   offer = approve(lenient(), pile(), left, good_right()) else panic("it's a good pair")
-  expect offer.left == Spring { cuts: left, ride: sedan().ride(pile(), left) }
-  expect offer.right == Spring { cuts: good_right(), ride: good_ride() }
+  expect offer.left == Spring {
+    cuts: left,
+    ride: sedan().ride(pile(), left),
+    touching_stress: sedan().touching_stress(pile(), left),
+  }
+
+  expect offer.right == Spring {
+    cuts: good_right(),
+    ride: good_ride(),
+    touching_stress: sedan().touching_stress(pile(), good_left()),
+  }
 }
 
 test "a leaf isn't used twice" {
@@ -64,7 +73,7 @@ test "the top leaf reaches the hangers, and keeps its eyes" {
 }
 
 test "the stress limit is exact, and is judged at full load" {
-  at_limit = Car { ..lenient(), stress_limit: good_ride().peak_stress() }
+  at_limit = Car { ..lenient(), stress_limit: Spring(sedan(), pile(), good_left()).worst_stress() }
   expect is_approved(at_limit)
   expect not is_approved(Car { ..at_limit, full_load: at_limit.full_load + 0.01 })
 }
@@ -90,6 +99,22 @@ test "a stack that's only overstressed on the way to the load is refused" {
   asked = Car { ..lenient(), load: 163.0, full_load: 163.0, span: 1200, clamp_length: 0 }
   expect twins_pass(top, lower, asked, 660.0)
   expect not twins_pass(top, lower, asked, 659.0)
+}
+
+test "a stack is held to the greater of its two stresses" {
+  // test/audit.py's solver gives the first of these 898.6 MPa at the tips and 1168.5 anywhere, and
+  // the second 1030.5 and 975.7.
+  bowed = [leaf(1100, 11.0, 105.0), leaf(400, 7.0, 3.0), leaf(210, 9.0, 7.0)]
+  eased = [leaf(1100, 10.0, 95.0), leaf(240, 7.5, 9.0), leaf(380, 5.5, 5.0)]
+  (side, second_length, load, limit) =
+    each((bowed, 315, 420.0, 1169.0), (eased, 240, 320.0, 1031.0))
+
+  stock = side[..] + side
+  left = cuts([(0, 1100), (1, second_length), (2, 200)])
+  right = cuts([(3, 1100), (4, second_length), (5, 200)])
+  asked = Car { ..lenient(), span: 1100, load, full_load: 1.5 * load, stress_limit: limit }
+  expect approve(asked, stock, left, right) is not none
+  expect approve(Car { ..asked, stress_limit: limit - 1.0 }, stock, left, right) is none
 }
 
 test "both sides stand at the height, and ride alike" {

@@ -14,7 +14,7 @@ const most_extra_places = 9
 
 pub fn sheet(car: Car, pile: [Leaf], pair: Offer) -> Text {
   loads = "{car.load.to_fixed(0)} kg parked and {car.full_load.to_fixed(0)} kg at full load"
-  places = Places(car, pair.left.ride, pair.right.ride)
+  places = Places(car, pair.left, pair.right)
   "A pair with a span of {car.span} mm, for an axle that carries {loads}.\n\n"
     + summary(car, pair.left.ride, pair.right.ride, places)
     + bounce_remark(car, pair.left.ride, pair.right.ride)
@@ -105,7 +105,8 @@ pub fn refusal(car: Car, pile: [Leaf], reason: NoPair) -> Text {
       places = Places(car, left, right)
       "no safe, matched pair was found that stands at {car.height} +/- {car.tolerance} mm.\n"
         + "The nearest safe pair has\n"
-        + "  one side at {stance(left, places)}\n  the other at {stance(right, places)}"
+        + "  one side at {stance(left.ride, places)}\n"
+        + "  the other at {stance(right.ride, places)}"
     }
   }
 }
@@ -130,15 +131,19 @@ fn stance(ride: Ride, places: Places) -> Text {
 data Places { height: Int, bounce: Int, stress: Int }
 
 // The usual ones, or more where rounding would carry a figure of this safe pair across its limit.
-fn Places.new(car: Car, left: Ride, right: Ride) -> Places {
+fn Places.new(car: Car, left: Spring, right: Spring) -> Places {
   extra = fewest_places(more => {
-    miss = score.miss(car, rounded(left, 1 + more, 2 + more), rounded(right, 1 + more, 2 + more))
+    miss = score.miss(
+      car,
+      rounded(left.ride, 1 + more, 2 + more),
+      rounded(right.ride, 1 + more, 2 + more),
+    )
 
     // A float is a hair off the decimal that it stands for.
-    (miss < 1e-11) == offer.is_matched(car, left, right)
+    (miss < 1e-11) == offer.is_matched(car, left.ride, right.ride)
   })
 
-  peak = max(left.peak_stress(), right.peak_stress())
+  peak = max(left.ride.peak_stress(), right.ride.peak_stress())
   stress = fewest_places(places => peak.round_to(places) <= car.stress_limit)
   Places { height: 1 + extra, bounce: 2 + extra, stress }
 }

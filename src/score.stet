@@ -12,8 +12,8 @@ pub data Score {
 
 pub fn Score.new(car: Car, pile: [Leaf], left: Spring, right: Spring) -> Score {
   Score {
-    overstress: max(overstress(car, left.ride), overstress(car, right.ride)),
-    total_overstress: overstress(car, left.ride) + overstress(car, right.ride),
+    overstress: max(overstress(car, left), overstress(car, right)),
+    total_overstress: overstress(car, left) + overstress(car, right),
     miss: miss(car, left.ride, right.ride),
     drawback: drawback(car, pile, left)
       + drawback(car, pile, right)
@@ -24,13 +24,15 @@ pub fn Score.new(car: Car, pile: [Leaf], left: Spring, right: Spring) -> Score {
 // Safety comes first, then meeting the request, and only then taste.
 pub fn Score.rank(self) -> (F64, F64, F64) { (@overstress, @miss, @drawback) }
 
+pub fn Score.has_no_fault(self) -> Bool { @overstress == 0.0 and @miss == 0.0 }
+
 // One number that trades the three off, so that a search can cross bad pairs to reach good ones.
 pub fn Score.blend(self, taste: F64) -> F64 {
   12.0 * @total_overstress + 0.05 * @miss + taste * @drawback
 }
 
-fn overstress(car: Car, ride: Ride) -> F64 {
-  excess(ride.peak_stress(), car.stress_limit) / car.stress_limit
+fn overstress(car: Car, spring: Spring) -> F64 {
+  excess(spring.worst_stress(), car.stress_limit) / car.stress_limit
 }
 
 // A percent of difference in bounce counts as a millimeter.

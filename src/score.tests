@@ -4,10 +4,17 @@ import ./offer
 
 fn pile() -> List<Leaf> { [leaf(1400, 15.0, 110.0)] }
 
-fn spring(height: F64, full_height: F64, bounce: F64, stress: F64 = 800.0) -> Spring {
+fn spring(
+  height: F64,
+  full_height: F64,
+  bounce: F64,
+  stress: F64 = 800.0,
+  touching_stress: F64 = 100.0,
+) -> Spring {
   cuts: List<Cut> = [Cut { leaf: 0, length: 1400 }]
   plain = sedan().ride(pile(), cuts)
-  Spring { cuts, ride: Ride { ..plain, height, full_height, bounce, peak_stresses: [stress] } }
+  ride = Ride { ..plain, height, full_height, bounce, peak_stresses: [stress] }
+  Spring { cuts, ride, touching_stress }
 }
 
 // If the two disagreed, the search could pass over a good pair for one that's then refused.
@@ -17,13 +24,16 @@ test "a pair scores no fault just when the final check would find none" {
   full_height = each(24.9, 25.0, 35.0, 35.1)
   bounce = each(1.333, 1.334, 1.469, 1.471)
   stress = each(900.0, 900.1)
+  touching_stress = each(900.0, 900.1)
 
   for one in heights.map(height => spring(height, 30.0, 1.4)) {
-    for other in heights.map(height => spring(height, full_height, bounce, stress)) {
+    for other in heights.map(
+      height => spring(height, full_height, bounce, stress, touching_stress)
+    ) {
       for (left, right) in [(one, other), (other, one)] {
         score = Score(sedan(), pile(), left, right)
         expect (score.miss == 0.0) == offer.is_matched(sedan(), left.ride, right.ride)
-        expect (score.overstress == 0.0) == offer.is_safe(sedan(), other.ride)
+        expect (score.overstress == 0.0) == offer.is_safe(sedan(), other)
       }
     }
   }

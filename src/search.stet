@@ -2,7 +2,7 @@
 // at first often keeps a change for the worse, so as not to settle on the first fair answer.
 import parallel
 import random { Rng }
-import ./car { Car, Cut, Ride, top_cuts }
+import ./car { Car, Cut, top_cuts }
 import ./leaves { Leaf }
 import ./offer { Offer, Spring }
 import ./score { Score }
@@ -12,19 +12,28 @@ const runs = 16
 // When few pairs meet the request, taste leads away from them, so some runs give it little say.
 const tastes = [1.0, 0.3, 0.1, 0.02]
 
-// These were tuned, along with Score.blend, on requests that a pile can only just meet.
+// These were tuned, along with Score.blend, on requests that a pile can only just meet. A careful
+// run starts cooler, so as to keep most of the pair that it goes on from.
 const first_temperature = 0.5
+const first_careful_temperature = 0.1
 const last_temperature = 0.02
 
 // Cuts are marked to this many millimeters, unless a leaf is left whole.
 const cut_step = 5
+
+// The search's springs have this as their touching stress until it's worked out, which is slow.
+// No spring has less, so checking a pair can only make its score worse.
+const unchecked = 0.0
+
+// A step that works it out takes about as long as this many that don't.
+const careful_step_cost = 8
 
 // Why there's no offer. The last two hold the nearest that the search came.
 pub type NoPair =
   | no_top_leaves
   | tops_within_clamp
   | too_weak(least_stress: F64)
-  | no_match(left: Ride, right: Ride)
+  | no_match(left: Spring, right: Spring)
 
 // Each run tries `steps` changes. The seeds are fixed, so a question always gets the same answer.
 pub fn best_pair(car: Car, pile: [Leaf], steps: Size) -> Offer {
@@ -35,7 +44,9 @@ pub fn best_pair(car: Car, pile: [Leaf], steps: Size) -> Offer {
   claim if fails NoPair.no_match(left, right) {
     offer.is_safe(car, left)
       and offer.is_safe(car, right)
-      and not offer.is_matched(car, left, right)
+      and not offer.is_matched(car, left.ride, right.ride)
+      and offer.has_own_figures(car, pile, left)
+      and offer.has_own_figures(car, pile, right)
   }
 
   spanning = top_cuts(pile, car.span)
@@ -43,57 +54,96 @@ pub fn best_pair(car: Car, pile: [Leaf], steps: Size) -> Offer {
   tops = spanning.filter(top => offer.can_stack(car, pile, [top]))
   if tops.size < 2 { fail NoPair.tops_within_clamp }
 
-  found = parallel.filled_by(runs, run => {
-    var rng = random.new(run), choices = copy tops
+  best = Search { car, pile, tops }.best(steps)
+  left = Spring(car, pile, best.springs[0].cuts)
+  right = Spring(car, pile, best.springs[1].cuts)
+
+  if not (offer.is_safe(car, left) and offer.is_safe(car, right)) {
+    fail NoPair.too_weak(max(left.worst_stress(), right.worst_stress()))
+  }
+
+  if not offer.is_matched(car, left.ride, right.ride) { fail NoPair.no_match(left, right) }
+
+  offer.approve(car, pile, left.cuts, right.cuts) else panic("the search broke a rule of cutting")
+}
+
+// A careful search steers by the touching stress too.
+type Search { car: Car, pile: [Leaf], tops: List<Cut>, is_careful: Bool = false }
+type Pair { springs: [Spring; 2], score: Score }
+
+fn Pair.rank(self) -> (F64, F64, F64) { @score.rank() }
+
+// Most often, the best pair by contact at the tips is no worse for being checked. If it is worse,
+// each run goes on carefully from its own best.
+fn Search.best(self, steps: Size) -> Pair {
+  found = @run_all([], steps)
+  hoped_for = best_of(found)
+  if @checked(hoped_for).rank() == hoped_for.rank() { return hoped_for }
+
+  careful = Search { ..self, is_careful: true }
+  mended = careful.run_all(found.map(pair => @checked(pair)), steps / careful_step_cost)
+  best = best_of(mended)
+
+  // Many more steps are only worth the wait if the check is all that stands in the way of an offer.
+  if best.score.has_no_fault() or not hoped_for.score.has_no_fault() { return best }
+  best_of(careful.run_all(mended, steps))
+}
+
+fn best_of(pairs: [Pair]) -> Pair {
+  pairs.min_by(pair => pair.rank()) else panic("there's at least one run")
+}
+
+// Returns each run's best pair. A run that has no start begins with two bare top leaves.
+fn Search.run_all(self, starts: [Pair], steps: Size) -> List<Pair> {
+  parallel.filled_by(runs, run => {
+    var rng = random.new(run), choices = copy @tops
     rng.shuffle(edit choices)
 
     // Half the runs keep the top leaves that they start with. Left free, they'd all drift to those
     // that are easiest to build on, which may not be the ones that can meet the request.
     if run >= runs / 2 { choices.truncate(2) }
-    Search { car, pile, tops: choices }.anneal(steps, tastes[run % tastes.size], edit rng)
+    start = starts.get(run) else @scored([@spring([choices[0]]), @spring([choices[1]])])
+    Search { ..self, tops: choices }.anneal(start, steps, tastes[run % tastes.size], edit rng)
   })
-
-  best = found.min_by(pair => pair.rank()) else panic("there's at least one run")
-  [left, right] = best.springs
-
-  if not (offer.is_safe(car, left.ride) and offer.is_safe(car, right.ride)) {
-    fail NoPair.too_weak(max(left.ride.peak_stress(), right.ride.peak_stress()))
-  }
-
-  if not offer.is_matched(car, left.ride, right.ride) {
-    fail NoPair.no_match(left.ride, right.ride)
-  }
-
-  offer.approve(car, pile, left.cuts, right.cuts) else panic("the search broke a rule of cutting")
 }
 
-type Search { car: Car, pile: [Leaf], tops: List<Cut> }
-type Pair { springs: [Spring; 2], score: Score }
-
-fn Pair.rank(self) -> (F64, F64, F64) { @score.rank() }
-
 // Returns the best pair that one run passes through.
-fn Search.anneal(self, steps: Size, taste: F64, edit rng: Rng) -> Pair {
+fn Search.anneal(self, start: Pair, steps: Size, taste: F64, edit rng: Rng) -> Pair {
   claim terminates  // So does the solver, which it calls.
 
-  var pair = @scored([@spring([@tops[0]]), @spring([@tops[1]])])
-  var best = pair
+  hottest = if @is_careful { first_careful_temperature } else { first_temperature }
+  var pair = start, best = start
 
   for step in 0..steps {
-    next = @neighbor(pair, edit rng) else continue
-    if next.rank() < best.rank() { best = next }
-
+    var next = @neighbor(pair, edit rng) else continue
     progress = F64(step) / F64(steps)
-    temperature = first_temperature * (last_temperature / first_temperature).pow(progress)
-    gain = pair.score.blend(taste) - next.score.blend(taste)
-    if rng.float() < (gain / temperature).exp() { pair = next }
+    temperature = hottest * (last_temperature / hottest).pow(progress)
+    worst_kept = pair.score.blend(taste) - temperature * rng.float().ln()
+
+    // A pair that would be passed over anyway needn't be checked.
+    if @is_careful and (next.rank() < best.rank() or next.score.blend(taste) < worst_kept) {
+      next = @checked(next)
+    }
+
+    if next.rank() < best.rank() { best = next }
+    if next.score.blend(taste) < worst_kept { pair = next }
   }
 
   best
 }
 
 fn Search.spring(self, take cuts: List<Cut>) -> Spring {
-  Spring { ride: @car.ride(@pile, cuts), cuts }
+  Spring { ride: @car.ride(@pile, cuts), cuts, touching_stress: unchecked }
+}
+
+fn Search.checked(self, take pair: Pair) -> Pair {
+  for edit spring in pair.springs {
+    if spring.touching_stress == unchecked {
+      spring.touching_stress = @car.touching_stress(@pile, spring.cuts)
+    }
+  }
+
+  @scored(pair.springs)
 }
 
 fn Search.scored(self, take springs: [Spring; 2]) -> Pair {

@@ -59,7 +59,7 @@ test "on a small pile, finds the best of every possible pair" {
 }
 
 fn stacks_of(pile: [Leaf], top: Size, lower: Size) -> List<List<Cut>> {
-  top_cut = Cut { leaf: top, length: 1400 }
+  top_cut = Cut { leaf: top, length: pile[top].length }
   var stacks: List<List<Cut>> = [[top_cut]]
   for length in 105..=pile[lower].length by 5 {
     stacks.push([top_cut, Cut { leaf: lower, length }])
@@ -126,7 +126,66 @@ test "on a small pile, a refusal gives the least stress of every possible pair" 
 
 fn least_stress(asked: Car, pile: [Leaf], top: Size, lower: Size) -> F64 {
   stacks = stacks_of(pile, top, lower).filter(cuts => offer.can_stack(asked, pile, cuts))
-  stacks.map(cuts => asked.ride(pile, cuts).peak_stress()).min() else panic("a top leaf is a stack")
+  stacks.map(cuts => Spring(asked, pile, cuts).worst_stress()).min()
+    else panic("a top leaf is a stack")
+}
+
+// Each way to cut and share out the two spares, under the two top leaves.
+fn every_pair(asked: Car, pile: [Leaf]) -> List<(Spring, Spring)> {
+  var pairs = List<(Spring, Spring)>()
+  for (top, other_top) in [(0, 1), (1, 0)] {
+    for (spare, other_spare) in [(2, 3), (3, 2)] {
+      for one in stacks_of(pile, top, spare).filter(cuts => offer.can_stack(asked, pile, cuts)) {
+        for other in stacks_of(pile, other_top, other_spare) {
+          for (left, right) in [(one, other), (one + other[1..], copy other[..1])] {
+            if offer.can_stack(asked, pile, left) and offer.can_stack(asked, pile, right) {
+              pairs.push((Spring(asked, pile, left), Spring(asked, pile, right)))
+            }
+          }
+        }
+      }
+    }
+  }
+
+  pairs
+}
+
+test "where leaves meet short of their tips, the answer is still the best of every pair" {
+  // Each has requests that get another answer if only the tips can touch.
+  (pile, load, height) = each(
+    (
+      [leaf(1100, 11.0, 105.0), leaf(1100, 11.7, 102.0), leaf(400, 7.0, 3.0), leaf(210, 9.0, 7.0)],
+      420.0,
+      71.0,
+    ),
+    (
+      [leaf(1100, 10.0, 95.0), leaf(1100, 10.5, 96.0), leaf(380, 5.5, 5.0), leaf(240, 7.5, 9.0)],
+      320.0,
+      63.0,
+    ),
+    (
+      [leaf(1000, 8.0, 165.0), leaf(1000, 9.7, 141.0), leaf(490, 8.0, 10.0), leaf(270, 8.5, 12.0)],
+      380.0,
+      105.0,
+    ),
+  )
+  stress_limit = each(600.0, 900.0, 1032.0)
+  asked = Car { ..sedan(), load, full_load: 1.5 * load, height, stress_limit, span: pile[0].length }
+  ranks = every_pair(asked, pile).map(((left, right)) => Score(asked, pile, left, right).rank())
+  (overstress, miss, drawback) = ranks.min() else panic("two top leaves are a pair")
+
+  found = best_pair(asked, pile, 10_000) catch reason {
+    match reason {
+      :too_weak(stress) => expect (stress / asked.stress_limit - 1.0 - overstress).abs() < 1e-9
+      :no_match(left, right) =>
+        expect overstress == 0.0 and (score.miss(asked, left.ride, right.ride) - miss).abs() < 1e-9
+      else => panic("there are two top leaves")
+    }
+
+    return
+  }
+
+  expect (Score(asked, pile, found.left, found.right).drawback - drawback).abs() < 1e-9
 }
 
 fn stress_of_refusal(asked: Car, pile: [Leaf]) -> F64 {

@@ -31,6 +31,9 @@ if taskset -c 0 true 2> /dev/null; then
   cmp out on_every_core
 fi
 
+# The best pair by its tips is overstressed where its leaves meet, so the search has to go on.
+expect_exit 0 "$PROGRAM" "$pile" --load 650 --height 60 --stress-limit 750
+
 # A spring can sag past flat, so a height can be negative.
 expect_exit 1 "$PROGRAM" "$pile" --load 650 --height -20 --effort 2
 expect_text err 'no safe, matched pair was found that stands at -20 +/- 5 mm'
