@@ -16,13 +16,14 @@ pub fn sheet(car: Car, pile: [Leaf], pair: Offer) -> Text {
   loads = "{car.load.to_fixed(0)} kg parked and {car.full_load.to_fixed(0)} kg at full load"
   places = Places(car, pair.left, pair.right)
   "A pair with a span of {car.span} mm, for an axle that carries {loads}.\n\n"
-    + summary(car, pair.left.ride, pair.right.ride, places)
+    + summary(car, pair, places)
     + bounce_remark(car, pair.left.ride, pair.right.ride)
     + "\nLeft spring, from the top down\n{cutting_list(pile, pair.left, places)}"
     + "\nRight spring, from the top down\n{cutting_list(pile, pair.right, places)}"
 }
 
-fn summary(car: Car, left: Ride, right: Ride, places: Places) -> Text {
+fn summary(car: Car, pair: Offer, places: Places) -> Text {
+  (left, right) = (pair.left.ride, pair.right.ride)
   rows: List<List<Text>> = [
     ["", "Left", "Right", "Wanted"],
     [
@@ -46,6 +47,12 @@ fn summary(car: Car, left: Ride, right: Ride, places: Places) -> Text {
       "Peak stress (MPa)",
       figure(left.peak_stress(), places.stress),
       figure(right.peak_stress(), places.stress),
+      "at most {car.stress_limit}",
+    ],
+    [
+      "Touching anywhere (MPa)",
+      figure(pair.left.touching_stress, places.stress),
+      figure(pair.right.touching_stress, places.stress),
       "at most {car.stress_limit}",
     ],
   ]
@@ -143,7 +150,7 @@ fn Places.new(car: Car, left: Spring, right: Spring) -> Places {
     (miss < 1e-11) == offer.is_matched(car, left.ride, right.ride)
   })
 
-  peak = max(left.ride.peak_stress(), right.ride.peak_stress())
+  peak = max(left.worst_stress(), right.worst_stress())
   stress = fewest_places(places => peak.round_to(places) <= car.stress_limit)
   Places { height: 1 + extra, bounce: 2 + extra, stress }
 }

@@ -25,6 +25,7 @@ test "the sheet gives each side's own figures and cuts" {
     Height at full load (mm)  46.2   45.1
     Bounce (Hz)               2.22   2.22  near 1.4
     Peak stress (MPa)          795    829  at most 900
+    Touching anywhere (MPa)    760    829  at most 900
 
     This pair rides noticeably harder than you wanted.
 
@@ -92,6 +93,41 @@ test "a figure that's close to its limit gets the decimals that show which side 
   expect answer_for(Car { ..sedan(), height: 64.6 }, twins()).contains("at 69.64 mm parked")
 }
 
+test "the touching stress alone can call for more decimals" {
+  // test/audit.py's solver gives this spring 898.62 MPa at the tips and 1168.51 anywhere.
+  stock = [
+    leaf(1100, 11.0, 105.0),
+    leaf(400, 7.0, 3.0),
+    leaf(210, 9.0, 7.0),
+    leaf(1100, 11.7, 102.0),
+  ]
+  bowed = [
+    Cut { leaf: 0, length: 1100 },
+    Cut { leaf: 1, length: 315 },
+    Cut { leaf: 2, length: 200 },
+  ]
+  plain = [Cut { leaf: 3, length: 1100 }]
+  asked = Car {
+    ..sedan(),
+    load: 420.0,
+    full_load: 630.0,
+    height: 71.0,
+    stress_limit: 1168.6,
+    span: 1100,
+  }
+
+  side = each(0, 1)
+  pair = if side == 0 {
+    offer.approve(asked, stock, bowed, plain)
+  } else {
+    offer.approve(asked, stock, plain, bowed)
+  }
+
+  text = sheet(asked, stock, pair else panic("it's sound"))
+  expect figures(text, "Peak stress (MPa)")[side] == billionths(898.6)
+  expect figures(text, "Touching anywhere (MPa)")[side] == billionths(1168.5)
+}
+
 // The numbers that follow this label on its line, in billionths, so that they compare as a reader
 // would compare them.
 fn figures(text: Str, label: Str) -> List<Int> {
@@ -134,8 +170,9 @@ test "the printed figures meet the request just when the pair does" (seed: Int) 
     expect looks_matched == answer.starts_with("A pair")
 
     if looks_matched {
-      stresses =
-        figures(answer, "(MPa)") + figures(answer.cut_text("Right spring").1 else "", "whole")
+      stresses = figures(answer, "stress (MPa)")
+        + figures(answer, "anywhere (MPa)")
+        + figures(answer.cut_text("Right spring").1 else "", "whole")
       expect stresses.max() == billionths(asked.stress_limit)
     }
   }

@@ -210,6 +210,7 @@ def audit(pile, car):
 
         touching = touching_stress(cuts, car)
         assert touching <= car.stress_limit, f"{touching:.0f} MPa where the leaves meet, over {car.stress_limit}"
+        assert abs(touching - printed("Touching anywhere (MPa)")) <= 0.51
 
         for column, state in [("parked", parked), ("full", full)]:
             for force, row in zip(state.forces, rows[1:]):
