@@ -93,6 +93,105 @@ test "a spring that's overstressed where its leaves would meet isn't offered" wi
   })
 }
 
+test "a pair that fails where its leaves would meet gives way to one that doesn't" with scenarios {
+  sizes = ["1100,10,95", "1100,10.5,96", "380,5.5,5", "240,7.5,9"]
+  with_tool(() => {
+    expect ask("--load 320 --height 63 --stress-limit 1032", sizes).stdout == """
+      A pair with a span of 1100 mm, for an axle that carries 320 kg parked and 480 kg at full load.
+
+                                Left  Right  Wanted
+      Height parked (mm)        64.8   63.1  63 +/- 5
+      Height at full load (mm)  47.5   46.7
+      Bounce (Hz)               2.67   2.75  near 1.4
+      Peak stress (MPa)         1030    640  at most 1032
+      Touching anywhere (MPa)    976    640  at most 1032
+
+      This pair rides noticeably harder than you wanted.
+
+      Left spring, from the top down
+      Leaf     Thickness   Length  Off each end  Peak stress  Tip parked  Tip full
+      main-a       10 mm  1100 mm         whole      607 MPa
+      spare-d     7.5 mm   240 mm         whole     1030 MPa      5771 N    7041 N
+      spare-c     5.5 mm   200 mm         90 mm       39 MPa       clear     197 N
+
+      Right spring, from the top down
+      Leaf    Thickness   Length  Off each end  Peak stress  Tip parked  Tip full
+      main-b    10.5 mm  1100 mm         whole      640 MPa
+
+      """
+  })
+}
+
+const close_request = "--load 300 --height 116 --tolerance 0.5"
+
+test "the limit on the touching stress has no margin" with scenarios {
+  sizes = ["1200,9.5,170", "1200,10.4,158", "360,8,3", "200,9.5,6"]
+  with_tool(() => {
+    expect ask("{close_request} --stress-limit 939", sizes).stdout == """
+      A pair with a span of 1200 mm, for an axle that carries 300 kg parked and 450 kg at full load.
+
+                                 Left  Right  Wanted
+      Height parked (mm)        116.2  115.8  116 +/- 0.5
+      Height at full load (mm)   94.8   94.6
+      Bounce (Hz)                2.41   2.42  near 1.4
+      Peak stress (MPa)           785    673  at most 939
+      Touching anywhere (MPa)     938    673  at most 939
+
+      This pair rides noticeably harder than you wanted.
+
+      Left spring, from the top down
+      Leaf     Thickness   Length  Off each end  Peak stress  Tip parked  Tip full
+      main-a      9.5 mm  1200 mm         whole      616 MPa
+      spare-c       8 mm   360 mm         whole      785 MPa       285 N    1368 N
+      spare-d     9.5 mm   200 mm         whole      751 MPa      8984 N   11290 N
+
+      Right spring, from the top down
+      Leaf    Thickness   Length  Off each end  Peak stress  Tip parked  Tip full
+      main-b    10.4 mm  1200 mm         whole      673 MPa
+
+      """
+
+    refused = ask("{close_request} --stress-limit 938", sizes)
+    expect refused.exit_code == 1 and refused.stdout == "" and refused.stderr.contains("matched")
+  })
+}
+
+test "the left spring is the one whose top leaf is listed first" with scenarios {
+  listing = [
+    "name,length,thickness,arch,eyes,note",
+    `spare-d,200,9.5,6,no,"rusty, but sound"`,
+    "main-b,1200,10.4,158,yes,",
+    `spare-c,360,8,3,no,"was 2"" longer"`,
+    "main-a,1200,9.5,170,yes,the car's own",
+  ].join("\n")
+  with_tool(() => {
+    offered = run_command("- {close_request} --stress-limit 1000 --effort 1", input: listing)
+    expect offered.stdout == """
+      A pair with a span of 1200 mm, for an axle that carries 300 kg parked and 450 kg at full load.
+
+                                 Left  Right  Wanted
+      Height parked (mm)        115.8  116.2  116 +/- 0.5
+      Height at full load (mm)   94.6   94.8
+      Bounce (Hz)                2.42   2.41  near 1.4
+      Peak stress (MPa)           673    785  at most 1000
+      Touching anywhere (MPa)     673    938  at most 1000
+
+      This pair rides noticeably harder than you wanted.
+
+      Left spring, from the top down
+      Leaf    Thickness   Length  Off each end  Peak stress  Tip parked  Tip full
+      main-b    10.4 mm  1200 mm         whole      673 MPa
+
+      Right spring, from the top down
+      Leaf     Thickness   Length  Off each end  Peak stress  Tip parked  Tip full
+      main-a      9.5 mm  1200 mm         whole      616 MPa
+      spare-c       8 mm   360 mm         whole      785 MPa       285 N    1368 N
+      spare-d     9.5 mm   200 mm         whole      751 MPa      8984 N   11290 N
+
+      """
+  })
+}
+
 test "the strongest pair is judged by where its leaves would meet, too" with scenarios {
   sizes = ["1000,8,165", "1000,9.7,141", "490,8,10", "270,8.5,12"]
   with_tool(() => {

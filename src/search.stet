@@ -39,6 +39,9 @@ pub type NoPair =
 pub fn best_pair(car: Car, pile: [Leaf], steps: Size) -> Offer {
   claim if succeeds { offer.is_sound(car, pile, result) }
 
+  // The left spring is the one whose top leaf comes first in the list.
+  claim if succeeds { result.left.cuts[0].leaf < result.right.cuts[0].leaf }
+
   // A refusal's figures bear it out.
   claim if fails NoPair.too_weak(stress) { not stress <= car.stress_limit }
   claim if fails NoPair.no_match(left, right) {
@@ -55,8 +58,9 @@ pub fn best_pair(car: Car, pile: [Leaf], steps: Size) -> Offer {
   if tops.size < 2 { fail NoPair.tops_within_clamp }
 
   best = Search { car, pile, tops }.best(steps)
-  left = Spring(car, pile, best.springs[0].cuts)
-  right = Spring(car, pile, best.springs[1].cuts)
+  var left = Spring(car, pile, best.springs[0].cuts)
+  var right = Spring(car, pile, best.springs[1].cuts)
+  if right.cuts[0].leaf < left.cuts[0].leaf { swap(edit left, edit right) }
 
   if not (offer.is_safe(car, left) and offer.is_safe(car, right)) {
     fail NoPair.too_weak(max(left.worst_stress(), right.worst_stress()))
