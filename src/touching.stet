@@ -112,23 +112,33 @@ fn Bundle.close_overlaps(edit self) -> Bool {
 }
 
 fn Bundle.deepest_overlap(self, leaf: Size) -> Push? {
-  var deepest: Push? = none, depth = 0.0
-  for point in 1..=points {
-    at = @strips[leaf].reach * F64(point) / F64(points)
-    var gap = @unpushed_gap(leaf, at), movement = 1.0, is_closed = false
-    for push in @pushes {
-      opened = push.force * @opening(leaf, at, push)
-      gap += opened
-      movement += opened.abs()
-      if push.leaf == leaf and push.at == at { is_closed = true }
-    }
+  var places = [0.0; points], gaps = [0.0; points], movements = [1.0; points]
+  for i in 0..points {
+    places[i] = @strips[leaf].reach * F64(i + 1) / F64(points)
+    gaps[i] = @unpushed_gap(leaf, places[i])
+  }
 
-    if not is_closed and -gap > max(depth, rounding * movement) {
-      (deepest, depth) = (Push { leaf, at, force: 0.0 }, -gap)
+  for push in @pushes {
+    if (push.leaf - leaf).abs() > 1 { continue }
+    for i in 0..points {
+      opened = push.force * @opening(leaf, places[i], push)
+      gaps[i] += opened
+      movements[i] += opened.abs()
+    }
+  }
+
+  var deepest: Push? = none, depth = 0.0
+  for i, at in places {
+    if -gaps[i] > max(depth, rounding * movements[i]) and not @is_closed(leaf, at) {
+      (deepest, depth) = (Push { leaf, at, force: 0.0 }, -gaps[i])
     }
   }
 
   deepest
+}
+
+fn Bundle.is_closed(self, leaf: Size, at: F64) -> Bool {
+  @pushes.any(push => push.leaf == leaf and push.at == at)
 }
 
 // The gap above this leaf, at this distance from the clamp, if no leaf pushed on another.
