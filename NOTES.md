@@ -1,14 +1,14 @@
 # Notes
 
 ## Open questions about the spec
-- **Should the stress limit allow for leaves that meet short of their tips?** Taken as no, since the spec's model has contact at the tips only. Rule 5 holds in that model, and a real spring can pass the limit. No margin is added, so the member has to leave one, and the sheet has no warning. The alternatives are a margin, a warning on the sheet, or a last check with contact all along the leaves.
+- **Are twelve contacts and three loads enough for rule 5?** Taken as yes, since that's the check that the owner asked for, with no margin. A spring that's right at the limit can pass it by about 1% between those contacts. At the loads in between, only contact at the tips is looked at.
 
 ## Rules that must always hold
 1. No leaf is used twice, on one side or across both.
 2. No leaf is made longer than it is.
 3. Each leaf is shorter than the one above it.
 4. Leaves only push on each other. A tip that would have to pull lifts off.
-5. I'm never offered a stack that passes the stress limit under full load, or on the way there.
+5. I'm never offered a stack that passes the stress limit under full load, or on the way there, whether its leaves touch only at their tips or short of them too.
 6. The pair that I'm offered stands at the height I asked for, and its two sides match.
 7. Each leaf's line in my list is read as one leaf, or else the list is refused.
 
@@ -22,9 +22,11 @@
 - A leaf with eyes fits if it's within 10 mm of the span. If the pile has any, both top leaves must have eyes.
 - A lower leaf sticks out of the clamp by at least 50 mm at each end.
 - A lower leaf is left whole, or cut to a multiple of 5 mm.
+- A refusal gives the nearest safe pair's sides in the order of their top leaves, as a sheet does.
 - The same list and options always give the same sheet.
 - A height, a bounce or a stress gets more decimals where rounding would carry it across its limit.
 - The sheet remarks on a bounce that's more than 15% from the wanted one, but the pair is still offered.
 - A leaf is 100 to 5000 mm long, 1 to 50 mm thick and 10 to 200 mm wide, and its arch is at most a quarter of its length. Anything else is refused as a mistake.
+- A list with a quote that isn't closed on its line is refused at that line, before any other mistake in it is reported.
 - An unknown column is refused, and so are names that differ only in case, in the width of their spaces, or in characters that the sheet can't show. The list has to be UTF-8.
 - Steel's modulus is 206 GPa.

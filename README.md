@@ -14,6 +14,7 @@ That takes a second or two, and prints:
     Height at full load (mm)  -3.4   -3.3
     Bounce (Hz)               1.40   1.40  near 1.4
     Peak stress (MPa)          834    819  at most 900
+    Touching anywhere (MPa)    834    819  at most 900
 
     Left spring, from the top down
     Leaf          Thickness   Length  Off each end  Peak stress  Tip parked  Tip full
@@ -26,7 +27,7 @@ That takes a second or two, and prints:
     Right spring, from the top down
     ...
 
-"Off each end" keeps the center bolt's hole in the middle. "Tip" is how hard a leaf's tip pushes on the leaf above, or "clear" if it doesn't touch. "Peak stress" is the most that a leaf sees at any load up to the full one, in [the model](#the-model). A real leaf can see more.
+"Off each end" keeps the center bolt's hole in the middle. "Tip" is how hard a leaf's tip pushes on the leaf above, or "clear" if it doesn't touch. "Peak stress" is the most that a leaf sees at any load up to the full one, in [the model](#the-model), where leaves touch only at their tips. "Touching anywhere" is [a second check](#the-second-check), which lets them meet short of their tips too. Both have to be within the limit. A real leaf can see more. The left spring is the one whose top leaf comes first in your list.
 
 ## Measuring the leaves
 
@@ -47,20 +48,27 @@ List them in a CSV file like [examples/pile.csv](examples/pile.csv), in millimet
 - `--load` is the kilograms on the axle's two springs together when the car is parked, without the weight of the axle and wheels. `--full-load` is the most that they'll carry, 1.5 times that by default.
 - `--height` is the top leaf's arch under the parked load. To raise a sagging car by 30 mm, measure its arch as it stands, and add 30.
 - `--span` is the length of the top leaf that the car takes, along its curve. Without it you get the longest that the pile has two of, so give it unless the car's own main leaves are the longest.
-- `--stress-limit` is 900 MPa by default, which supposes sound spring steel. It holds in [the model](#the-model) only. Lower it for pitted leaves, and leave out any that are cracked.
+- `--stress-limit` is 900 MPa by default, which supposes sound spring steel. It holds in [the model](#the-model) and [the second check](#the-second-check) only. Lower it for pitted leaves, and leave out any that are cracked.
 - `--help` lists the rest.
 
 A pair is offered only if both sides are within `--tolerance` (5 mm) of the height, within that of each other both parked and full, and within 5% of each other's bounce. Among those, the search favors a bounce near `--bounce` (1.4 Hz), low stress and few leaves.
 
-If it finds no pair, it says how near it came and exits with 1. The search can miss a pair that only just fits, so try `--effort 200` before you give up. It can also miss one among hundreds of unsuitable leaves, so leave those off the list. Bad input exits with 2, lost output with 3, and a closed pipe with 141.
+If it finds no pair, it says how near it came and exits with 1. The search can miss a pair that only just fits, so try `--effort 200` before you give up. It can also miss one among hundreds of unsuitable leaves, so leave those off the list. If the second check counts against its best pair, it searches on, which takes two to five times as long, or some 20 times if nothing else stands in the way of an offer. Bad input exits with 2, lost output with 3, and a closed pipe with 141.
 
 ## The model
 
 Each leaf is a slender steel beam of even thickness, rigid inside the clamp, which presses on the leaf above only at its tip. Its slope is taken to be small, which understates the curve of a deeply arched leaf: by about 4 mm of arch, for 185 mm in 1470. The model leaves out the stress inside the clamp, friction, the shackle's angle, the bolt hole, bumps, braking and fatigue, and it hasn't been compared with a real spring. So cut a little long, and try the spring on the car.
 
-**The stress limit holds in this model only.** Real leaves can also meet short of their tips, which can stress them more than the sheet says, and beyond the limit. The search prefers stacks where they wouldn't meet, but nothing refuses one where they would, and no bound on the extra stress is known. So leave a margin in `--stress-limit`.
+### The second check
 
-In one trial of 394 offered springs, a model with contact all along the leaves put four of them 3% to 12% above their sheets, and two of those over the limit. One of the four reaches 700 MPa in this model, and 776 MPa with twelve contacts along each leaf. In a second trial, it put 12 of 382 over the 900 MPa limit, the worst at 1052 MPa where its sheet says 894, which is 18% more. Another pile could do worse. test/audit.py has both springs' leaves.
+Real leaves can also meet short of their tips, which can stress them far more, or less. So each spring is solved again with twelve contacts on each lower leaf at each end, evenly spaced from the clamp's edge out to its tip. Each can only push on the leaf above. "Touching anywhere" is the greatest bending stress in any leaf, outside the clamp, with no load, parked or at full load. A spring is safe only if that and its peak stress are both within the limit. No margin is added.
+
+It still leaves out:
+
+- Contact between the twelve points. In a trial of 318 offered springs, 48 points gave up to 1% more stress, which took one of them over the limit.
+- The loads in between those three, which only the peak stress covers. In that trial, none of them gave more than the sheet's greater figure, but no bound is known.
+- The other figures. Heights, bounce, tip forces and each leaf's peak stress are all those of contact at the tips, so leaves that meet elsewhere can stand and ride differently.
+- All else that the model leaves out, such as the stress inside the clamp, friction, bumps and fatigue. So leave a margin in `--stress-limit`.
 
 ## What's proved and what's tested
 
@@ -73,12 +81,14 @@ All of this is about [the model](#the-model), and not about a real spring.
 - A leaf with eyes only goes on top, and is never cut. If the pile has any, both top leaves have eyes and are within 10 mm of the span. Otherwise they're exactly the span.
 - Its figures are the model's for exactly those cuts. In them, both sides are within the tolerance of the height, and within it of each other, parked and full. Each side's bounce is within 5% of the other's.
 - No leaf's peak stress is over the limit, and nor is its stress when the spring is clamped with no load, parked, or at full load.
+- Each side's "touching anywhere" stress is the second check's for exactly those cuts, and isn't over the limit.
 
 **Proved.**
 
 - A leaf's peak stress is at least its stress at each of those three loads, or else isn't a number, which the check refuses. The claims work that stress out apart from the solver, at the clamp's edge and at the next leaf's tip, from the leaf's measurements, the axle load and the contact forces. They take those forces from the solver.
 - The model never gives a contact a pulling force. It counts a pull as zero, so this doesn't show that the forces are right.
-- Each run of the search comes to an end, and so does the solver that it calls.
+- Each run of the search comes to an end, and so do the two solvers that it calls.
+- The left spring's top leaf comes before the right one's in the pile. When a refusal gives the nearest safe pair, that pair is within the limit by both figures.
 - A sheet is only made for a pair that keeps the rules above, for the leaves that were read and the car that the options describe. Once the options are accepted, nothing but that sheet goes to standard output, so a refusal prints nothing there.
 
 The proofs don't rule out a crash, and don't say how long a run takes.
@@ -86,7 +96,8 @@ The proofs don't rule out a crash, and don't say how long a run takes.
 **Only tested.**
 
 - That the model's contact forces, heights and bounce are right, and that a leaf is stressed most at one of those two places. They're compared with hand calculations, and with the beam equation on generated stacks of up to 30 leaves.
+- That the second check's stress is right, and is taken at all three loads. Its forces are compared with the beam equation on generated stacks of up to 30 leaves. A stack that it couldn't solve would be refused, though no test has met one.
 - That the peak stress covers the loads in between those three, and isn't overstated.
-- That the search finds a pair when there is one. It's tried on piles with a pair planted in them, and against every possible pair of a small pile. So is the stress that a refusal gives for the strongest pair, which on a larger pile can be a few percent above the least.
+- That the search finds a pair when there is one. It's tried on piles with a pair planted in them, and against every possible pair of a small pile. So is the stress that a refusal gives for the strongest pair, which is the greater of its two figures, and on a larger pile can be 10% or so above the least.
 - That a lower leaf is whole or cut to a multiple of 5 mm, the choice of a span when you give none, and that the same question gets the same sheet.
 - Reading the list and the options, and the words and numbers on the sheet. test/audit.py works the built program's sheets out again with a separate solver, on piles of up to 20,000 leaves.

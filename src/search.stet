@@ -113,7 +113,7 @@ fn Search.run_all(self, starts: [Pair], steps: Size) -> List<Pair> {
 
 // Returns the best pair that one run passes through.
 fn Search.anneal(self, start: Pair, steps: Size, taste: F64, edit rng: Rng) -> Pair {
-  claim terminates  // So does the solver, which it calls.
+  claim terminates  // So do the two solvers, which it calls.
 
   hottest = if @is_careful { first_careful_temperature } else { first_temperature }
   var pair = start, best = start

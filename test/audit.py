@@ -262,7 +262,7 @@ for request in offered:
     audit(*request)
 assert 0 < len(offered) < len(bowing_requests)
 
-# README.md's examples of offered springs whose stress is higher if the leaves can touch anywhere.
+# Two springs whose stress is higher if the leaves can touch anywhere. src/car.tests has the first too.
 bowed = [
     (Leaf(1397, 6.1, 203, 45), 1355),
     (Leaf(1202, 10.1, 149, 50), 1202),
