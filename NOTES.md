@@ -1,7 +1,7 @@
 # Notes
 
 ## Open questions about the spec
-- **Are twelve contacts and three loads enough for rule 5?** Taken as yes, since that's the check that the owner asked for, with no margin. A spring that's right at the limit can pass it by about 1% between those contacts. At the loads in between, only contact at the tips is looked at.
+None.
 
 ## Rules that must always hold
 1. No leaf is used twice, on one side or across both.
@@ -11,22 +11,34 @@
 5. I'm never offered a stack that passes the stress limit under full load, or on the way there, whether its leaves touch only at their tips or short of them too.
 6. The pair that I'm offered stands at the height I asked for, and its two sides match.
 7. Each leaf's line in my list is read as one leaf, or else the list is refused.
+8. A spring that I keep stays on its side with all its leaves, uncut, and gains no more than I allowed.
+9. I'm told that my springs pass exactly when they keep every rule for an offer.
+10. No keeping or correction gets an overstressed spring offered or passed.
 
 ## Other rules
 - Height is the loaded spring's arch: from the line between the top leaf's ends down to its middle. With the spring over the axle, the stack's thickness adds to the ride height.
 - Full load is 1.5 times the parked load, and the stress limit is 900 MPa, unless they're given.
 - Stress inside the clamp doesn't count.
-- Without `--span`, only the leaves' own lengths are tried, and not one that lies between two leaves with eyes.
+- Twelve contacts and three loads are enough for rule 5, with no margin.
+- Without `--span`, the span is the length of the longest top leaf that's kept or checked. If there's none, only the leaves' own lengths are tried, and not one that lies between two leaves with eyes.
 - A pair that misses the height isn't offered. The nearest safe pair's heights are reported, but not its cuts.
 - The stress limit also applies to the clamped spring with no load, since a leaf that yields on the bench loses the curve that was measured.
 - A leaf with eyes fits if it's within 10 mm of the span. If the pile has any, both top leaves must have eyes.
 - A lower leaf sticks out of the clamp by at least 50 mm at each end.
 - A lower leaf is left whole, or cut to a multiple of 5 mm.
-- A refusal gives the nearest safe pair's sides in the order of their top leaves, as a sheet does.
+- A refusal gives the nearest safe pair's sides in a sheet's order: the car's left first with `--keep`, and otherwise that of their top leaves in the list.
 - The same list and options always give the same sheet.
-- A height, a bounce or a stress gets more decimals where rounding would carry it across its limit.
+- A height, a bounce or a stress gets more decimals where rounding would carry it across its limit, either way. With `--check` that goes for each figure, even one leaf's stress. A refusal gets just enough to show that its pair fails.
 - The sheet remarks on a bounce that's more than 15% from the wanted one, but the pair is still offered.
 - A leaf is 100 to 5000 mm long, 1 to 50 mm thick and 10 to 200 mm wide, and its arch is at most a quarter of its length. Anything else is refused as a mistake.
 - A list with a quote that isn't closed on its line is refused at that line, before any other mistake in it is reported.
 - An unknown column is refused, and so are names that differ only in case, in the width of their spaces, or in characters that the sheet can't show. The list has to be UTF-8.
 - Steel's modulus is 206 GPa.
+- A side's present spring is the leaves that the `side` column gives it, whole, longest on top. Without `--keep` or `--check`, the column changes no answer.
+- Every leaf outside a kept spring is free to use, even one that's on the other side now. An added leaf goes anywhere below the top one.
+- If both springs are kept and already pass, nothing is added. If just one is kept, it may gain leaves that only make the pair better.
+- A kept spring that's overstressed and may gain no leaves is refused by its side (left if both are) and its greater stress, rounded up. That comes before any other refusal with exit code 1.
+- A side's correction is its measured arch less the model's parked height for its present spring. It's added to that side's parked and full heights, for every rule and wherever they're printed, and to no other figure.
+- Measurements that are exactly the tolerance apart, or exactly that far from the height, are within it.
+- These are bad input, and the message names the side: a kept or checked spring that has no leaves, or breaks an offer's rules for lengths, eyes, span, clamp or `--max-leaves`; a correction of over 30 mm either way; and a measured side that's neither kept nor checked.
+- `--add` without `--keep` is bad input, even `--add 0`, and so is `--check` with `--keep`.
