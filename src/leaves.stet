@@ -7,6 +7,8 @@ pub type Length = Int where 100 <= it <= 5000, "must be a whole number of mm fro
 pub type Thickness = F64 where 1.0 <= it <= 50.0
 pub type Width = F64 where 10.0 <= it <= 200.0, "must be from 10 to 200 mm"
 
+pub type Side = left | right
+
 pub data Leaf {
   name: Text,
   length: Length,  // Measured along the curve.
@@ -14,6 +16,7 @@ pub data Leaf {
   width: Width,
   arch: F64,  // The depth of the unloaded curve, from the line between its ends to its middle.
   has_eyes: Bool = false,
+  side: Side? = none,  // Where it is on the car now. A spare has none.
 }
 
 pub data BadList { line: Int, problem: Text }
@@ -25,6 +28,7 @@ table Column | is_required: Bool | expects: Str {
   arch       | true              | "a number of mm, at most a quarter of the length"
   width      | false             | "from 10 to 200 mm"
   eyes       | false             | "yes or no"
+  side       | false             | "left, right or empty"
   note       | false             | "any text"
 }
 
@@ -116,7 +120,10 @@ fn read_leaf(row: csv.Reader, usual_width: Width) -> Leaf {
     else => fail bad_cell(row, :eyes)
   }
 
-  Leaf { name, length, thickness, width, arch, has_eyes }
+  side = Side.from_name(cell(row, :side).lower_ascii())
+  if side is none and not cell(row, :side).is_empty() { fail bad_cell(row, :side) }
+
+  Leaf { name, length, thickness, width, arch, has_eyes, side }
 }
 
 // An optional column that's left out reads as empty.

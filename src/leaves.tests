@@ -35,7 +35,7 @@ test "refuses a header with a missing or misspelled column" {
   expect problem_with("") == `1: the header has no "name" column`
   expect problem_with("name,length,arch\n") == `1: the header has no "thickness" column`
   expect problem_with("name,length,thickness,arch,widht\n")
-    == `1: the column "widht" isn't one of name, length, thickness, arch, width, eyes, note`
+    == `1: the column "widht" isn't one of name, length, thickness, arch, width, eyes, side, note`
 }
 
 test "a mistake in the header is reported at the header's own line" {
@@ -58,6 +58,19 @@ test "refuses other sizes that can't be right" {
     == `2: width must be from 10 to 200 mm, not "2"`
   expect problem_with("name,length,thickness,arch,eyes\na,900,6,90,2")
     == `2: eyes must be yes or no, not "2"`
+}
+
+const sided_header = "name,length,thickness,arch,side\n"
+
+test "reads which side of the car a leaf is on" {
+  rows = "a,900,6,90,left\nb,900,6,90, Right \nc,900,6,90,\nd,900,6,90,LEFT\n"
+  expect parse(sided_header + rows, 50.0).map(leaf => leaf.side) == [:left, :right, none, :left]
+}
+
+test "refuses any other side at its line" {
+  side = each("both", "l", "spare", "izquierda", "left right")
+  expect problem_with("{sided_header}a,900,6,90,left\nb,900,6,90,{side}\n")
+    == "3: side must be left, right or empty, not \"{side}\""
 }
 
 test "each size is accepted up to its limits, and no further" {

@@ -30,6 +30,14 @@ test "offers a pair from a file or from standard input" with scenarios {
   })
 }
 
+test "by itself, the side column changes no answer" with scenarios {
+  sided =
+    "name,length,thickness,arch,side\na,1400,15,120,right\nb,1400,15,120,{each("left", "right")}\n"
+  with_tool(() => {
+    expect run_command("- {request}", input: sided) == run_command("pile.csv {request}")
+  })
+}
+
 test "each option reaches the model" with scenarios {
   // By hand: 1961 N on each end, 500 mm from the clamp, with I = 16875 and Z = 2250. The arch is
   // 88.2 mm once it's cut, and it sags 23.5 mm, or twice that at full load.
