@@ -1,6 +1,6 @@
 // A car and leaves that several modules' tests share.
 import ./car { Car }
-import ./leaves { Leaf }
+import ./leaves { Leaf, Side }
 
 pub fn sedan() -> Car {
   Car {
@@ -21,3 +21,5 @@ pub fn leaf(length: leaves.Length, thickness: leaves.Thickness = 7.0, arch: F64 
 }
 
 pub fn with_eyes(plain: Leaf) -> Leaf { Leaf { ..plain, has_eyes: true } }
+
+pub fn on_side(side: Side, spare: Leaf) -> Leaf { Leaf { ..spare, side } }

@@ -9,7 +9,7 @@ pub const bounce_mismatch = 0.05
 
 // A lower leaf sticks out of the clamp by at least this much at each end. A shorter stub is no
 // slender beam, and the model would have it carry tons.
-const least_reach = 50
+pub const least_reach = 50
 
 pub data Spring { cuts: List<Cut>, ride: Ride, touching_stress: F64 }
 pub type Offer { pub readonly left: Spring, pub readonly right: Spring }
@@ -48,9 +48,14 @@ fn safe_spring(car: Car, pile: [Leaf], cuts: [Cut]) -> Spring? {
     if spring.cuts == cuts and is_sound_spring(car, pile, spring) { identical(result, spring) }
   }
 
-  if not (can_stack(car, pile, cuts) and has_top(car, pile, cuts)) { return none }
+  if not fits(car, pile, cuts) { return none }
   spring = Spring(car, pile, cuts)
   if is_safe(car, spring) { spring } else { none }
+}
+
+// Whether these cuts make a spring that can go on the car, whatever its figures.
+pub fn fits(car: Car, pile: [Leaf], cuts: [Cut]) -> Bool {
+  can_stack(car, pile, cuts) and has_top(car, pile, cuts)
 }
 
 // Whether these cuts can be made, and clamped in this order.

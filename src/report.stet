@@ -1,8 +1,9 @@
 // The sheet that a member takes to the workshop, or the reason why there isn't one.
 import unicode
-import ./car { Car, Ride, shackle_play }
-import ./leaves { Leaf }
-import ./offer { Offer, Spring }
+import ./car { Car, Cut, Ride, shackle_play }
+import ./leaves { Leaf, Side }
+import ./offer { Offer, Spring, least_reach }
+import ./present { Misfit }
 import ./score
 import ./search { NoPair }
 
@@ -127,6 +128,30 @@ pub fn no_span(pile: [Leaf]) -> Text {
     "a pair needs at least two leaves"
   }
 }
+
+// What's wrong with the spring that's on this side of the car.
+pub fn misfit(car: Car, pile: [Leaf], side: Side, reason: Misfit) -> Text {
+  problem = match reason {
+    :no_leaves => "no leaves in the list's side column"
+    :too_many_leaves(count) => "{count} leaves, but --max-leaves is {car.max_leaves}"
+    :same_length(upper, lower) =>
+      "two leaves of the same length: {named(pile, upper)} and {named(pile, lower)}"
+    :eyes_below_top(cut) => "a leaf with eyes below its top leaf: {named(pile, cut)}"
+    :top_without_eyes(top) =>
+      "a top leaf with no eyes, though the list has leaves with eyes: {named(pile, top)}"
+    :top_off_span(top) if pile[top.leaf].has_eyes =>
+      "a top leaf that isn't within {shackle_play} mm of the {car.span} mm span: {named(pile, top)}"
+    :top_off_span(top) => "a top leaf that isn't exactly the {car.span} mm span: {named(pile, top)}"
+    :top_within_clamp(top) =>
+      "a top leaf that's no longer than the {car.clamp_length} mm clamp: {named(pile, top)}"
+    :stub(cut) => "a leaf that sticks out of the {car.clamp_length} mm clamp "
+      + "by less than {least_reach} mm at each end: {named(pile, cut)}"
+  }
+
+  "the {side.name} spring has {problem}"
+}
+
+fn named(pile: [Leaf], cut: Cut) -> Text { "{pile[cut.leaf].name} ({cut.length} mm)" }
 
 fn stance(ride: Ride, places: Places) -> Text {
   "{figure(ride.height, places.height)} mm parked, "

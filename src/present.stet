@@ -1,0 +1,43 @@
+// The springs that are on the car now.
+import ./car { Car, Cut, shackle_play }
+import ./leaves { Leaf, Side }
+import ./offer { least_reach }
+
+// The side's leaves, whole, with the longest on top.
+pub fn cuts(pile: [Leaf], side: Side) -> List<Cut> {
+  var own = List<Cut>()
+  for at, leaf in pile {
+    if leaf.side == side { own.push(Cut { leaf: at, length: leaf.length }) }
+  }
+
+  own.sorted_by(cut => -cut.length)
+}
+
+// Why a present spring could be no part of an offer, whatever its figures.
+pub type Misfit =
+  | no_leaves
+  | too_many_leaves(count: Int)
+  | same_length(upper: Cut, lower: Cut)
+  | eyes_below_top(Cut)
+  | top_without_eyes(Cut)
+  | top_off_span(Cut)
+  | top_within_clamp(Cut)
+  | stub(Cut)
+
+pub fn misfit(car: Car, pile: [Leaf], side: Side) -> Misfit? {
+  own = cuts(pile, side)
+  top = own.first() else return :no_leaves
+  if own.size > car.max_leaves { return :too_many_leaves(own.size) }
+  if top.length <= car.clamp_length { return :top_within_clamp(top) }
+
+  for i in 1..own.size {
+    if own[i].length == own[i - 1].length { return :same_length(own[i - 1], own[i]) }
+    if pile[own[i].leaf].has_eyes { return :eyes_below_top(own[i]) }
+    if own[i].length < car.clamp_length + 2 * least_reach { return :stub(own[i]) }
+  }
+
+  has_eyes = pile[top.leaf].has_eyes
+  if not has_eyes and pile.any(leaf => leaf.has_eyes) { return :top_without_eyes(top) }
+  play = if has_eyes { shackle_play } else { 0 }
+  if (top.length - car.span).abs() > play { :top_off_span(top) } else { none }
+}
