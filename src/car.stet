@@ -1,6 +1,6 @@
 // What the member asks of the springs, and how a stack would ride on that car.
 import math { tau }
-import ./leaves { Leaf, Length }
+import ./leaves { Leaf, Length, Side }
 import ./stack { Stack, Strip }
 import ./statics { Loading }
 import ./touching
@@ -17,6 +17,17 @@ pub type Stress = F64 where 10.0 <= it <= 3000.0, "must be from 10 to 3000 MPa"
 pub type Hertz = F64 where 0.5 <= it <= 10.0, "must be from 0.5 to 10 Hz"
 pub type ClampLength = Int where 0 <= it <= 500, "must be a whole number of mm from 0 to 500"
 pub type LeafCount = Int where 1 <= it <= 30, "must be from 1 to 30"
+pub type AddedCount = Int where 0 <= it <= 29, "must be from 0 to 29"
+
+pub type Keep = left | right | both
+
+pub fn Keep.has(self, side: Side) -> Bool {
+  match self {
+    :left => side == :left
+    :right => side == :right
+    :both => true
+  }
+}
 
 // Loads are for the whole axle.
 pub data Car {
@@ -29,7 +40,15 @@ pub data Car {
   span: Length,
   clamp_length: ClampLength,
   max_leaves: LeafCount,
+  keep: Keep? = none,          // Which of the present springs stay.
+  most_added: AddedCount = 0,  // How many leaves each of those may gain.
 } where load <= full_load
+
+pub fn Car.is_kept(self, side: Side) -> Bool {
+  claim result == (@keep == :both or (@keep, side) is (some(:left), :left) | (some(:right), :right))
+
+  @keep is some(keep) and keep.has(side)
+}
 
 // A leaf, by its position in the pile, and the length that it's cut to.
 pub data Cut { leaf: Size, length: Int }

@@ -1,7 +1,8 @@
 // The rules that a pair of springs has to meet. Only `approve` can make an Offer, and only an Offer
 // is printed, so the search is free to propose anything.
 import ./car { Car, Cut, Ride, shackle_play }
-import ./leaves { Leaf }
+import ./leaves { Leaf, Side }
+import ./present
 import ./statics { Loading }
 
 // The two sides' bounce frequencies may differ by this fraction of the lower one.
@@ -38,17 +39,27 @@ pub fn approve(car: Car, pile: [Leaf], left: [Cut], right: [Cut]) -> Offer? {
   }
 
   if left.any(cut => right.any(other => other.leaf == cut.leaf)) { return none }
-  offer = Offer { left: try safe_spring(car, pile, left), right: try safe_spring(car, pile, right) }
+  offer = Offer {
+    left: try safe_spring(car, pile, :left, left),
+    right: try safe_spring(car, pile, :right, right),
+  }
+
   if is_matched(car, offer.left.ride, offer.right.ride) { offer } else { none }
 }
 
-fn safe_spring(car: Car, pile: [Leaf], cuts: [Cut]) -> Spring? {
-  claim if result is some(spring) { spring.cuts == cuts and is_sound_spring(car, pile, spring) }
+fn safe_spring(car: Car, pile: [Leaf], side: Side, cuts: [Cut]) -> Spring? {
+  claim if result is some(spring) {
+    spring.cuts == cuts and is_sound_spring(car, pile, side, spring)
+  }
+
   claim every spring: Spring {
-    if spring.cuts == cuts and is_sound_spring(car, pile, spring) { identical(result, spring) }
+    if spring.cuts == cuts and is_sound_spring(car, pile, side, spring) {
+      identical(result, spring)
+    }
   }
 
   if not fits(car, pile, cuts) { return none }
+  if car.is_kept(side) and not builds_on(car, present.cuts(pile, side), cuts) { return none }
   spring = Spring(car, pile, cuts)
   if is_safe(car, spring) { spring } else { none }
 }
@@ -92,6 +103,11 @@ fn has_top(car: Car, pile: [Leaf], cuts: [Cut]) -> Bool {
   top.length == car.span and not pile.any(other => other.has_eyes)
 }
 
+// Whether these cuts are the kept ones, with no more added below the top one than is allowed.
+pub fn builds_on(car: Car, kept: [Cut], cuts: [Cut]) -> Bool {
+  cuts.size - kept.size <= car.most_added and kept.has(cuts[0]) and kept.all(cut => cuts.has(cut))
+}
+
 pub fn is_safe(car: Car, spring: Spring) -> Bool {
   claim result
     == (spring.touching_stress <= car.stress_limit
@@ -114,14 +130,14 @@ pub fn is_matched(car: Car, left: Ride, right: Ride) -> Bool {
 // The promises, written apart from the code that checks them.
 
 pub spec fn is_sound(car: Car, pile: [Leaf], offer: Offer) -> Bool {
-  is_sound_spring(car, pile, offer.left)
-    and is_sound_spring(car, pile, offer.right)
+  is_sound_spring(car, pile, :left, offer.left)
+    and is_sound_spring(car, pile, :right, offer.right)
     and shares_no_leaf(offer.left.cuts, offer.right.cuts)
     and sits_level(car, offer.left.ride, offer.right.ride)
     and bounces_alike(offer.left.ride, offer.right.ride)
 }
 
-spec fn is_sound_spring(car: Car, pile: [Leaf], spring: Spring) -> Bool {
+spec fn is_sound_spring(car: Car, pile: [Leaf], side: Side, spring: Spring) -> Bool {
   is_never_longer(pile, spring.cuts)
     and repeats_no_leaf(spring.cuts)
     and gets_shorter(spring.cuts)
@@ -129,6 +145,7 @@ spec fn is_sound_spring(car: Car, pile: [Leaf], spring: Spring) -> Bool {
     and reaches_hangers(car, pile, spring.cuts)
     and keeps_eyes(pile, spring.cuts)
     and clears_clamp(car, spring.cuts)
+    and (not car.is_kept(side) or keeps_spring(car, pile, side, spring.cuts))
     and has_own_figures(car, pile, spring)
     and only_pushes(spring.ride)
     and is_within_limit(car, spring)
@@ -189,6 +206,21 @@ spec fn clears_clamp(car: Car, cuts: [Cut]) -> Bool {
   every i, cut in cuts {
     cut.length > car.clamp_length and (i == 0 or (cut.length - car.clamp_length) / 2 >= 50)
   }
+}
+
+// Every leaf that's on this side now is there whole, one of them is on top, and it has gained no
+// more than is allowed.
+spec fn keeps_spring(car: Car, pile: [Leaf], side: Side, cuts: [Cut]) -> Bool {
+  top = cuts.first() else return false
+  (every cut: Cut {
+    if is_whole_leaf_of(pile, side, cut) { cuts.has(cut) }
+  })
+    and is_whole_leaf_of(pile, side, top)
+    and cuts.size <= pile.count(leaf => leaf.side == side) + car.most_added
+}
+
+pub spec fn is_whole_leaf_of(pile: [Leaf], side: Side, cut: Cut) -> Bool {
+  cut.leaf < pile.size and pile[cut.leaf].side == side and cut.length == pile[cut.leaf].length
 }
 
 spec fn only_pushes(ride: Ride) -> Bool {

@@ -1,4 +1,5 @@
-import ./fixtures { leaf, sedan, with_eyes }
+import ./car { Keep }
+import ./fixtures { leaf, on_side, sedan, with_eyes }
 
 // Two of each of three leaves, all with the same curve.
 fn pile() -> List<Leaf> {
@@ -128,4 +129,41 @@ test "both sides stand at the height, and ride alike" {
   expect not is_matched(asked, high, Ride { ..ride, height: ride.height - 3.0 })
   expect not is_matched(asked, ride, Ride { ..ride, full_height: ride.full_height - 5.1 })
   expect not is_matched(asked, ride, Ride { ..ride, bounce: ride.bounce * 1.051 })
+}
+
+// The car's left spring is the first and third leaves, and its right one the fourth and fifth.
+fn pile_on_car() -> List<Leaf> {
+  var stock = pile()
+  for at in [0, 2] { stock[at] = on_side(:left, stock[at]) }
+  for at in [3, 4] { stock[at] = on_side(:right, stock[at]) }
+  stock
+}
+
+fn can_be_left(asked: Car, pairs: [(Size, Int)]) -> Bool {
+  safe_spring(asked, pile_on_car(), :left, cuts(pairs)) is not none
+}
+
+test "a kept spring has all its leaves, uncut" {
+  changed: List<(Size, Int)> =
+    each([(0, 1400)], [(0, 1400), (2, 595)], [(0, 1400), (5, 600)], [(3, 1400), (2, 600)])
+  expect can_be_left(Car { ..lenient(), keep: :right }, changed)
+  expect not can_be_left(
+    Car { ..lenient(), keep: each(Keep.left, Keep.both), most_added: 9 },
+    changed,
+  )
+}
+
+test "a kept spring gains no more than is allowed" {
+  most_added = each(0..=2)
+  asked = Car { ..lenient(), keep: :left, most_added }
+  expect can_be_left(asked, [(0, 1400), (2, 600)])
+  expect can_be_left(asked, [(0, 1400), (4, 900), (2, 600)]) == (most_added >= 1)
+  expect can_be_left(asked, [(0, 1400), (1, 900), (2, 600), (5, 300)]) == (most_added >= 2)
+}
+
+test "a kept spring stays on its side" {
+  asked = Car { ..lenient(), keep: each(Keep.all), most_added: 1 }
+  (left, right) = (cuts([(0, 1400), (1, 1000), (2, 600)]), cuts([(3, 1400), (4, 1000), (5, 600)]))
+  expect approve(asked, pile_on_car(), left, right) is not none
+  expect approve(asked, pile_on_car(), right, left) is none
 }

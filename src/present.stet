@@ -5,6 +5,9 @@ import ./offer { least_reach }
 
 // The side's leaves, whole, with the longest on top.
 pub fn cuts(pile: [Leaf], side: Side) -> List<Cut> {
+  claim result.size == pile.count(leaf => leaf.side == side)
+  claim every cut: Cut { result.has(cut) == offer.is_whole_leaf_of(pile, side, cut) }
+
   var own = List<Cut>()
   for at, leaf in pile {
     if leaf.side == side { own.push(Cut { leaf: at, length: leaf.length }) }
