@@ -5,8 +5,9 @@ import cli
 import io
 import system
 import ./car { Car }
-import ./leaves { Leaf }
+import ./leaves { Leaf, Side }
 import ./offer
+import ./present
 import ./report
 import ./search
 
@@ -21,7 +22,7 @@ data Options {
   load: car.Kilograms,  // what the axle's two springs carry when the car is parked
   height: car.Height,  // the arch that each spring should have under that load
   full_load: car.Kilograms?,  // the most that they ever carry (default: 1.5 times the load)
-  span: leaves.Length?,  // the top leaf's length along its curve (default: the longest possible)
+  span: leaves.Length?,  // the top leaf's curved length (default: the longest kept, or possible)
   tolerance: car.Tolerance = 5.0,  // how far a side may be from the height, or from the other side
   stress_limit: car.Stress = 900.0,  // the most that the steel may be stressed
   bounce: car.Hertz = 1.4,  // the bounce frequency to aim for
@@ -29,7 +30,11 @@ data Options {
   clamp: car.ClampLength = 100,  // the length that the U-bolts hold rigid
   max_leaves: car.LeafCount = 10,  // the most leaves on one side
   effort: Effort = 20,  // how long to search
-} where load <= (full_load else load), "--full-load is less than --load"
+  keep: car.Keep?,  // the car's springs that stay, with all their leaves whole
+  add: car.AddedCount?,  // the most leaves that each kept spring may gain (default: 0)
+}
+  where load <= (full_load else load), "--full-load is less than --load",
+    add is none or keep is not none, "--add needs --keep"
 
 Options is cli.Cli {
   file as "LEAVES",
@@ -41,7 +46,9 @@ Options is cli.Cli {
   stress_limit as "--stress-limit MPA",
   bounce as "--bounce HZ",
   width as "--width MM",
-  clamp as "--clamp MM"
+  clamp as "--clamp MM",
+  keep as "--keep",
+  add as "--add N"
 }
 
 // Nothing reaches standard output but a sheet from `run`, or the help.
@@ -62,12 +69,8 @@ fn read_pile(options: Options) -> List<Leaf> {
 fn describe_car(options: Options, pile: [Leaf]) -> Car {
   claim if succeeds { is_as_asked(result, options) }
 
-  span = options.span else car.longest_span(pile) else fail Failure.no_pair(report.no_span(pile))
-  if span <= options.clamp {
-    fail Failure.bad_input("the {span} mm span has to be longer than the {options.clamp} mm clamp")
-  }
-
-  Car {
+  span = options.span else usual_span(pile, options.keep)
+  asked = Car {
     load: options.load,
     full_load: options.full_load else (usual_overload * options.load),
     height: options.height,
@@ -77,6 +80,33 @@ fn describe_car(options: Options, pile: [Leaf]) -> Car {
     span,
     clamp_length: options.clamp,
     max_leaves: options.max_leaves,
+    keep: options.keep,
+    most_added: options.add else 0,
+  }
+
+  for side in Side.all {
+    if asked.is_kept(side) { check_present_spring(asked, pile, side) }
+  }
+
+  if span <= options.clamp {
+    fail Failure.bad_input("the {span} mm span has to be longer than the {options.clamp} mm clamp")
+  }
+
+  asked
+}
+
+fn usual_span(pile: [Leaf], keep: car.Keep?) -> leaves.Length {
+  if keep is some(kept) {
+    first: Side = if kept.has(:left) { :left } else { :right }
+    present.span(pile, kept) else fail Failure.bad_input(report.no_leaves(first))
+  } else {
+    car.longest_span(pile) else fail Failure.no_pair(report.no_span(pile))
+  }
+}
+
+fn check_present_spring(asked: Car, pile: [Leaf], side: Side) {
+  if present.misfit(asked, pile, side) is some(reason) {
+    fail Failure.bad_input(report.misfit(asked, pile, side, reason))
   }
 }
 
@@ -90,6 +120,8 @@ spec fn is_as_asked(asked: Car, options: Options) -> Bool {
     and asked.span == (options.span else asked.span)
     and asked.clamp_length == options.clamp
     and asked.max_leaves == options.max_leaves
+    and asked.keep == options.keep
+    and asked.most_added == (options.add else 0)
 }
 
 fn run(options: Options) {

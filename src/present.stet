@@ -1,7 +1,7 @@
 // The springs that are on the car now.
-import ./car { Car, Cut, shackle_play }
-import ./leaves { Leaf, Side }
-import ./offer { least_reach }
+import ./car { Car, Cut, Keep, shackle_play }
+import ./leaves { Leaf, Length, Side }
+import ./offer { Spring, least_reach }
 
 // The side's leaves, whole, with the longest on top.
 pub fn cuts(pile: [Leaf], side: Side) -> List<Cut> {
@@ -15,6 +15,15 @@ pub fn cuts(pile: [Leaf], side: Side) -> List<Cut> {
 
   own.sorted_by(cut => -cut.length)
 }
+
+// The length of the longest top leaf that's kept, or none if the kept springs have no leaves.
+pub fn span(pile: [Leaf], keep: Keep) -> Length? {
+  kept = pile.filter(leaf => leaf.side is some(side) and keep.has(side))
+  kept.max_by(leaf => leaf.length)?.length
+}
+
+// The spring can't be a misfit.
+pub fn spring(car: Car, pile: [Leaf], side: Side) -> Spring { Spring(car, pile, cuts(pile, side)) }
 
 // Why a present spring could be no part of an offer, whatever its figures.
 pub type Misfit =

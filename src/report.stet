@@ -101,6 +101,7 @@ fn contact(force: F64) -> Text {
 // This names no leaves or cuts, so that a pair that was refused can't be built from it.
 pub fn refusal(car: Car, pile: [Leaf], reason: NoPair) -> Text {
   match reason {
+    :kept_too_weak(side, stress) => "the {side.name} spring reaches {stress.ceil()} MPa"
     :no_top_leaves if pile.any(leaf => leaf.has_eyes) =>
       "each side needs a leaf with eyes that's within {shackle_play} mm of the {car.span} mm span"
     :no_top_leaves => "each side needs a leaf that's at least as long as the {car.span} mm span"
@@ -132,7 +133,7 @@ pub fn no_span(pile: [Leaf]) -> Text {
 // What's wrong with the spring that's on this side of the car.
 pub fn misfit(car: Car, pile: [Leaf], side: Side, reason: Misfit) -> Text {
   problem = match reason {
-    :no_leaves => "no leaves in the list's side column"
+    :no_leaves => return no_leaves(side)
     :too_many_leaves(count) => "{count} leaves, but --max-leaves is {car.max_leaves}"
     :same_length(upper, lower) =>
       "two leaves of the same length: {named(pile, upper)} and {named(pile, lower)}"
@@ -149,6 +150,10 @@ pub fn misfit(car: Car, pile: [Leaf], side: Side, reason: Misfit) -> Text {
   }
 
   "the {side.name} spring has {problem}"
+}
+
+pub fn no_leaves(side: Side) -> Text {
+  "the {side.name} spring has no leaves in the list's side column"
 }
 
 fn named(pile: [Leaf], cut: Cut) -> Text { "{pile[cut.leaf].name} ({cut.length} mm)" }

@@ -3,8 +3,9 @@
 import parallel
 import random { Rng }
 import ./car { Car, Cut, top_cuts }
-import ./leaves { Leaf }
+import ./leaves { Leaf, Side }
 import ./offer { Offer, Spring }
+import ./present
 import ./score { Score }
 
 const runs = 16
@@ -30,6 +31,7 @@ const careful_step_cost = 8
 
 // Why there's no offer. The last two hold the nearest that the search came.
 pub type NoPair =
+  | kept_too_weak(side: Side, stress: F64)
   | no_top_leaves
   | tops_within_clamp
   | too_weak(least_stress: F64)
@@ -37,12 +39,18 @@ pub type NoPair =
 
 // Each run tries `steps` changes. The seeds are fixed, so a question always gets the same answer.
 pub fn best_pair(car: Car, pile: [Leaf], steps: Size) -> Offer {
+  require Side.all.all(side => not car.is_kept(side) or present.misfit(car, pile, side) is none)
+
   claim if succeeds { offer.is_sound(car, pile, result) }
 
-  // The left spring is the one whose top leaf comes first in the list.
-  claim if succeeds { result.left.cuts[0].leaf < result.right.cuts[0].leaf }
+  // If neither is kept, the left spring is the one whose top leaf comes first in the list.
+  claim if succeeds and car.keep is none { result.left.cuts[0].leaf < result.right.cuts[0].leaf }
 
   // A refusal's figures bear it out.
+  claim if fails NoPair.kept_too_weak(side, stress) {
+    car.is_kept(side) and car.most_added == 0 and not stress <= car.stress_limit
+  }
+
   claim if fails NoPair.too_weak(stress) { not stress <= car.stress_limit }
   claim if fails NoPair.no_match(left, right) {
     offer.is_safe(car, left)
@@ -52,15 +60,29 @@ pub fn best_pair(car: Car, pile: [Leaf], steps: Size) -> Offer {
       and offer.has_own_figures(car, pile, right)
   }
 
+  for side in Side.all {
+    if car.is_kept(side) and car.most_added == 0 {
+      kept = present.spring(car, pile, side)
+      if not offer.is_safe(car, kept) { fail NoPair.kept_too_weak(side, kept.worst_stress()) }
+    }
+  }
+
+  if car.keep == :both {
+    (left, right) = (present.cuts(pile, :left), present.cuts(pile, :right))
+    if offer.approve(car, pile, left, right) is some(unchanged) { return unchanged }
+  }
+
   spanning = top_cuts(pile, car.span)
   if spanning.size < 2 { fail NoPair.no_top_leaves }
   tops = spanning.filter(top => offer.can_stack(car, pile, [top]))
   if tops.size < 2 { fail NoPair.tops_within_clamp }
 
-  best = Search { car, pile, tops }.best(steps)
+  kept = [kept_cuts(car, pile, :left), kept_cuts(car, pile, :right)]
+  has_choice = car.keep != :both or car.most_added > 0
+  best = Search { car, pile, tops, kept }.best(if has_choice { steps } else { 0 })
   var left = Spring(car, pile, best.springs[0].cuts)
   var right = Spring(car, pile, best.springs[1].cuts)
-  if right.cuts[0].leaf < left.cuts[0].leaf { swap(edit left, edit right) }
+  if car.keep is none and right.cuts[0].leaf < left.cuts[0].leaf { swap(edit left, edit right) }
 
   if not (offer.is_safe(car, left) and offer.is_safe(car, right)) {
     fail NoPair.too_weak(max(left.worst_stress(), right.worst_stress()))
@@ -71,8 +93,19 @@ pub fn best_pair(car: Car, pile: [Leaf], steps: Size) -> Offer {
   offer.approve(car, pile, left.cuts, right.cuts) else panic("the search broke a rule of cutting")
 }
 
-// A careful search steers by the touching stress too.
-type Search { car: Car, pile: [Leaf], tops: List<Cut>, is_careful: Bool = false }
+fn kept_cuts(car: Car, pile: [Leaf], side: Side) -> List<Cut>? {
+  if car.is_kept(side) { present.cuts(pile, side) } else { none }
+}
+
+// Here a side is a position, and the left is first.
+type Search {
+  car: Car,
+  pile: [Leaf],
+  tops: List<Cut>,
+  kept: [List<Cut>?; 2],
+  is_careful: Bool = false,  // A careful search steers by the touching stress too.
+}
+
 type Pair { springs: [Spring; 2], score: Score }
 
 fn Pair.rank(self) -> (F64, F64, F64) { @score.rank() }
@@ -97,18 +130,27 @@ fn best_of(pairs: [Pair]) -> Pair {
   pairs.min_by(pair => pair.rank()) else panic("there's at least one run")
 }
 
-// Returns each run's best pair. A run that has no start begins with two bare top leaves.
+// Returns each run's best pair. A run that has no start begins with each side's kept spring, or
+// else a bare top leaf.
 fn Search.run_all(self, starts: [Pair], steps: Size) -> List<Pair> {
   parallel.filled_by(runs, run => {
     var rng = random.new(run), choices = copy @tops
     rng.shuffle(edit choices)
+    for side, kept in @kept {
+      own = kept else continue
+      choices.swap(side, choices.find(own[0]) else panic("a kept spring fits"))
+    }
 
     // Half the runs keep the top leaves that they start with. Left free, they'd all drift to those
     // that are easiest to build on, which may not be the ones that can meet the request.
     if run >= runs / 2 { choices.truncate(2) }
-    start = starts.get(run) else @scored([@spring([choices[0]]), @spring([choices[1]])])
+    start = starts.get(run) else @scored([@first_spring(0, choices), @first_spring(1, choices)])
     Search { ..self, tops: choices }.anneal(start, steps, tastes[run % tastes.size], edit rng)
   })
+}
+
+fn Search.first_spring(self, side: Size, tops: [Cut]) -> Spring {
+  if @kept[side] is some(own) { @spring(own) } else { @spring([tops[side]]) }
 }
 
 // Returns the best pair that one run passes through.
@@ -169,7 +211,7 @@ const changes: List<Change> = Change.all.flat_map(change => List.filled(change.w
 fn Search.neighbor(self, pair: Pair, edit rng: Rng) -> Pair? {
   side = rng.below(2)
   var cuts = copy pair.springs[side].cuts, others = copy pair.springs[1 - side].cuts
-  at = rng.below(cuts.size)
+  at = @place_to_change(side, cuts, edit rng)
   old_cut = cuts[at]
 
   match changes[rng.below(changes.size)] {
@@ -186,12 +228,12 @@ fn Search.neighbor(self, pair: Pair, edit rng: Rng) -> Pair? {
       cuts[at] = try @in_place_of(cuts, at, leaf)
     }
     :reorder => {
-      other = rng.below(cuts.size)
+      other = @place_to_change(side, cuts, edit rng)
       cuts[at] = try @in_place_of(cuts, at, cuts[other].leaf)
       cuts[other] = try @in_place_of(cuts, other, old_cut.leaf)
     }
     :trade => {
-      other = rng.below(others.size)
+      other = @place_to_change(1 - side, others, edit rng)
       cuts[at] = try @in_place_of(cuts, at, others[other].leaf)
       others[other] = try @in_place_of(others, other, old_cut.leaf)
     }
@@ -201,8 +243,22 @@ fn Search.neighbor(self, pair: Pair, edit rng: Rng) -> Pair? {
     }
   }
 
-  changed = try @rebuilt(pair.springs[side], cuts)
-  @scored([changed, try @rebuilt(pair.springs[1 - side], others)])
+  changed = try @rebuilt(pair, side, cuts)
+  other = try @rebuilt(pair, 1 - side, others)
+
+  // If neither is kept, the springs have no sides yet, and the changed one goes first. Any order
+  // would do there, but another would give a different sheet for the same list.
+  @scored(if side == 0 or @car.keep is none { [changed, other] } else { [other, changed] })
+}
+
+// A change to a kept leaf is a wasted step, so this picks an added one if there are any.
+fn Search.place_to_change(self, side: Size, cuts: [Cut], edit rng: Rng) -> Size {
+  if @kept[side] is some(own) and cuts.size > own.size {
+    added = List.filled_by(cuts.size, at => at).filter(at => not own.has(cuts[at]))
+    return added[rng.below(added.size)]
+  }
+
+  rng.below(cuts.size)
 }
 
 fn Pair.uses_leaf(self, leaf: Size) -> Bool {
@@ -222,8 +278,10 @@ fn Search.in_place_of(self, cuts: [Cut], at: Size, leaf: Size) -> Cut? {
   if at == 0 { @tops.first_where(top => top.leaf == leaf) } else { @cut(leaf, cuts[at].length) }
 }
 
-fn Search.rebuilt(self, before: Spring, take cuts: List<Cut>) -> Spring? {
+fn Search.rebuilt(self, pair: Pair, side: Size, take cuts: List<Cut>) -> Spring? {
+  before = pair.springs[side]
   if cuts == before.cuts { return before }
   cuts[1..].sort_by(cut => -cut.length)
+  if @kept[side] is some(own) and not offer.builds_on(@car, own, cuts) { return none }
   if offer.can_stack(@car, @pile, cuts) { @spring(cuts) } else { none }
 }

@@ -1,4 +1,5 @@
-import ./fixtures { leaf, sedan, with_eyes }
+import ./car { Keep }
+import ./fixtures { leaf, on_side, sedan, with_eyes }
 
 // A leaf with this curvature, in millionths per millimeter.
 fn curved(length: Int, thickness: F64, curvature: Int) -> Leaf {
@@ -231,4 +232,121 @@ test "any pile and car get a pair or a reason, and never a crash" (
 
   found = best_pair(asked, pile, 40) catch _ { return }
   expect found.left.ride.bounce > 0.0 and found.left.ride.full_height < found.left.ride.height
+}
+
+// Makes up two springs, and a car that they'd only just suit if each gained one or two leaves. The
+// pile has those, too long and mixed up with other leaves.
+fn planted_on_car(seed: Int, keep: Keep) -> (Car, List<Leaf>) {
+  var rng = random.new(seed), pile = List<Leaf>(), cuts = List<Cut>()
+  count = 4 + rng.below(5)
+  lacking = Set.of([1 + rng.below(count - 1), 1 + rng.below(count - 1)])
+  for i in 0..count {
+    length = 1400 - i * (1300 / (count + 1) / 5 * 5)
+    thickness = 6.5 + F64(rng.below(7)) / 2.0
+    curvature = 650 + 20 * i + rng.below(100)
+    cuts.push(Cut { leaf: pile.size, length })
+    for side in Side.all {
+      spare = curved(length + rng.below(200), thickness, curvature)
+      pile.push(
+        if lacking.has(i) { spare } else { on_side(side, curved(length, thickness, curvature)) }
+      )
+    }
+  }
+
+  mended = Spring(sedan(), pile, cuts)
+  for _ in 0..6 {
+    pile.push(curved(400 + rng.below(1100), 5.0 + F64(rng.below(10)) / 2.0, 200 + rng.below(800)))
+  }
+
+  rng.shuffle(edit pile)
+  asked = Car {
+    ..sedan(),
+    height: mended.ride.height,
+    tolerance: 1.0,
+    stress_limit: mended.worst_stress() * 1.01,
+    keep,
+    most_added: lacking.size,
+  }
+
+  (asked, pile)
+}
+
+test "finds the leaves to add when they're known to exist" {
+  (asked, pile) = planted_on_car(each(0..6), each(Keep.all))
+  _ = best_pair(asked, pile, 20_000)
+}
+
+// The right spring is listed first, and each has room for a spare above or below its second leaf.
+fn small_car() -> List<Leaf> {
+  [
+    on_side(:right, curved(1400, 12.5, 600)),
+    on_side(:right, curved(603, 9.0, 600)),
+    on_side(:left, curved(1400, 13.0, 560)),
+    on_side(:left, curved(600, 9.0, 600)),
+    curved(800, 9.0, 600),
+    curved(700, 11.0, 650),
+  ]
+}
+
+// The side's present spring, and each way to add this spare to it.
+fn ways_to_add(pile: [Leaf], side: Side, spare: Size) -> List<List<Cut>> {
+  own = present.cuts(pile, side)
+  stacks_of(pile, own[0].leaf, spare).map(cuts => (cuts + own[1..]).sorted_by(cut => -cut.length))
+}
+
+test "on a small car, adds the best of every possible pair of leaves" {
+  pile = small_car()
+  asked = Car {
+    ..sedan(),
+    height: each(70.0, 75.0, 84.0),
+    stress_limit: 1000.0,
+    keep: :both,
+    most_added: 1,
+  }
+
+  var least = F64.infinity()
+  for (one, other) in [(4, 5), (5, 4)] {
+    for left in ways_to_add(pile, :left, one) {
+      for right in ways_to_add(pile, :right, other) {
+        found = offer.approve(asked, pile, left, right) else continue
+        least = min(least, Score(asked, pile, found.left, found.right).drawback)
+      }
+    }
+  }
+
+  // The car stands above the lowest of the heights, and leaves can only raise it.
+  expect (least == F64.infinity()) == (asked.height == 70.0)
+  best = best_pair(asked, pile, 10_000) catch :no_match(_, _) {
+    expect least == F64.infinity()
+    return
+  }
+
+  expect (Score(asked, pile, best.left, best.right).drawback - least).abs() < 1e-9
+}
+
+test "two kept springs that pass gain nothing, though a leaf would make them better" {
+  var pile = small_car()
+  pile[0].thickness = 13.0  // Now the two bounce alike.
+  asked = Car { ..sedan(), tolerance: 100.0, stress_limit: 3000.0, bounce: 3.0, most_added: 1 }
+  expect best_pair(Car { ..asked, keep: :left }, pile, 2000).left.cuts.size == 3
+
+  found = best_pair(Car { ..asked, keep: :both }, pile, 2000)
+  expect found.left.cuts == [Cut { leaf: 2, length: 1400 }, Cut { leaf: 3, length: 600 }]
+  expect found.right.cuts == [Cut { leaf: 0, length: 1400 }, Cut { leaf: 1, length: 603 }]
+}
+
+test "a kept spring that's overstressed is named, unless it may gain leaves" {
+  // By hand, the thinner leaf reaches 951.3 MPa and the thicker 828.7.
+  pile = [on_side(:right, leaf(1400, 14.0, 131.0)), on_side(:left, leaf(1400, 15.0, 120.0))]
+  both = Car { ..sedan(), height: 70.0, keep: :both }
+  expect best_pair(both, pile, 100) fails :kept_too_weak(:right, _)
+  expect best_pair(Car { ..both, stress_limit: 828.0 }, pile, 100) fails :kept_too_weak(:left, _)
+  expect best_pair(Car { ..both, keep: :right }, pile[..1], 100) fails :kept_too_weak(:right, _)
+  expect best_pair(Car { ..both, keep: :left }, pile, 100) fails :too_weak(_)
+  expect best_pair(Car { ..both, most_added: 1 }, pile, 100) fails :too_weak(_)
+}
+
+test "a side that isn't kept needs a top leaf of its own" {
+  pile = [on_side(:left, leaf(1400, 15.0, 120.0)), on_side(:right, leaf(1399))]
+  expect best_pair(Car { ..sedan(), keep: :left }, pile, 100) fails :no_top_leaves
 }
