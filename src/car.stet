@@ -50,6 +50,9 @@ pub fn Car.is_kept(self, side: Side) -> Bool {
   @keep is some(keep) and keep.has(side)
 }
 
+// Whether two heights are within the tolerance of each other.
+pub fn Car.is_near(self, one: F64, other: F64) -> Bool { (one - other).abs() <= @tolerance }
+
 // A leaf, by its position in the pile, and the length that it's cut to.
 pub data Cut { leaf: Size, length: Int }
 

@@ -120,11 +120,15 @@ pub fn is_safe(car: Car, spring: Spring) -> Bool {
 pub fn is_matched(car: Car, left: Ride, right: Ride) -> Bool {
   claim result == (sits_level(car, left, right) and bounces_alike(left, right))
 
-  (left.height - car.height).abs() <= car.tolerance
-    and (right.height - car.height).abs() <= car.tolerance
-    and (left.height - right.height).abs() <= car.tolerance
-    and (left.full_height - right.full_height).abs() <= car.tolerance
-    and (left.bounce - right.bounce).abs() <= bounce_mismatch * min(left.bounce, right.bounce)
+  car.is_near(left.height, car.height)
+    and car.is_near(right.height, car.height)
+    and car.is_near(left.height, right.height)
+    and car.is_near(left.full_height, right.full_height)
+    and has_matching_bounce(left, right)
+}
+
+pub fn has_matching_bounce(left: Ride, right: Ride) -> Bool {
+  (left.bounce - right.bounce).abs() <= bounce_mismatch * min(left.bounce, right.bounce)
 }
 
 // The promises, written apart from the code that checks them.
