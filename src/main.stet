@@ -1,6 +1,7 @@
 // leafspring LEAVES --load KG --height MM [options]
 //
-// Exits with 0 if it offers a pair, 1 if it found none, 2 for bad input and 3 if output was lost.
+// Exits with 0 if it offers a pair or the car's own pass, 1 if it found none or they fail, 2 for
+// bad input and 3 if output was lost.
 import cli
 import io
 import system
@@ -10,6 +11,7 @@ import ./offer
 import ./present
 import ./report
 import ./search
+import ./verdict { Verdict }
 
 const usual_overload = 1.5
 const steps_per_effort = 10_000
@@ -32,9 +34,11 @@ data Options {
   effort: Effort = 20,  // how long to search
   keep: car.Keep?,  // the car's springs that stay, with all their leaves whole
   add: car.AddedCount?,  // the most leaves that each kept spring may gain (default: 0)
+  check: Bool,  // judge the car's two springs as they are
 }
   where load <= (full_load else load), "--full-load is less than --load",
-    add is none or keep is not none, "--add needs --keep"
+    add is none or keep is not none, "--add needs --keep",
+    not check or keep is none, "--check can't be used with --keep"
 
 Options is cli.Cli {
   file as "LEAVES",
@@ -51,7 +55,12 @@ Options is cli.Cli {
   add as "--add N"
 }
 
-// Nothing reaches standard output but a sheet from `run`, or the help.
+// To check the springs is to ask whether both could be kept as they are.
+fn Options.kept(self) -> car.Keep? {
+  if @check { :both } else { @keep }
+}
+
+// Nothing reaches standard output but a sheet or a judgment from `run`, or the help.
 claim never uses Stdout except [run, cli.read, cli.report]
 
 // Each case holds the message for the user.
@@ -69,7 +78,7 @@ fn read_pile(options: Options) -> List<Leaf> {
 fn describe_car(options: Options, pile: [Leaf]) -> Car {
   claim if succeeds { is_as_asked(result, options) }
 
-  span = options.span else usual_span(pile, options.keep)
+  span = options.span else usual_span(pile, options.kept())
   asked = Car {
     load: options.load,
     full_load: options.full_load else (usual_overload * options.load),
@@ -80,7 +89,7 @@ fn describe_car(options: Options, pile: [Leaf]) -> Car {
     span,
     clamp_length: options.clamp,
     max_leaves: options.max_leaves,
-    keep: options.keep,
+    keep: options.kept(),
     most_added: options.add else 0,
   }
 
@@ -120,11 +129,12 @@ spec fn is_as_asked(asked: Car, options: Options) -> Bool {
     and asked.span == (options.span else asked.span)
     and asked.clamp_length == options.clamp
     and asked.max_leaves == options.max_leaves
-    and asked.keep == options.keep
+    and (if options.check { asked.keep == :both } else { asked.keep == options.keep })
     and asked.most_added == (options.add else 0)
 }
 
-fn run(options: Options) {
+// Returns the exit code.
+fn run(options: Options) -> u8 {
   // A sheet is only made for a pair that's sound for the list that was read and the car described.
   claim before report.sheet(asked, pile, pair) {
     offer.is_sound(asked, pile, pair)
@@ -136,19 +146,30 @@ fn run(options: Options) {
   claim before search.best_pair(_, _, steps) { steps == options.effort * steps_per_effort }
 
   // That sheet is all that's printed.
-  claim if succeeds {
-    any report.sheet(_, _, _) returned sheet { io.printed() == sheet.bytes }
+  claim if succeeds and not options.check {
+    result == 0 and any report.sheet(_, _, _) returned sheet { io.printed() == sheet.bytes }
   }
 
   claim if fails Failure.no_pair(_) or fails Failure.bad_input(_) { io.printed() == [] }
 
   pile = read_pile(options)
   asked = describe_car(options, pile)
+  if options.check {
+    judged = Verdict(asked, pile)
+    print(report.judgment(asked, pile, judged))
+    return if judged.passes() { 0 } else { 1 }
+  }
+
   pair = search.best_pair(asked, pile, options.effort * steps_per_effort) catch reason {
     fail Failure.no_pair(report.refusal(asked, pile, reason))
   }
 
-  io.with_stdout(add => add(report.sheet(asked, pile, pair))) catch e {
+  print(report.sheet(asked, pile, pair))
+  0
+}
+
+fn print(text: Str) {
+  io.with_stdout(add => add(text)) catch e {
     fail Failure.write_failed("the output is incomplete: {e}")
   }
 }
@@ -161,7 +182,7 @@ fn report_error(exit_code: u8, message: Str) -> u8 {
 fn main() -> u8 {
   options = cli.read<Options>("leafspring") catch e { return cli.report(e) }
   run(options) catch failure {
-    return match failure {
+    match failure {
       :no_pair(message) => {
         io.print_error("leafspring: {message}")
         1
@@ -170,6 +191,4 @@ fn main() -> u8 {
       :write_failed(message) => report_error(3, message)
     }
   }
-
-  0
 }

@@ -264,6 +264,8 @@ test "refuses options that can't be right" with scenarios {
     ("--load 650 --height 70 --span 300 --clamp 300", "has to be longer than the 300 mm clamp"),
     ("--load 650 --height 70 --add 0", "--add needs --keep"),
     ("--load 650 --height 70 --keep left --add 30", "must be from 0 to 29"),
+    ("--load 650 --height 70 --check --add 1", "--add needs --keep"),
+    ("--load 650 --height 70 --check --keep both", "--check can't be used with --keep"),
     ("--load 650 --height 70 --keep neither", "--keep"),
   )
   with_tool(() => {
@@ -418,6 +420,8 @@ test "a kept spring that's missing or doesn't fit is bad input" with scenarios {
     ("--keep left", tied[..], "left spring has two leaves of the same length"),
     ("--keep left", right_spring, "left spring has no leaves"),
     ("--keep both", right_spring, "left spring has no leaves"),
+    ("--check", right_spring, "left spring has no leaves"),
+    ("--check", tied[..], "left spring has two leaves of the same length"),
     ("--keep both", two_leaves, "left spring has no leaves"),
     ("--keep right", two_leaves, "right spring has no leaves"),
     ("--keep both --span 1259", both_springs, "right spring has a top leaf that isn't within"),
@@ -438,5 +442,52 @@ test "a spring that isn't kept needn't fit" with scenarios {
   tied = car_and_spares.replace("a-3,560", "a-3,900")
   with_tool(() => {
     expect ask_of_car("--load 400 --height 100 --keep right", tied).exit_code == 0
+  })
+}
+
+test "springs that fail the check get their faults and their figures" with scenarios {
+  with_tool(() => {
+    answer = ask_of_car("--load 520 --height 85 --check")
+    judgment = """
+      These springs fail:
+      - left is overstressed
+      - right is overstressed
+      - right is too low
+      - parked heights differ
+      - full-load heights differ
+
+      A pair with a span of 1250 mm, for an axle that carries 520 kg parked and 780 kg at full load.
+
+                                Left  Right  Wanted
+      Height parked (mm)        84.8   78.1  85 +/- 5
+      Height at full load (mm)  46.7   40.2
+      Bounce (Hz)               1.81   1.81  near 1.4
+      Peak stress (MPa)          974    980  at most 900
+      Touching anywhere (MPa)    974    980  at most 900
+
+      This pair rides noticeably harder than you wanted.
+
+      Left spring, from the top down
+      Leaf    Thickness   Length  Off each end  Peak stress  Tip parked  Tip full
+      main-a       8 mm  1250 mm         whole      627 MPa
+      a-2          8 mm   900 mm         whole      660 MPa      1401 N    2070 N
+      a-3          8 mm   560 mm         whole      974 MPa      1553 N    2259 N
+
+      Right spring, from the top down
+      Leaf    Thickness   Length  Off each end  Peak stress  Tip parked  Tip full
+      main-b       8 mm  1248 mm         whole      624 MPa
+      b-2          8 mm   900 mm         whole      662 MPa      1408 N    2076 N
+      b-3          8 mm   560 mm         whole      980 MPa      1567 N    2271 N
+
+      """
+    expect answer == printed(1, judgment)
+  })
+}
+
+test "springs that pass the check get the sheet that keeping them would" with scenarios {
+  options = "--load 400 --height 104 --tolerance 10"
+  with_tool(() => {
+    sheet = ask_of_car("{options} --keep both").stdout
+    expect ask_of_car("{options} --check") == printed(0, "These springs pass.\n\n{sheet}")
   })
 }

@@ -6,6 +6,7 @@ import ./offer { Offer, Spring, least_reach }
 import ./present { Misfit }
 import ./score
 import ./search { NoPair }
+import ./verdict { Fault, Verdict }
 
 // A bounce that's further than this fraction from the wanted one gets a remark.
 const noticeable_bounce = 0.15
@@ -13,18 +14,43 @@ const noticeable_bounce = 0.15
 // No figure gets more than this many decimals beyond its usual ones.
 const most_extra_places = 9
 
+// A float is less than this off the decimal that it stands for.
+const hair = 1e-11
+
 pub fn sheet(car: Car, pile: [Leaf], pair: Offer) -> Text {
-  loads = "{car.load.to_fixed(0)} kg parked and {car.full_load.to_fixed(0)} kg at full load"
-  places = Places(car, pair.left, pair.right)
-  "A pair with a span of {car.span} mm, for an axle that carries {loads}.\n\n"
-    + summary(car, pair, places)
-    + bounce_remark(car, pair.left.ride, pair.right.ride)
-    + "\nLeft spring, from the top down\n{cutting_list(pile, pair.left, places)}"
-    + "\nRight spring, from the top down\n{cutting_list(pile, pair.right, places)}"
+  pair_figures(car, pile, pair.left, pair.right)
 }
 
-fn summary(car: Car, pair: Offer, places: Places) -> Text {
-  (left, right) = (pair.left.ride, pair.right.ride)
+// Whether the car's springs pass, and then their figures.
+pub fn judgment(car: Car, pile: [Leaf], judged: Verdict) -> Text {
+  heading = if judged.passes() { "These springs pass.\n" } else { "These springs fail:\n" }
+  faults = judged.faults.map(fault => "- {fault_words(fault)}\n").join("")
+  "{heading}{faults}\n{pair_figures(car, pile, judged.left, judged.right)}"
+}
+
+fn fault_words(fault: Fault) -> Text {
+  match fault {
+    :overstressed(side) => "{side.name} is overstressed"
+    :too_low(side) => "{side.name} is too low"
+    :too_high(side) => "{side.name} is too high"
+    :parked_heights_differ => "parked heights differ"
+    :full_heights_differ => "full-load heights differ"
+    :bounces_differ => "bounces differ"
+  }
+}
+
+fn pair_figures(car: Car, pile: [Leaf], left: Spring, right: Spring) -> Text {
+  loads = "{car.load.to_fixed(0)} kg parked and {car.full_load.to_fixed(0)} kg at full load"
+  places = Places.for_sheet(car, left, right)
+  "A pair with a span of {car.span} mm, for an axle that carries {loads}.\n\n"
+    + summary(car, left, right, places)
+    + bounce_remark(car, left.ride, right.ride)
+    + "\nLeft spring, from the top down\n{cutting_list(pile, left, places)}"
+    + "\nRight spring, from the top down\n{cutting_list(pile, right, places)}"
+}
+
+fn summary(car: Car, left_spring: Spring, right_spring: Spring, places: Places) -> Text {
+  (left, right) = (left_spring.ride, right_spring.ride)
   rows: List<List<Text>> = [
     ["", "Left", "Right", "Wanted"],
     [
@@ -52,8 +78,8 @@ fn summary(car: Car, pair: Offer, places: Places) -> Text {
     ],
     [
       "Touching anywhere (MPa)",
-      figure(pair.left.touching_stress, places.stress),
-      figure(pair.right.touching_stress, places.stress),
+      figure(left_spring.touching_stress, places.stress),
+      figure(right_spring.touching_stress, places.stress),
       "at most {car.stress_limit}",
     ],
   ]
@@ -111,7 +137,7 @@ pub fn refusal(car: Car, pile: [Leaf], reason: NoPair) -> Text {
       "no pair was found that stays within {car.stress_limit} MPa up to full load.\n"
         + "The strongest reaches {stress.ceil()} MPa."
     :no_match(left, right) => {
-      places = Places(car, left, right)
+      places = Places.for_refusal(car, left.ride, right.ride)
       "no safe, matched pair was found that stands at {car.height} +/- {car.tolerance} mm.\n"
         + "The nearest safe pair has\n"
         + "  one side at {stance(left.ride, places)}\n"
@@ -167,22 +193,30 @@ fn stance(ride: Ride, places: Places) -> Text {
 // How many decimals each kind of figure is printed with.
 data Places { height: Int, bounce: Int, stress: Int }
 
-// The usual ones, or more where rounding would carry a figure of this safe pair across its limit.
-fn Places.new(car: Car, left: Spring, right: Spring) -> Places {
+// The usual ones, or more where rounding would carry any figure across its limit, either way.
+fn Places.for_sheet(car: Car, left: Spring, right: Spring) -> Places {
+  rules_kept = score.misses(car, left.ride, right.ride).map(miss => miss == 0.0)
   extra = fewest_places(more => {
-    miss = score.miss(
-      car,
-      rounded(left.ride, 1 + more, 2 + more),
-      rounded(right.ride, 1 + more, 2 + more),
-    )
-
-    // A float is a hair off the decimal that it stands for.
-    (miss < 1e-11) == offer.is_matched(car, left.ride, right.ride)
+    misses = score.misses(car, rounded(left.ride, more), rounded(right.ride, more))
+    misses.map(miss => miss < hair) == rules_kept
   })
 
-  peak = max(left.worst_stress(), right.worst_stress())
-  stress = fewest_places(places => peak.round_to(places) <= car.stress_limit)
+  stresses = left.ride.peak_stresses
+    + right.ride.peak_stresses
+    + [left.touching_stress, right.touching_stress]
+  stress = fewest_places(places => {
+    stresses.all(
+      exact => (exact.round_to(places) <= car.stress_limit) == (exact <= car.stress_limit)
+    )
+  })
+
   Places { height: 1 + extra, bounce: 2 + extra, stress }
+}
+
+// A refusal only has to show that its pair fails, and gives no stress.
+fn Places.for_refusal(car: Car, left: Ride, right: Ride) -> Places {
+  extra = fewest_places(more => score.miss(car, rounded(left, more), rounded(right, more)) >= hair)
+  Places { height: 1 + extra, bounce: 2 + extra, stress: 0 }
 }
 
 fn fewest_places(is_enough: fn(Int) -> Bool) -> Int {
@@ -193,12 +227,12 @@ fn fewest_places(is_enough: fn(Int) -> Bool) -> Int {
   most_extra_places
 }
 
-fn rounded(ride: Ride, height_places: Int, bounce_places: Int) -> Ride {
+fn rounded(ride: Ride, extra_places: Int) -> Ride {
   Ride {
     ..ride,
-    height: ride.height.round_to(height_places),
-    full_height: ride.full_height.round_to(height_places),
-    bounce: ride.bounce.round_to(bounce_places),
+    height: ride.height.round_to(1 + extra_places),
+    full_height: ride.full_height.round_to(1 + extra_places),
+    bounce: ride.bounce.round_to(2 + extra_places),
   }
 }
 

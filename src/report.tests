@@ -223,3 +223,65 @@ test "a refusal for want of main leaves is true of the pile" {
     }
   }
 }
+
+fn judgment_of(asked: Car, left: [Leaf], right: [Leaf]) -> Text {
+  stock = left.map(own => on_side(:left, own)) + right.map(own => on_side(:right, own))
+  judgment(asked, stock, Verdict(asked, stock))
+}
+
+test "a figure that only just fails gets the decimals that show it, whatever else fails" {
+  // The left stands at 69.643 mm, and the right reaches 951.27 MPa.
+  asked = Car { ..sedan(), height: 64.6, stress_limit: 951.0 }
+  text = judgment_of(asked, twins()[..1], [leaf(1400, 14.0, 100.0)])
+  expect text.starts_with("""
+    These springs fail:
+    - left is too high
+    - right is overstressed
+    - right is too low
+    - parked heights differ
+    - full-load heights differ
+    - bounces differ
+
+    A pair
+    """)
+  expect figures(text, "parked (mm)")[0] == billionths(69.64)
+  expect figures(text, "Peak stress (MPa)")[1] == billionths(951.3)
+}
+
+test "one leaf's stress can call for more decimals" {
+  // The leaves reach 627.47, 660 and 974 MPa.
+  spring = [leaf(1250, 8.0, 156.0), leaf(900, 8.0, 85.0), leaf(560, 8.0, 35.0)]
+  asked = Car { ..sedan(), load: 520.0, full_load: 780.0, span: 1250, stress_limit: 627.0 }
+  expect judgment_of(asked, spring, spring).contains("627.5 MPa")
+}
+
+test "a check's printed figures show each fault just when it's listed" (seed: Int) {
+  var rng = random.new(seed)
+  for _ in 0..50 {
+    thinner = leaf(1400, 14.5 + 0.05 * rng.float(), 126.0 + 3.0 * rng.float())
+    tolerance = (1.0 + 1.5 * rng.float()).round_to(2)
+    asked = Car {
+      ..sedan(),
+      height: (69.643 + tolerance - 0.2 + 0.3 * rng.float()).round_to(2),
+      tolerance,
+      stress_limit: ([828.0, 883.0][rng.below(2)] + rng.float()).round_to(2),
+    }
+
+    text = judgment_of(asked, twins()[..1], [thinner])
+    [left, right] = printed_stances(text) else panic("a pair has two sides")
+    allowed = billionths(tolerance)
+    for at, side in Side.all {
+      above = figures(text, "parked (mm)")[at] - billionths(asked.height)
+      expect text.contains("{side.name} is too low") == (above < -allowed)
+      expect text.contains("{side.name} is too high") == (above > allowed)
+
+      stress = max(figures(text, "stress (MPa)")[at], figures(text, "anywhere (MPa)")[at])
+      expect text.contains("{side.name} is overstressed")
+        == (stress > billionths(asked.stress_limit))
+    }
+
+    expect text.contains("parked heights differ") == ((left[0] - right[0]).abs() > allowed)
+    expect text.contains("full-load heights differ") == ((left[1] - right[1]).abs() > allowed)
+    expect text.contains("bounces differ") == (100 * left[2] > 105 * right[2])
+  }
+}
