@@ -40,8 +40,10 @@ pub data Car {
   span: Length,
   clamp_length: ClampLength,
   max_leaves: LeafCount,
-  keep: Keep? = none,          // Which of the present springs stay.
-  most_added: AddedCount = 0,  // How many leaves each of those may gain.
+  keep: Keep? = none,             // Which of the present springs stay.
+  most_added: AddedCount = 0,     // How many leaves each of those may gain.
+  measured_left: Height? = none,  // The present spring's arch on the parked car.
+  measured_right: Height? = none,
 } where load <= full_load
 
 pub fn Car.is_kept(self, side: Side) -> Bool {
@@ -49,6 +51,15 @@ pub fn Car.is_kept(self, side: Side) -> Bool {
 
   @keep is some(keep) and keep.has(side)
 }
+
+pub fn Car.measured(self, side: Side) -> Height? {
+  match side {
+    :left => @measured_left
+    :right => @measured_right
+  }
+}
+
+pub fn Car.is_measured(self) -> Bool { @measured_left is not none or @measured_right is not none }
 
 // Whether two heights are within the tolerance of each other.
 pub fn Car.is_near(self, one: F64, other: F64) -> Bool { (one - other).abs() <= @tolerance }

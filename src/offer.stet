@@ -12,13 +12,14 @@ pub const bounce_mismatch = 0.05
 // slender beam, and the model would have it carry tons.
 pub const least_reach = 50
 
+// The ride's heights include its side's correction.
 pub data Spring { cuts: List<Cut>, ride: Ride, touching_stress: F64 }
 pub type Offer { pub readonly left: Spring, pub readonly right: Spring }
 
-pub fn Spring.new(car: Car, pile: [Leaf], cuts: [Cut]) -> Spring {
+pub fn Spring.new(car: Car, pile: [Leaf], side: Side, cuts: [Cut]) -> Spring {
   Spring {
     cuts: copy cuts,
-    ride: car.ride(pile, cuts),
+    ride: present.corrected(car.ride(pile, cuts), present.correction(car, pile, side)),
     touching_stress: car.touching_stress(pile, cuts),
   }
 }
@@ -60,7 +61,7 @@ fn safe_spring(car: Car, pile: [Leaf], side: Side, cuts: [Cut]) -> Spring? {
 
   if not fits(car, pile, cuts) { return none }
   if car.is_kept(side) and not builds_on(car, present.cuts(pile, side), cuts) { return none }
-  spring = Spring(car, pile, cuts)
+  spring = Spring(car, pile, side, cuts)
   if is_safe(car, spring) { spring } else { none }
 }
 
@@ -150,7 +151,7 @@ spec fn is_sound_spring(car: Car, pile: [Leaf], side: Side, spring: Spring) -> B
     and keeps_eyes(pile, spring.cuts)
     and clears_clamp(car, spring.cuts)
     and (not car.is_kept(side) or keeps_spring(car, pile, side, spring.cuts))
-    and has_own_figures(car, pile, spring)
+    and has_own_figures(car, pile, side, spring)
     and only_pushes(spring.ride)
     and is_within_limit(car, spring)
     and car.touching_stress(pile, spring.cuts) <= car.stress_limit
@@ -159,9 +160,18 @@ spec fn is_sound_spring(car: Car, pile: [Leaf], side: Side, spring: Spring) -> B
     and bears(car, pile, spring.cuts, statics.fully_loaded(car, spring.ride))
 }
 
-pub spec fn has_own_figures(car: Car, pile: [Leaf], spring: Spring) -> Bool {
-  identical(spring.ride, car.ride(pile, spring.cuts))
+// The figures are the model's for these cuts, and only the two heights are corrected.
+pub spec fn has_own_figures(car: Car, pile: [Leaf], side: Side, spring: Spring) -> Bool {
+  model = car.ride(pile, spring.cuts)
+  height = on_the_car(car, pile, side, model.height)
+  full_height = on_the_car(car, pile, side, model.full_height)
+  identical(spring.ride, Ride { ..model, height, full_height })
     and identical(spring.touching_stress, car.touching_stress(pile, spring.cuts))
+}
+
+spec fn on_the_car(car: Car, pile: [Leaf], side: Side, height: F64) -> F64 {
+  measured = (if side == :left { car.measured_left } else { car.measured_right }) else return height
+  height - car.ride(pile, present.cuts(pile, side)).height + measured
 }
 
 spec fn is_never_longer(pile: [Leaf], cuts: [Cut]) -> Bool {

@@ -74,7 +74,11 @@ test "the top leaf reaches the hangers, and keeps its eyes" {
 }
 
 test "the stress limit is exact, and is judged at full load" {
-  at_limit = Car { ..lenient(), stress_limit: Spring(sedan(), pile(), good_left()).worst_stress() }
+  at_limit = Car {
+    ..lenient(),
+    stress_limit: Spring(sedan(), pile(), :left, good_left()).worst_stress(),
+  }
+
   expect is_approved(at_limit)
   expect not is_approved(Car { ..at_limit, full_load: at_limit.full_load + 0.01 })
 }

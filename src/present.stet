@@ -1,5 +1,5 @@
 // The springs that are on the car now.
-import ./car { Car, Cut, Keep, shackle_play }
+import ./car { Car, Cut, Keep, Ride, shackle_play }
 import ./leaves { Leaf, Length, Side }
 import ./offer { Spring, least_reach }
 
@@ -23,7 +23,31 @@ pub fn span(pile: [Leaf], keep: Keep) -> Length? {
 }
 
 // The spring can't be a misfit.
-pub fn spring(car: Car, pile: [Leaf], side: Side) -> Spring { Spring(car, pile, cuts(pile, side)) }
+pub fn spring(car: Car, pile: [Leaf], side: Side) -> Spring {
+  Spring(car, pile, side, cuts(pile, side))
+}
+
+// A present spring's parked height, on the car and in the model.
+pub data Correction { measured: F64, modeled: F64 }
+
+// Returns none if the side wasn't measured. If it was, its spring can't be a misfit.
+pub fn correction(car: Car, pile: [Leaf], side: Side) -> Correction? {
+  measured = try car.measured(side)
+  Correction { measured, modeled: car.ride(pile, cuts(pile, side)).height }
+}
+
+pub fn Correction.amount(self) -> F64 { @measured - @modeled }
+
+// Adds the correction's amount to both heights. Subtracting first leaves no rounding in the present
+// spring's, so it stands at exactly what was measured.
+pub fn corrected(take ride: Ride, by: Correction?) -> Ride {
+  if by is some(Correction { measured, modeled }) {
+    ride.height = ride.height - modeled + measured
+    ride.full_height = ride.full_height - modeled + measured
+  }
+
+  ride
+}
 
 // Why a present spring could be no part of an offer, whatever its figures.
 pub type Misfit =

@@ -29,3 +29,27 @@ test "a present spring is a misfit just when an offer couldn't have its cuts" (s
     expect (misfit(asked, pile, :left) is none) == offer.fits(asked, pile, cuts(pile, :left))
   }
 }
+
+test "a correction moves its own side's two heights, and nothing else" {
+  // By hand, the present spring stands at 69.64 mm.
+  pile = [on_side(:left, leaf(1400, 15.0, 120.0)), leaf(800, 12.0, 50.0)]
+  asked = Car { ..sedan(), keep: :left, measured_left: 65.0 }
+  longer = [Cut { leaf: 0, length: 1400 }, Cut { leaf: 1, length: 700 }]
+  plain = Spring(sedan(), pile, :left, longer)
+  expect Spring(asked, pile, :right, longer) == plain
+
+  var moved = Spring(asked, pile, :left, longer)
+  expect (moved.ride.height - plain.ride.height).to_fixed(2) == "-4.64"
+  expect (moved.ride.full_height - plain.ride.full_height).to_fixed(2) == "-4.64"
+  moved.ride.height = plain.ride.height
+  moved.ride.full_height = plain.ride.full_height
+  expect moved == plain
+}
+
+test "a measured spring stands at exactly what was measured" {
+  pile = [on_side(:right, leaf(1400, 15.0, 75.0))]
+  for tenths in -50..500 {
+    measured = F64(tenths) / 10.0
+    expect spring(Car { ..sedan(), measured_right: measured }, pile, :right).ride.height == measured
+  }
+}

@@ -65,8 +65,8 @@ test "a refusal says what's lacking" {
   // It's rounded up, so that it never looks as if it met the limit.
   expect refusal(sedan(), pile(), :too_weak(900.2)).ends_with("The strongest reaches 901 MPa.")
 
-  left = Spring(sedan(), pile(), [Cut { leaf: 0, length: 1400 }])
-  right = Spring(sedan(), pile(), [Cut { leaf: 1, length: 1400 }])
+  left = Spring(sedan(), pile(), :left, [Cut { leaf: 0, length: 1400 }])
+  right = Spring(sedan(), pile(), :right, [Cut { leaf: 1, length: 1400 }])
   expect refusal(sedan(), pile(), :no_match(left, right)) == """
     no safe, matched pair was found that stands at 60 +/- 5 mm.
     The nearest safe pair has
@@ -109,7 +109,11 @@ fn twins() -> List<Leaf> { [leaf(1400, 15.0, 120.0), leaf(1400, 15.0, 120.0)] }
 fn answer_for(asked: Car, stock: [Leaf]) -> Text {
   (left, right) = ([Cut { leaf: 0, length: 1400 }], [Cut { leaf: 1, length: 1400 }])
   if offer.approve(asked, stock, left, right) is some(pair) { return sheet(asked, stock, pair) }
-  refusal(asked, stock, :no_match(Spring(asked, stock, left), Spring(asked, stock, right)))
+  refusal(
+    asked,
+    stock,
+    :no_match(Spring(asked, stock, :left, left), Spring(asked, stock, :right, right)),
+  )
 }
 
 test "a figure that's close to its limit gets the decimals that show which side it's on" {

@@ -5,7 +5,7 @@ import random { Rng }
 import ./car { Car, Cut, top_cuts }
 import ./leaves { Leaf, Side }
 import ./offer { Offer, Spring }
-import ./present
+import ./present { Correction }
 import ./score { Score }
 
 const runs = 16
@@ -39,7 +39,13 @@ pub type NoPair =
 
 // Each run tries `steps` changes. The seeds are fixed, so a question always gets the same answer.
 pub fn best_pair(car: Car, pile: [Leaf], steps: Size) -> Offer {
-  require Side.all.all(side => not car.is_kept(side) or present.misfit(car, pile, side) is none)
+  require Side.all.all(side => {
+    if car.is_kept(side) {
+      present.misfit(car, pile, side) is none
+    } else {
+      car.measured(side) is none
+    }
+  })
 
   claim if succeeds { offer.is_sound(car, pile, result) }
 
@@ -56,8 +62,8 @@ pub fn best_pair(car: Car, pile: [Leaf], steps: Size) -> Offer {
     offer.is_safe(car, left)
       and offer.is_safe(car, right)
       and not offer.is_matched(car, left.ride, right.ride)
-      and offer.has_own_figures(car, pile, left)
-      and offer.has_own_figures(car, pile, right)
+      and offer.has_own_figures(car, pile, :left, left)
+      and offer.has_own_figures(car, pile, :right, right)
   }
 
   for side in Side.all {
@@ -78,11 +84,15 @@ pub fn best_pair(car: Car, pile: [Leaf], steps: Size) -> Offer {
   if tops.size < 2 { fail NoPair.tops_within_clamp }
 
   kept = [kept_cuts(car, pile, :left), kept_cuts(car, pile, :right)]
+  corrections = [present.correction(car, pile, :left), present.correction(car, pile, :right)]
   has_choice = car.keep != :both or car.most_added > 0
-  best = Search { car, pile, tops, kept }.best(if has_choice { steps } else { 0 })
-  var left = Spring(car, pile, best.springs[0].cuts)
-  var right = Spring(car, pile, best.springs[1].cuts)
-  if car.keep is none and right.cuts[0].leaf < left.cuts[0].leaf { swap(edit left, edit right) }
+  best = Search { car, pile, tops, kept, corrections }.best(if has_choice { steps } else { 0 })
+  var left_cuts = copy best.springs[0].cuts, right_cuts = copy best.springs[1].cuts
+  if car.keep is none and right_cuts[0].leaf < left_cuts[0].leaf {
+    swap(edit left_cuts, edit right_cuts)
+  }
+
+  (left, right) = (Spring(car, pile, :left, left_cuts), Spring(car, pile, :right, right_cuts))
 
   if not (offer.is_safe(car, left) and offer.is_safe(car, right)) {
     fail NoPair.too_weak(max(left.worst_stress(), right.worst_stress()))
@@ -103,6 +113,7 @@ type Search {
   pile: [Leaf],
   tops: List<Cut>,
   kept: [List<Cut>?; 2],
+  corrections: [Correction?; 2],
   is_careful: Bool = false,  // A careful search steers by the touching stress too.
 }
 
@@ -150,7 +161,7 @@ fn Search.run_all(self, starts: [Pair], steps: Size) -> List<Pair> {
 }
 
 fn Search.first_spring(self, side: Size, tops: [Cut]) -> Spring {
-  if @kept[side] is some(own) { @spring(own) } else { @spring([tops[side]]) }
+  if @kept[side] is some(own) { @spring(side, own) } else { @spring(side, [tops[side]]) }
 }
 
 // Returns the best pair that one run passes through.
@@ -178,8 +189,9 @@ fn Search.anneal(self, start: Pair, steps: Size, taste: F64, edit rng: Rng) -> P
   best
 }
 
-fn Search.spring(self, take cuts: List<Cut>) -> Spring {
-  Spring { ride: @car.ride(@pile, cuts), cuts, touching_stress: unchecked }
+fn Search.spring(self, side: Size, take cuts: List<Cut>) -> Spring {
+  ride = present.corrected(@car.ride(@pile, cuts), @corrections[side])
+  Spring { ride, cuts, touching_stress: unchecked }
 }
 
 fn Search.checked(self, take pair: Pair) -> Pair {
@@ -283,5 +295,5 @@ fn Search.rebuilt(self, pair: Pair, side: Size, take cuts: List<Cut>) -> Spring?
   if cuts == before.cuts { return before }
   cuts[1..].sort_by(cut => -cut.length)
   if @kept[side] is some(own) and not offer.builds_on(@car, own, cuts) { return none }
-  if offer.can_stack(@car, @pile, cuts) { @spring(cuts) } else { none }
+  if offer.can_stack(@car, @pile, cuts) { @spring(side, cuts) } else { none }
 }

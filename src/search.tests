@@ -127,7 +127,7 @@ test "on a small pile, a refusal gives the least stress of every possible pair" 
 
 fn least_stress(asked: Car, pile: [Leaf], top: Size, lower: Size) -> F64 {
   stacks = stacks_of(pile, top, lower).filter(cuts => offer.can_stack(asked, pile, cuts))
-  stacks.map(cuts => Spring(asked, pile, cuts).worst_stress()).min()
+  stacks.map(cuts => Spring(asked, pile, :left, cuts).worst_stress()).min()
     else panic("a top leaf is a stack")
 }
 
@@ -140,7 +140,7 @@ fn every_pair(asked: Car, pile: [Leaf]) -> List<(Spring, Spring)> {
         for other in stacks_of(pile, other_top, other_spare) {
           for (left, right) in [(one, other), (one + other[1..], copy other[..1])] {
             if offer.can_stack(asked, pile, left) and offer.can_stack(asked, pile, right) {
-              pairs.push((Spring(asked, pile, left), Spring(asked, pile, right)))
+              pairs.push((Spring(asked, pile, :left, left), Spring(asked, pile, :right, right)))
             }
           }
         }
@@ -253,7 +253,7 @@ fn planted_on_car(seed: Int, keep: Keep) -> (Car, List<Leaf>) {
     }
   }
 
-  mended = Spring(sedan(), pile, cuts)
+  mended = Spring(sedan(), pile, :left, cuts)
   for _ in 0..6 {
     pile.push(curved(400 + rng.below(1100), 5.0 + F64(rng.below(10)) / 2.0, 200 + rng.below(800)))
   }
@@ -349,4 +349,17 @@ test "a kept spring that's overstressed is named, unless it may gain leaves" {
 test "a side that isn't kept needs a top leaf of its own" {
   pile = [on_side(:left, leaf(1400, 15.0, 120.0)), on_side(:right, leaf(1399))]
   expect best_pair(Car { ..sedan(), keep: :left }, pile, 100) fails :no_top_leaves
+}
+
+test "the search goes by each side's corrected height" {
+  (planned, pile) = planted_on_car(each(0..4), :both)
+  sagged = present.spring(planned, pile, :left).ride.height
+  asked = Car {
+    ..planned,
+    height: planned.height - 20.0,
+    measured_left: sagged - 20.4,
+    measured_right: sagged - 19.6,
+  }
+
+  _ = best_pair(asked, pile, 20_000)
 }
