@@ -35,10 +35,16 @@ data Options {
   keep: car.Keep?,  // the car's springs that stay, with all their leaves whole
   add: car.AddedCount?,  // the most leaves that each kept spring may gain (default: 0)
   check: Bool,  // judge the car's two springs as they are
+  measured_left: car.Height?,  // the left spring's arch on the parked car now
+  measured_right: car.Height?,  // the right spring's arch on the parked car now
 }
   where load <= (full_load else load), "--full-load is less than --load",
     add is none or keep is not none, "--add needs --keep",
-    not check or keep is none, "--check can't be used with --keep"
+    not check or keep is none, "--check can't be used with --keep",
+    measured_left is none or check or keep is some(:left | :both),
+    "the left spring is measured, but neither kept nor checked",
+    measured_right is none or check or keep is some(:right | :both),
+    "the right spring is measured, but neither kept nor checked"
 
 Options is cli.Cli {
   file as "LEAVES",
@@ -91,6 +97,8 @@ fn describe_car(options: Options, pile: [Leaf]) -> Car {
     max_leaves: options.max_leaves,
     keep: options.kept(),
     most_added: options.add else 0,
+    measured_left: options.measured_left,
+    measured_right: options.measured_right,
   }
 
   for side in Side.all {
@@ -117,6 +125,11 @@ fn check_present_spring(asked: Car, pile: [Leaf], side: Side) {
   if present.misfit(asked, pile, side) is some(reason) {
     fail Failure.bad_input(report.misfit(asked, pile, side, reason))
   }
+
+  correction = present.correction(asked, pile, side) else return
+  if correction.amount().abs() > present.most_correction {
+    fail Failure.bad_input(report.doubtful_measurement(side, correction))
+  }
 }
 
 spec fn is_as_asked(asked: Car, options: Options) -> Bool {
@@ -131,6 +144,8 @@ spec fn is_as_asked(asked: Car, options: Options) -> Bool {
     and asked.max_leaves == options.max_leaves
     and (if options.check { asked.keep == :both } else { asked.keep == options.keep })
     and asked.most_added == (options.add else 0)
+    and asked.measured_left == options.measured_left
+    and asked.measured_right == options.measured_right
 }
 
 // Returns the exit code.

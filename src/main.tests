@@ -266,6 +266,9 @@ test "refuses options that can't be right" with scenarios {
     ("--load 650 --height 70 --keep left --add 30", "must be from 0 to 29"),
     ("--load 650 --height 70 --check --add 1", "--add needs --keep"),
     ("--load 650 --height 70 --check --keep both", "--check can't be used with --keep"),
+    ("--load 650 --height 70 --measured-left 70", "left spring is measured, but neither"),
+    ("--load 650 --height 70 --keep right --measured-left 70", "left spring is measured"),
+    ("--load 650 --height 70 --keep left --measured-right 70", "right spring is measured"),
     ("--load 650 --height 70 --keep neither", "--keep"),
   )
   with_tool(() => {
@@ -489,5 +492,109 @@ test "springs that pass the check get the sheet that keeping them would" with sc
   with_tool(() => {
     sheet = ask_of_car("{options} --keep both").stdout
     expect ask_of_car("{options} --check") == printed(0, "These springs pass.\n\n{sheet}")
+  })
+}
+
+test "a check goes by a measured height" with scenarios {
+  with_tool(() => {
+    answer = ask_of_car("--load 400 --height 97 --check --measured-left 98")
+    judgment = """
+      These springs pass.
+
+      A pair with a span of 1250 mm, for an axle that carries 400 kg parked and 600 kg at full load.
+
+                                Left  Right  Wanted
+      Height parked (mm)        98.0   95.6  97 +/- 5
+      Height at full load (mm)  68.7   66.5
+      Correction (mm)           -4.4    0.0
+      Bounce (Hz)               2.06   2.06  near 1.4
+      Peak stress (MPa)          763    769  at most 900
+      Touching anywhere (MPa)    763    769  at most 900
+
+      This pair rides noticeably harder than you wanted.
+
+      Left spring, from the top down
+      Leaf    Thickness   Length  Off each end  Peak stress  Tip parked  Tip full
+      main-a       8 mm  1250 mm         whole      483 MPa
+      a-2          8 mm   900 mm         whole      512 MPa      1092 N    1607 N
+      a-3          8 mm   560 mm         whole      763 MPa      1228 N    1770 N
+
+      Right spring, from the top down
+      Leaf    Thickness   Length  Off each end  Peak stress  Tip parked  Tip full
+      main-b       8 mm  1248 mm         whole      480 MPa
+      b-2          8 mm   900 mm         whole      514 MPa      1100 N    1614 N
+      b-3          8 mm   560 mm         whole      769 MPa      1242 N    1784 N
+
+      """
+    expect answer == printed(0, judgment)
+  })
+}
+
+test "the corrections still count once leaves are added" with scenarios {
+  options = "--load 520 --height 94 --tolerance 1 --keep both --add 1 "
+    + "--measured-left 79 --measured-right 82"
+  with_tool(() => {
+    answer = ask_of_car(options, both_springs + "volga-2,700,7,62,,\nvolga-3,610,6.5,46,,\n")
+    sheet = """
+      A pair with a span of 1250 mm, for an axle that carries 520 kg parked and 780 kg at full load.
+
+                                Left  Right  Wanted
+      Height parked (mm)        93.1   93.2  94 +/- 1
+      Height at full load (mm)  60.3   59.5
+      Correction (mm)           -5.8    3.9
+      Bounce (Hz)               1.95   1.92  near 1.4
+      Peak stress (MPa)          796    827  at most 900
+      Touching anywhere (MPa)    796    827  at most 900
+
+      This pair rides noticeably harder than you wanted.
+
+      Left spring, from the top down
+      Leaf     Thickness   Length  Off each end  Peak stress  Tip parked  Tip full
+      main-a        8 mm  1250 mm         whole      627 MPa
+      a-2           8 mm   900 mm         whole      574 MPa      1576 N    2311 N
+      volga-2       7 mm   635 mm       32.5 mm      704 MPa      1867 N    2661 N
+      a-3           8 mm   560 mm         whole      796 MPa      1254 N    1846 N
+
+      Right spring, from the top down
+      Leaf     Thickness   Length  Off each end  Peak stress  Tip parked  Tip full
+      main-b        8 mm  1248 mm         whole      624 MPa
+      b-2           8 mm   900 mm         whole      616 MPa      1548 N    2267 N
+      volga-3     6.5 mm   610 mm         whole      698 MPa      1890 N    2693 N
+      b-3           8 mm   560 mm         whole      827 MPa      1309 N    1917 N
+
+      """
+    expect answer == printed(0, sheet)
+  })
+}
+
+test "a refusal gives corrected heights, and stresses that aren't" with scenarios {
+  with_tool(() => {
+    expect ask_of_car("--load 400 --height 97 --keep both --measured-right 90").stderr
+      .contains("the other at 90.0 mm parked, 60.9 mm at full load and 2.06 Hz")
+    expect ask_of_car("--load 520 --height 100 --keep right --measured-right 100")
+      == stopped(1, "the right spring reaches 980 MPa")
+  })
+}
+
+test "a correction that rounds to nothing has no sign" with scenarios {
+  // By hand, each stands at 69.643 mm.
+  listing = "name,length,thickness,arch,side\na,1400,15,120,left\nb,1400,15,120,right\n"
+  with_tool(() => {
+    answer = ask_of_car("--load 650 --height 70 --check --measured-right 69.6", listing)
+    expect answer.stdout.contains("Correction (mm)            0.0    0.0\n")
+  })
+}
+
+test "a correction of over 30 mm is bad input" with scenarios {
+  // The right spring stands at 95.6 mm in the model.
+  options = "--load 400 --height 97 {each("--check", "--keep both")} --measured-right"
+  (within, beyond) = each((65.7, 65.5), (125.5, 125.7))
+  with_tool(() => {
+    expect ask_of_car("{options} {within}").exit_code == 1
+    expect ask_of_car("{options} {beyond}") == stopped(
+      2,
+      "the right spring measures {beyond} mm, but stands at 95.6 mm in the model. "
+        + "That's a correction of over 30 mm, so the load or a measurement must be wrong",
+    )
   })
 }

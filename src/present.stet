@@ -3,6 +3,9 @@ import ./car { Car, Cut, Keep, Ride, shackle_play }
 import ./leaves { Leaf, Length, Side }
 import ./offer { Spring, least_reach }
 
+// A greater correction, in millimeters, means that the load or a measurement is wrong.
+pub const most_correction = 30.0
+
 // The side's leaves, whole, with the longest on top.
 pub fn cuts(pile: [Leaf], side: Side) -> List<Cut> {
   claim result.size == pile.count(leaf => leaf.side == side)

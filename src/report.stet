@@ -3,7 +3,7 @@ import unicode
 import ./car { Car, Cut, Ride, shackle_play }
 import ./leaves { Leaf, Side }
 import ./offer { Offer, Spring, least_reach }
-import ./present { Misfit }
+import ./present { Correction, Misfit, most_correction }
 import ./score
 import ./search { NoPair }
 import ./verdict { Fault, Verdict }
@@ -43,15 +43,21 @@ fn pair_figures(car: Car, pile: [Leaf], left: Spring, right: Spring) -> Text {
   loads = "{car.load.to_fixed(0)} kg parked and {car.full_load.to_fixed(0)} kg at full load"
   places = Places.for_sheet(car, left, right)
   "A pair with a span of {car.span} mm, for an axle that carries {loads}.\n\n"
-    + summary(car, left, right, places)
+    + summary(car, pile, left, right, places)
     + bounce_remark(car, left.ride, right.ride)
     + "\nLeft spring, from the top down\n{cutting_list(pile, left, places)}"
     + "\nRight spring, from the top down\n{cutting_list(pile, right, places)}"
 }
 
-fn summary(car: Car, left_spring: Spring, right_spring: Spring, places: Places) -> Text {
+fn summary(
+  car: Car,
+  pile: [Leaf],
+  left_spring: Spring,
+  right_spring: Spring,
+  places: Places,
+) -> Text {
   (left, right) = (left_spring.ride, right_spring.ride)
-  rows: List<List<Text>> = [
+  var rows: List<List<Text>> = [
     ["", "Left", "Right", "Wanted"],
     [
       "Height parked (mm)",
@@ -64,6 +70,13 @@ fn summary(car: Car, left_spring: Spring, right_spring: Spring, places: Places) 
       figure(left.full_height, places.height),
       figure(right.full_height, places.height),
     ],
+  ]
+
+  if car.is_measured() {
+    rows.push(["Correction (mm)", correction(car, pile, :left), correction(car, pile, :right)])
+  }
+
+  rows += [
     [
       "Bounce (Hz)",
       figure(left.bounce, places.bounce),
@@ -85,6 +98,10 @@ fn summary(car: Car, left_spring: Spring, right_spring: Spring, places: Places) 
   ]
 
   unicode.format_table(rows, [:left, :right, :right])
+}
+
+fn correction(car: Car, pile: [Leaf], side: Side) -> Text {
+  figure(present.correction(car, pile, side)?.amount() else 0.0, 1)
 }
 
 fn bounce_remark(car: Car, left: Ride, right: Ride) -> Text {
@@ -180,6 +197,15 @@ pub fn misfit(car: Car, pile: [Leaf], side: Side, reason: Misfit) -> Text {
 
 pub fn no_leaves(side: Side) -> Text {
   "the {side.name} spring has no leaves in the list's side column"
+}
+
+pub fn doubtful_measurement(side: Side, doubted: Correction) -> Text {
+  places = 1 + fewest_places(
+    more => (doubted.measured - doubted.modeled.round_to(1 + more)).abs() > most_correction + hair
+  )
+  "the {side.name} spring measures {doubted.measured} mm, "
+    + "but stands at {figure(doubted.modeled, places)} mm in the model. "
+    + "That's a correction of over {most_correction} mm, so the load or a measurement must be wrong"
 }
 
 fn named(pile: [Leaf], cut: Cut) -> Text { "{pile[cut.leaf].name} ({cut.length} mm)" }
