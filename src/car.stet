@@ -10,6 +10,9 @@ const gravity = 9.80665
 // The shackle swings to take up this much difference between a leaf with eyes and the span.
 pub const shackle_play = 10
 
+// A float is less than this off the decimal that it stands for.
+pub const hair = 1e-11
+
 pub type Kilograms = F64 where 1.0 <= it <= 50_000.0, "must be from 1 to 50000 kg"
 pub type Height = F64 where -1000.0 <= it <= 1000.0, "must be from -1000 to 1000 mm"
 pub type Tolerance = F64 where 0.1 <= it <= 1000.0, "must be from 0.1 to 1000 mm"
@@ -62,7 +65,12 @@ pub fn Car.measured(self, side: Side) -> Height? {
 pub fn Car.is_measured(self) -> Bool { @measured_left is not none or @measured_right is not none }
 
 // Whether two heights are within the tolerance of each other.
-pub fn Car.is_near(self, one: F64, other: F64) -> Bool { (one - other).abs() <= @tolerance }
+pub fn Car.is_near(self, one: F64, other: F64) -> Bool { (one - other).abs() <= @leeway() }
+
+// Measured heights can be exactly the tolerance apart, and in binary 65.4 - 60.4 is over 5.
+pub fn Car.leeway(self) -> F64 {
+  if @is_measured() { @tolerance + hair } else { @tolerance }
+}
 
 // A leaf, by its position in the pile, and the length that it's cut to.
 pub data Cut { leaf: Size, length: Int }

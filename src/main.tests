@@ -598,3 +598,17 @@ test "a correction of over 30 mm is bad input" with scenarios {
     )
   })
 }
+
+test "measurements that are exactly at the tolerance are within it" with scenarios {
+  // Each difference is a little over 5 in binary. The springs are alike, so they differ by as much
+  // at full load.
+  listing = "name,length,thickness,arch,side\na,1400,15,120,left\nb,1400,15,120,right\n"
+  (low, high) = each(("60.4", "65.4"), ("59.9", "64.9"))
+  options = "--load 650 --height {each(low, high)} {each("--check", "--keep both")} "
+    + "--measured-left {low} --measured-right {high}"
+  with_tool(() => {
+    answer = ask_of_car(options, listing)
+    expect answer.exit_code == 0 and answer.stdout.contains(" {low}   {high} ")
+    expect ask_of_car("{options}000001", listing).exit_code == 1
+  })
+}

@@ -1,6 +1,6 @@
 // The sheet that a member takes to the workshop, or the reason why there isn't one.
 import unicode
-import ./car { Car, Cut, Ride, shackle_play }
+import ./car { Car, Cut, Ride, hair, shackle_play }
 import ./leaves { Leaf, Side }
 import ./offer { Offer, Spring, least_reach }
 import ./present { Correction, Misfit, most_correction }
@@ -13,9 +13,6 @@ const noticeable_bounce = 0.15
 
 // No figure gets more than this many decimals beyond its usual ones.
 const most_extra_places = 9
-
-// A float is less than this off the decimal that it stands for.
-const hair = 1e-11
 
 pub fn sheet(car: Car, pile: [Leaf], pair: Offer) -> Text {
   pair_figures(car, pile, pair.left, pair.right)

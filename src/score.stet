@@ -42,10 +42,10 @@ pub fn miss(car: Car, left: Ride, right: Ride) -> F64 { misses(car, left, right)
 pub fn misses(car: Car, left: Ride, right: Ride) -> [F64; 5] {
   lower_bounce = min(left.bounce, right.bounce)
   [
-    excess(left.height - car.height, car.tolerance),
-    excess(right.height - car.height, car.tolerance),
-    excess(left.height - right.height, car.tolerance),
-    excess(left.full_height - right.full_height, car.tolerance),
+    excess(left.height - car.height, car.leeway()),
+    excess(right.height - car.height, car.leeway()),
+    excess(left.height - right.height, car.leeway()),
+    excess(left.full_height - right.full_height, car.leeway()),
     100.0 * excess(left.bounce - right.bounce, bounce_mismatch * lower_bounce) / lower_bounce,
   ]
 }
