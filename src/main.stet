@@ -165,6 +165,20 @@ fn run(options: Options) -> u8 {
     result == 0 and any report.sheet(_, _, _) returned sheet { io.printed() == sheet.bytes }
   }
 
+  // A check prints a true verdict on that list and that car, and exits with 0 just when they pass.
+  claim before report.judgment(asked, pile, judged) {
+    judged.is_true_of(asked, pile)
+      and is_as_asked(asked, options)
+      and last read_pile(_) returned listed
+      and identical(listed, pile)
+  }
+
+  claim if succeeds and options.check {
+    any report.judgment(_, _, judged) returned text {
+      io.printed() == text.bytes and result == (if judged.passes() { 0 } else { 1 })
+    }
+  }
+
   claim if fails Failure.no_pair(_) or fails Failure.bad_input(_) { io.printed() == [] }
 
   pile = read_pile(options)

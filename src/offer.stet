@@ -135,14 +135,18 @@ pub fn has_matching_bounce(left: Ride, right: Ride) -> Bool {
 // The promises, written apart from the code that checks them.
 
 pub spec fn is_sound(car: Car, pile: [Leaf], offer: Offer) -> Bool {
-  is_sound_spring(car, pile, :left, offer.left)
-    and is_sound_spring(car, pile, :right, offer.right)
-    and shares_no_leaf(offer.left.cuts, offer.right.cuts)
-    and sits_level(car, offer.left.ride, offer.right.ride)
-    and bounces_alike(offer.left.ride, offer.right.ride)
+  is_sound_pair(car, pile, offer.left, offer.right)
 }
 
-spec fn is_sound_spring(car: Car, pile: [Leaf], side: Side, spring: Spring) -> Bool {
+pub spec fn is_sound_pair(car: Car, pile: [Leaf], left: Spring, right: Spring) -> Bool {
+  is_sound_spring(car, pile, :left, left)
+    and is_sound_spring(car, pile, :right, right)
+    and shares_no_leaf(left.cuts, right.cuts)
+    and sits_level(car, left.ride, right.ride)
+    and bounces_alike(left.ride, right.ride)
+}
+
+pub spec fn is_sound_spring(car: Car, pile: [Leaf], side: Side, spring: Spring) -> Bool {
   is_never_longer(pile, spring.cuts)
     and repeats_no_leaf(spring.cuts)
     and gets_shorter(spring.cuts)

@@ -10,6 +10,7 @@ pub const most_correction = 30.0
 pub fn cuts(pile: [Leaf], side: Side) -> List<Cut> {
   claim result.size == pile.count(leaf => leaf.side == side)
   claim every cut: Cut { result.has(cut) == offer.is_whole_leaf_of(pile, side, cut) }
+  claim every i in 1..result.size { result[i].length <= result[i - 1].length }
 
   var own = List<Cut>()
   for at, leaf in pile {
@@ -25,8 +26,12 @@ pub fn span(pile: [Leaf], keep: Keep) -> Length? {
   kept.max_by(leaf => leaf.length)?.length
 }
 
-// The spring can't be a misfit.
 pub fn spring(car: Car, pile: [Leaf], side: Side) -> Spring {
+  require misfit(car, pile, side) is none
+
+  claim result.cuts == cuts(pile, side) and offer.has_own_figures(car, pile, side, result)
+  claim offer.is_sound_spring(car, pile, side, result) == offer.is_safe(car, result)
+
   Spring(car, pile, side, cuts(pile, side))
 }
 
@@ -64,6 +69,8 @@ pub type Misfit =
   | stub(Cut)
 
 pub fn misfit(car: Car, pile: [Leaf], side: Side) -> Misfit? {
+  claim (result is none) == offer.fits(car, pile, cuts(pile, side))
+
   own = cuts(pile, side)
   top = own.first() else return :no_leaves
   if own.size > car.max_leaves { return :too_many_leaves(own.size) }

@@ -20,6 +20,10 @@ pub fn sheet(car: Car, pile: [Leaf], pair: Offer) -> Text {
 
 // Whether the car's springs pass, and then their figures.
 pub fn judgment(car: Car, pile: [Leaf], judged: Verdict) -> Text {
+  claim result.starts_with(
+    if judged.passes() { "These springs pass.\n" } else { "These springs fail:\n" }
+  )
+
   heading = if judged.passes() { "These springs pass.\n" } else { "These springs fail:\n" }
   faults = judged.faults.map(fault => "- {fault_words(fault)}\n").join("")
   "{heading}{faults}\n{pair_figures(car, pile, judged.left, judged.right)}"

@@ -52,6 +52,13 @@ pub fn best_pair(car: Car, pile: [Leaf], steps: Size) -> Offer {
   // If neither is kept, the left spring is the one whose top leaf comes first in the list.
   claim if succeeds and car.keep is none { result.left.cuts[0].leaf < result.right.cuts[0].leaf }
 
+  // If both are kept and already pass, nothing is added.
+  spec left_now = present.cuts(pile, :left)
+  spec right_now = present.cuts(pile, :right)
+  claim if car.keep == :both and offer.approve(car, pile, left_now, right_now) is not none {
+    succeeds and result.left.cuts == left_now and result.right.cuts == right_now
+  }
+
   // A refusal's figures bear it out.
   claim if fails NoPair.kept_too_weak(side, stress) {
     car.is_kept(side) and car.most_added == 0 and not stress <= car.stress_limit

@@ -21,10 +21,20 @@ pub type Verdict {
 pub fn Verdict.new(car: Car, pile: [Leaf]) -> Verdict {
   require present.misfit(car, pile, :left) is none, present.misfit(car, pile, :right) is none
 
+  claim result.is_true_of(car, pile)
+
   (left, right) = (present.spring(car, pile, :left), present.spring(car, pile, :right))
   faults = own_faults(car, :left, left)
     + own_faults(car, :right, right)
     + differences(car, left.ride, right.ride)
+
+  // No leaf is on both sides.
+  prove every cut in left.cuts { offer.is_whole_leaf_of(pile, :left, cut) }
+  prove every cut in right.cuts { offer.is_whole_leaf_of(pile, :right, cut) }
+  prove faults.is_empty()
+    == (offer.is_safe(car, left)
+      and offer.is_safe(car, right)
+      and offer.is_matched(car, left.ride, right.ride))
   Verdict { left, right, faults }
 }
 
@@ -47,4 +57,13 @@ fn differences(car: Car, left: Ride, right: Ride) -> List<Fault> {
   if not car.is_near(left.full_height, right.full_height) { faults.push(:full_heights_differ) }
   if not offer.has_matching_bounce(left, right) { faults.push(:bounces_differ) }
   faults
+}
+
+// Its figures are those of the present springs, and it passes them just when they could be offered.
+pub spec fn Verdict.is_true_of(self, car: Car, pile: [Leaf]) -> Bool {
+  @left.cuts == present.cuts(pile, :left)
+    and @right.cuts == present.cuts(pile, :right)
+    and offer.has_own_figures(car, pile, :left, @left)
+    and offer.has_own_figures(car, pile, :right, @right)
+    and @passes() == offer.is_sound_pair(car, pile, @left, @right)
 }
