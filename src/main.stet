@@ -57,8 +57,10 @@ Options is cli.Cli {
   bounce as "--bounce HZ",
   width as "--width MM",
   clamp as "--clamp MM",
-  keep as "--keep",
-  add as "--add N"
+  keep as "--keep SIDE",
+  add as "--add N",
+  measured_left as "--measured-left MM",
+  measured_right as "--measured-right MM"
 }
 
 // To check the springs is to ask whether both could be kept as they are.
