@@ -12,12 +12,14 @@ import subprocess
 from collections import namedtuple
 
 MODULUS, SPAN = 206_000, 1400
+SIDES = ["left", "right"]
 
-Leaf = namedtuple("Leaf", "length thickness arch width eyes", defaults=(50, False))
+Leaf = namedtuple("Leaf", "length thickness arch width eyes side", defaults=(50, False, ""))
 Bent = namedtuple("Bent", "height stresses forces")
 
 # An option that has its documented default is left off the command line.
 DEFAULTS = dict(tolerance=5, stress_limit=900, clamp=100, max_leaves=10, effort=20)
+DEFAULTS.update(keep=None, add=0, measured_left=None, measured_right=None)
 Car = namedtuple("Car", ["height", "load", "full_load", *DEFAULTS], defaults=[650, 975, *DEFAULTS.values()])
 
 
@@ -99,6 +101,20 @@ def touching_stress(cuts, car):
     return max(max(bend(cuts, car.clamp, load, 12).stresses) for load in (0, car.load, car.full_load))
 
 
+def bounce_of(cuts, car):
+    meters_per_kg = (bend(cuts, car.clamp, car.load).height - bend(cuts, car.clamp, car.load + 0.01).height) / 0.01 / 1000
+    return math.sqrt(9.80665 / meters_per_kg / car.load) / math.tau
+
+
+def present_spring(pile, side):
+    return sorted(((leaf, leaf.length) for leaf in pile.values() if leaf.side == side), reverse=True)
+
+
+def correction_of(pile, car, side):
+    measured = getattr(car, "measured_" + side)
+    return 0 if measured is None else measured - bend(present_spring(pile, side), car.clamp, car.load).height
+
+
 def make_pile(seed, count):
     rng = random.Random(seed)
     pile = {}
@@ -132,16 +148,29 @@ def make_bowing_request(seed):
     return named(leaves * 2), car._replace(stress_limit=math.ceil(max(peak_stresses(cuts, car))))
 
 
+def make_tired_pile(seed, spares):
+    """Two springs of four leaves that have sagged unevenly, mixed up with spares."""
+    rng = random.Random(seed)
+    leaves = list(make_pile(seed, spares).values())
+    for side in SIDES:
+        for length in (SPAN, 1100, 800, 500):
+            arch = round(rng.uniform(720, 800) * length**2 / 8e6)
+            leaves.append(Leaf(length - rng.randrange(5), rng.randrange(72, 85) / 10, arch, 50, length == SPAN, side))
+    rng.shuffle(leaves)
+    return named(leaves)
+
+
 def named(leaves):
     return {f"leaf-{i}": leaf for i, leaf in enumerate(leaves)}
 
 
-def run_program(pile, car):
-    listing = "name,length,thickness,arch,width,eyes\n"
+def run_program(pile, car, *flags):
+    listing = "name,length,thickness,arch,width,eyes,side\n"
     for name, leaf in pile.items():
-        listing += f"{name},{leaf.length},{leaf.thickness},{leaf.arch},{leaf.width},{'yes' if leaf.eyes else 'no'}\n"
+        eyes = "yes" if leaf.eyes else "no"
+        listing += f"{name},{leaf.length},{leaf.thickness},{leaf.arch},{leaf.width},{eyes},{leaf.side}\n"
 
-    command = [os.environ["PROGRAM"], "-", "--span", str(SPAN)]
+    command = [os.environ["PROGRAM"], "-", "--span", str(SPAN), *flags]
     for option, value in car._asdict().items():
         if value != DEFAULTS.get(option):
             command += ["--" + option.replace("_", "-"), str(value)]
@@ -198,11 +227,20 @@ def audit(pile, car):
 
         rows = list(ROW.finditer(cutting_list))
         cuts = audit_cuts(pile, car, rows)
+        if car.keep in (SIDES[side], "both"):
+            own = {name for name, leaf in pile.items() if leaf.side == SIDES[side]}
+            assert own <= {row["name"] for row in rows if not row["trim"]}, "a kept leaf is cut or gone"
+            assert rows[0]["name"] in own and len(rows) <= len(own) + car.add
+
+        correction = correction_of(pile, car, SIDES[side])
+        if (car.measured_left, car.measured_right) != (None, None):
+            assert abs(correction - printed("Correction (mm)")) <= 0.051
 
         parked, full = bend(cuts, car.clamp, car.load), bend(cuts, car.clamp, car.full_load)
-        assert abs(parked.height - car.height) <= car.tolerance
-        assert abs(parked.height - printed("Height parked (mm)")) <= 0.051
-        assert abs(full.height - printed("Height at full load (mm)")) <= 0.051
+        height, full_height = parked.height + correction, full.height + correction
+        assert abs(height - car.height) <= car.tolerance
+        assert abs(height - printed("Height parked (mm)")) <= 0.051
+        assert abs(full_height - printed("Height at full load (mm)")) <= 0.051
 
         for peak, row in zip(peak_stresses(cuts, car), rows):
             assert abs(peak - int(row["peak"])) <= 0.51 and max(peak, int(row["peak"])) <= car.stress_limit
@@ -216,12 +254,11 @@ def audit(pile, car):
             for force, row in zip(state.forces, rows[1:]):
                 assert row[column] == "clear" if force == 0 else abs(force - int(row[column][:-2])) <= 0.51
 
-        meters_per_kg = (parked.height - bend(cuts, car.clamp, car.load + 0.01).height) / 0.01 / 1000
-        bounce = math.sqrt(9.80665 / meters_per_kg / car.load) / math.tau
+        bounce = bounce_of(cuts, car)
         assert abs(bounce - printed("Bounce (Hz)")) <= 0.0051
 
         pair.append(cuts)
-        rides.append((parked.height, full.height, bounce))
+        rides.append((height, full_height, bounce))
 
     heights, full_heights, bounces = zip(*rides)
     assert max(heights) - min(heights) <= car.tolerance
@@ -238,6 +275,32 @@ def audit_plain_pile(pile, car):
         full, fine_full = (bend(cuts, car.clamp, car.full_load, points) for points in (1, 12))
         assert abs(fine_parked.height - parked.height) <= 0.5
         assert max(fine_full.stresses) <= 1.02 * max(full.stresses)
+
+
+def audit_check(pile, car):
+    """Works out the present springs' faults, compares them with what --check says, and returns them."""
+    faults, rides = [], []
+    for side in SIDES:
+        cuts, correction = present_spring(pile, side), correction_of(pile, car, side)
+        height, full_height = (bend(cuts, car.clamp, load).height + correction for load in (car.load, car.full_load))
+        if max(*peak_stresses(cuts, car), touching_stress(cuts, car)) > car.stress_limit:
+            faults.append(f"{side} is overstressed")
+        if abs(height - car.height) > car.tolerance:
+            faults.append(f"{side} is too {'low' if height < car.height else 'high'}")
+        rides.append((height, full_height, bounce_of(cuts, car)))
+
+    heights, full_heights, bounces = zip(*rides)
+    if max(heights) - min(heights) > car.tolerance:
+        faults.append("parked heights differ")
+    if max(full_heights) - min(full_heights) > car.tolerance:
+        faults.append("full-load heights differ")
+    if max(bounces) > 1.05 * min(bounces):
+        faults.append("bounces differ")
+
+    answer = run_program(pile, car, "--check")
+    verdict = "\n- ".join(["These springs fail:", *faults]) if faults else "These springs pass."
+    assert (answer.returncode, answer.stdout.split("\n\n")[0], answer.stderr) == (int(bool(faults)), verdict, "")
+    return faults
 
 
 for seed in range(8):
@@ -261,6 +324,19 @@ offered = [request for request in bowing_requests if run_program(*request).retur
 for request in offered:
     audit(*request)
 assert 0 < len(offered) < len(bowing_requests)
+
+for seed in range(9):
+    keep = [*SIDES, "both"][seed % 3]
+    measured = {"measured_" + side: 55 + seed + 3 * at for at, side in enumerate(SIDES) if keep in (side, "both")}
+    audit(make_tired_pile(seed, 12), Car(height=80, keep=keep, add=2, effort=2, **(measured if seed % 2 else {})))
+
+audit(make_tired_pile(0, 20_000), Car(height=90, keep="both", add=29, max_leaves=30, measured_left=60))
+
+verdicts = []
+for seed in range(60):
+    car = Car(height=68, stress_limit=1150, tolerance=4 + seed % 7, measured_right=[None, 66.5][seed % 2])
+    verdicts.append(audit_check(make_tired_pile(seed, 20_000 if seed == 0 else 3), car))
+assert [] in verdicts and len(set(sum(verdicts, []))) == 9, "some verdict was never tried"
 
 # Two springs whose stress is higher if the leaves can touch anywhere. src/car.tests has the first too.
 bowed = [
