@@ -1,7 +1,7 @@
 # Notes
 
 ## Open questions about the spec
-None.
+- **Should a refusal give more decimals for each failing figure, as `--check` does?** Taken as no, since refusals keep their form. If one figure plainly fails, another that only just fails can be printed at its limit.
 
 ## Rules that must always hold
 1. No leaf is used twice, on one side or across both.
@@ -20,7 +20,7 @@ None.
 - Full load is 1.5 times the parked load, and the stress limit is 900 MPa, unless they're given.
 - Stress inside the clamp doesn't count.
 - Twelve contacts and three loads are enough for rule 5, with no margin.
-- Without `--span`, the span is the length of the longest top leaf that's kept or checked. If there's none, only the leaves' own lengths are tried, and not one that lies between two leaves with eyes.
+- Without `--span`, `--keep` or `--check`, only the leaves' own lengths are tried, and not one that lies between two leaves with eyes.
 - A pair that misses the height isn't offered. The nearest safe pair's heights are reported, but not its cuts.
 - The stress limit also applies to the clamped spring with no load, since a leaf that yields on the bench loses the curve that was measured.
 - A leaf with eyes fits if it's within 10 mm of the span. If the pile has any, both top leaves must have eyes.
@@ -34,11 +34,9 @@ None.
 - A list with a quote that isn't closed on its line is refused at that line, before any other mistake in it is reported.
 - An unknown column is refused, and so are names that differ only in case, in the width of their spaces, or in characters that the sheet can't show. The list has to be UTF-8.
 - Steel's modulus is 206 GPa.
-- A side's present spring is the leaves that the `side` column gives it, whole, longest on top. Without `--keep` or `--check`, the column changes no answer.
-- Every leaf outside a kept spring is free to use, even one that's on the other side now. An added leaf goes anywhere below the top one.
-- If both springs are kept and already pass, nothing is added. If just one is kept, it may gain leaves that only make the pair better.
+- A kept spring can gain a leaf that's on the other side now, unless that side is kept too.
+- If just one spring is kept, it may gain leaves that only make the pair better.
 - A kept spring that's overstressed and may gain no leaves is refused by its side (left if both are) and its greater stress, rounded up. That comes before any other refusal with exit code 1.
-- A side's correction is its measured arch less the model's parked height for its present spring. It's added to that side's parked and full heights, for every rule and wherever they're printed, and to no other figure.
 - Measurements that are exactly the tolerance apart, or exactly that far from the height, are within it.
-- These are bad input, and the message names the side: a kept or checked spring that has no leaves, or breaks an offer's rules for lengths, eyes, span, clamp or `--max-leaves`; a correction of over 30 mm either way; and a measured side that's neither kept nor checked.
+- A measured side that's neither kept nor checked is bad input. A message about a present spring or its measurement names the side.
 - `--add` without `--keep` is bad input, even `--add 0`, and so is `--check` with `--keep`.

@@ -1,6 +1,6 @@
 # Leaf Spring Rebuilder
 
-`leafspring` builds a matched pair of leaf springs from a pile of salvaged leaves. Give it the leaves' measurements, the axle load and the height that you want. It works out how the leaves of a clamped stack touch and share the load, searches for a good pair of stacks, and prints a cutting sheet.
+`leafspring` builds a matched pair of leaf springs from a pile of salvaged leaves. Give it the leaves' measurements, the axle load and the height that you want. It works out how the leaves of a clamped stack touch and share the load, searches for a good pair of stacks, and prints a cutting sheet. It can also [check the springs that a car has, and add leaves to them](#starting-from-the-cars-springs).
 
     stet build -o tmp/leafspring
     tmp/leafspring examples/pile.csv --load 650 --height 60
@@ -27,7 +27,7 @@ That takes a second or two, and prints:
     Right spring, from the top down
     ...
 
-"Off each end" keeps the center bolt's hole in the middle. "Tip" is how hard a leaf's tip pushes on the leaf above, or "clear" if it doesn't touch. "Peak stress" is the most that a leaf sees at any load up to the full one, in [the model](#the-model), where leaves touch only at their tips. "Touching anywhere" is [a second check](#the-second-check), which lets them meet short of their tips too. Both have to be within the limit. A real leaf can see more. The left spring is the one whose top leaf comes first in your list.
+"Off each end" keeps the center bolt's hole in the middle. "Tip" is how hard a leaf's tip pushes on the leaf above, or "clear" if it doesn't touch. "Peak stress" is the most that a leaf sees at any load up to the full one, in [the model](#the-model), where leaves touch only at their tips. "Touching anywhere" is [a second check](#the-second-check), which lets them meet short of their tips too. Both have to be within the limit. A real leaf can see more. The left spring is the one whose top leaf comes first in your list, or with `--keep` or `--check`, the car's left.
 
 ## Measuring the leaves
 
@@ -41,19 +41,89 @@ List them in a CSV file like [examples/pile.csv](examples/pile.csv), in millimet
 | `arch` | Lay a straightedge across the loose leaf's ends, and measure down to its middle. It's negative if the leaf is bent backward. |
 | `width` | Optional. It's 50 unless you give it here or by `--width`. List only leaves that fit your clamp. |
 | `eyes` | Optional. `yes` marks a main leaf, which only goes on top and is never cut. Measure it between the eyes' centers. If no leaf has eyes, the top leaves are cut to the span, and the ends are up to you. |
+| `side` | Optional. `left` or `right` for a leaf that's on the car now, and empty for a spare. Only `--check` and `--keep` use it. |
 | `note` | Optional, and ignored. Don't type `"` for "ditto". It opens a quoted cell, and a list is refused if any cell runs over more than one line. |
 
 ## Describing the car
 
 - `--load` is the kilograms on the axle's two springs together when the car is parked, without the weight of the axle and wheels. `--full-load` is the most that they'll carry, 1.5 times that by default.
 - `--height` is the top leaf's arch under the parked load. To raise a sagging car by 30 mm, measure its arch as it stands, and add 30.
-- `--span` is the length of the top leaf that the car takes, along its curve. Without it you get the longest that the pile has two of, so give it unless the car's own main leaves are the longest.
+- `--span` is the length of the top leaf that the car takes, along its curve. Without it you get the longest that the pile has two of, so give it unless the car's own main leaves are the longest. With `--keep` or `--check`, you get the longest top leaf that's kept or checked.
 - `--stress-limit` is 900 MPa by default, which supposes sound spring steel. It holds in [the model](#the-model) and [the second check](#the-second-check) only. Lower it for pitted leaves, and leave out any that are cracked.
 - `--help` lists the rest.
 
 A pair is offered only if both sides are within `--tolerance` (5 mm) of the height, within that of each other both parked and full, and within 5% of each other's bounce. Among those, the search favors a bounce near `--bounce` (1.4 Hz), low stress and few leaves.
 
 If it finds no pair, it says how near it came and exits with 1. The search can miss a pair that only just fits, so try `--effort 200` before you give up. It can also miss one among hundreds of unsuitable leaves, so leave those off the list. If the second check counts against its best pair, it searches on, which takes two to five times as long, or some 20 times if nothing else stands in the way of an offer. Bad input exits with 2, lost output with 3, and a closed pipe with 141.
+
+## Starting from the car's springs
+
+Say that a car sags, and should stand at 94 mm.
+
+**1. List its leaves with their `side`,** along with your spares, as in [examples/sagging.csv](examples/sagging.csv). The order doesn't matter. A side's spring is its leaves, whole, with the longest on top.
+
+**2. Measure each spring's arch on the parked car.** Here that's 79 mm on the left and 82 on the right. You can leave either out, but small slips in measuring leaves move the model's height by some 3 mm, and this corrects for them.
+
+**3. Check the springs.**
+
+    tmp/leafspring examples/sagging.csv --load 520 --height 94 --measured-left 79 --measured-right 82 --check
+
+That prints:
+
+    These springs fail:
+    - left is overstressed
+    - left is too low
+    - right is overstressed
+    - right is too low
+
+    A pair with a span of 1250 mm, for an axle that carries 520 kg parked and 780 kg at full load.
+
+                              Left  Right  Wanted
+    Height parked (mm)        79.0   82.0  94 +/- 5
+    Height at full load (mm)  40.9   44.1
+    Correction (mm)           -5.8    3.9
+    Bounce (Hz)               1.81   1.81  near 1.4
+    Peak stress (MPa)          974    980  at most 900
+    Touching anywhere (MPa)    974    980  at most 900
+    ...
+
+It exits with 1. Springs that could be offered as they are get "These springs pass." and 0. The other faults that it can list are a side that's too high, and parked heights, full-load heights or bounces that differ.
+
+"Correction" is your measurement less the model's parked height for that spring. It's added to both of that side's heights, also once leaves are added, and to nothing else, so it never lowers a stress.
+
+**4. Keep both, and let each gain a leaf.**
+
+    tmp/leafspring examples/sagging.csv --load 520 --height 94 --measured-left 79 --measured-right 82 --keep both --add 1
+
+That prints:
+
+    A pair with a span of 1250 mm, for an axle that carries 520 kg parked and 780 kg at full load.
+
+                              Left  Right  Wanted
+    Height parked (mm)        92.0   92.8  94 +/- 5
+    Height at full load (mm)  58.8   58.9
+    Correction (mm)           -5.8    3.9
+    Bounce (Hz)               1.93   1.91  near 1.4
+    Peak stress (MPa)          787    822  at most 900
+    Touching anywhere (MPa)    787    822  at most 900
+
+    This pair rides noticeably harder than you wanted.
+
+    Left spring, from the top down
+    Leaf     Thickness   Length  Off each end  Peak stress  Tip parked  Tip full
+    main-a        8 mm  1250 mm         whole      627 MPa
+    a-2           8 mm   900 mm         whole      623 MPa      1563 N    2293 N
+    volga-2       7 mm   610 mm         45 mm      731 MPa      1973 N    2816 N
+    a-3           8 mm   560 mm         whole      787 MPa      1237 N    1824 N
+
+    Right spring, from the top down
+    ...
+
+A kept spring has all its leaves, whole. `--add` is the most that each may gain, cut as needed, anywhere below its top leaf, and within `--max-leaves`. If there's no such pair, allow more. If both springs already pass, nothing is added.
+
+**If one spring is broken,** leave the broken leaf off the list, and keep the other by `--keep left` or `--keep right`. The broken side is built anew from the spares and its own good leaves. Only measure the side that you keep. A kept spring that's overstressed and may gain nothing is refused, as in "the left spring reaches 975 MPa".
+
+A kept or checked spring is bad input if it has no leaves, or breaks [an offer's rules](#whats-proved-and-whats-tested) for lengths, eyes, span, clamp or `--max-leaves`. So is a correction of over 30 mm, since the load or a measurement must be wrong.
 
 ## The model
 
@@ -79,7 +149,8 @@ All of this is about [the model](#the-model), and not about a real spring.
 - No leaf is used twice, on one side or across both, and none is made longer. That each line of the list is read as just one leaf, with a name of its own, is only tested.
 - Each leaf is shorter than the one above it. A side has at most `--max-leaves`. The top leaf is longer than the clamp, and each lower leaf sticks out of it by at least 50 mm at each end.
 - A leaf with eyes only goes on top, and is never cut. If the pile has any, both top leaves have eyes and are within 10 mm of the span. Otherwise they're exactly the span.
-- Its figures are the model's for exactly those cuts. In them, both sides are within the tolerance of the height, and within it of each other, parked and full. Each side's bounce is within 5% of the other's.
+- A kept spring is on its own side, with every leaf that the pile gives that side, whole. One of those is on top, and it has gained at most `--add` leaves.
+- The pair's figures are the model's for exactly those cuts, with a measured side's correction added to its two heights and to nothing else. In them, both sides are within the tolerance of the height, and within it of each other, parked and full. If a side is measured, 1e-11 mm more is allowed, for binary rounding. Each side's bounce is within 5% of the other's.
 - No leaf's peak stress is over the limit, and nor is its stress when the spring is clamped with no load, parked, or at full load.
 - Each side's "touching anywhere" stress is the second check's for exactly those cuts, and isn't over the limit.
 
@@ -88,8 +159,10 @@ All of this is about [the model](#the-model), and not about a real spring.
 - A leaf's peak stress is at least its stress at each of those three loads, or else isn't a number, which the check refuses. The claims work that stress out apart from the solver, at the clamp's edge and at the next leaf's tip, from the leaf's measurements, the axle load and the contact forces. They take those forces from the solver.
 - The model never gives a contact a pulling force. It counts a pull as zero, so this doesn't show that the forces are right.
 - Each run of the search comes to an end, and so do the two solvers that it calls.
-- The left spring's top leaf comes before the right one's in the pile. When a refusal gives the nearest safe pair, that pair is within the limit by both figures.
-- A sheet is only made for a pair that keeps the rules above, for the leaves that were read and the car that the options describe. Once the options are accepted, nothing but that sheet goes to standard output, so a refusal prints nothing there.
+- When `--check` gives a verdict, it begins "These springs pass." and exits with 0 if the two present springs keep all the rules above. Otherwise it begins "These springs fail:" and exits with 1.
+- If both springs are kept and already keep those rules, the search returns them unchanged.
+- If neither is kept, the left spring's top leaf comes before the right one's in the pile. When a refusal gives the nearest safe pair, that pair is within the limit by both figures.
+- Without `--check`, a sheet is only made for a pair that keeps the rules above, for the leaves that were read and the car that the options describe. Once the options are accepted, nothing but that sheet, or a check's verdict and figures, goes to standard output, so a refusal prints nothing there.
 
 The proofs don't rule out a crash, and don't say how long a run takes.
 
@@ -100,4 +173,5 @@ The proofs don't rule out a crash, and don't say how long a run takes.
 - That the peak stress covers the loads in between those three, and isn't overstated.
 - That the search finds a pair when there is one. It's tried on piles with a pair planted in them, and against every possible pair of a small pile. So is the stress that a refusal gives for the strongest pair, which is the greater of its two figures, and on a larger pile can be 10% or so above the least.
 - That a lower leaf is whole or cut to a multiple of 5 mm, the choice of a span when you give none, and that the same question gets the same sheet.
-- Reading the list and the options, and the words and numbers on the sheet. test/audit.py works the built program's sheets out again with a separate solver, on piles of up to 20,000 leaves.
+- Which faults a check lists, the 30 mm limit on a correction, and the side and stress that are given for an overstressed kept spring.
+- Reading the list and the options, and the words and numbers on the sheet. test/audit.py works the built program's sheets and verdicts out again with a separate solver, on piles of up to 20,000 leaves.

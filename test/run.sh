@@ -34,6 +34,13 @@ fi
 # The best pair by its tips is overstressed where its leaves meet, so the search has to go on.
 expect_exit 0 "$PROGRAM" "$pile" --load 650 --height 60 --stress-limit 750
 
+# This is README.md's sagging car.
+set -- "$(dirname "$0")/../examples/sagging.csv" --load 520 --height 94 --measured-left 79 --measured-right 82
+expect_exit 1 "$PROGRAM" "$@" --check
+expect_text out '- left is too low'
+expect_exit 0 "$PROGRAM" "$@" --keep both --add 1
+expect_text out 'Height parked (mm)        92.0   92.8'
+
 # A spring can sag past flat, so a height can be negative.
 expect_exit 1 "$PROGRAM" "$pile" --load 650 --height -20 --effort 2
 expect_text err 'no safe, matched pair was found that stands at -20 +/- 5 mm'
@@ -45,6 +52,7 @@ expect_text err 'no such file or folder'
 if [ -w /dev/full ]; then
   expect_exit 3 sh -c '"$@" > /dev/full' sh "$PROGRAM" "$pile" --load 650 --height 60 --effort 2
   expect_text err 'the output is incomplete'
+  expect_exit 3 sh -c '"$@" > /dev/full' sh "$PROGRAM" "$@" --check
 fi
 
 expect_exit 0 "$PROGRAM" --help
