@@ -1,5 +1,5 @@
 // The rules that a pair of springs has to meet. Only `approve` can make an Offer, and only an Offer
-// is printed, so the search is free to propose anything.
+// is offered, so the search is free to propose anything.
 import ./car { Car, Cut, Ride, shackle_play }
 import ./leaves { Leaf, Side }
 import ./present

@@ -363,3 +363,25 @@ test "the search goes by each side's corrected height" {
 
   _ = best_pair(asked, pile, 20_000)
 }
+
+test "a kept spring that's only overstressed where its leaves meet is refused or mended" {
+  // It reaches 785 MPa with contact at the tips, and just over 938 anywhere. By test/audit.py's
+  // solver, the spare's best cut brings that down to 922.1.
+  spring = [leaf(1200, 9.5, 170.0), leaf(360, 8.0, 3.0), leaf(200, 9.5, 6.0)]
+  pile = Side.all.flat_map(side => spring.map(own => on_side(side, own)) + [leaf(500, 7.0, 20.0)])
+  asked = Car {
+    ..sedan(),
+    load: 300.0,
+    full_load: 450.0,
+    height: 116.0,
+    tolerance: 15.0,
+    stress_limit: 925.0,
+    span: 1200,
+    keep: :both,
+  }
+
+  expect best_pair(asked, pile, 2000) fails :kept_too_weak(:left, _)
+
+  mended = best_pair(Car { ..asked, most_added: 1 }, pile, 2000)
+  expect mended.left.cuts.size == 4 and mended.right.cuts.size == 4
+}
