@@ -1,7 +1,7 @@
 # Notes
 
 ## Open questions about the spec
-- **Should a refusal give more decimals for each failing figure, as `--check` does?** Taken as no, since refusals keep their form. If one figure plainly fails, another that only just fails can be printed at its limit.
+- **Should the first cuts say why one has less than the allowance?** Taken as no, since the ticket gives their form. Members drive on them, so rules 3 and 5 can hold one back, even to its final length, and even if the leaf would otherwise stay whole. Only README.md warns against cutting it longer.
 
 ## Rules that must always hold
 1. No leaf is used twice, on one side or across both.
@@ -14,6 +14,9 @@
 8. A spring that I keep stays on its side with all its leaves, uncut, and gains no more than I allowed.
 9. I'm told that my springs pass exactly when they keep every rule for an offer.
 10. No keeping or correction gets an overstressed spring offered or passed.
+11. Asking for first cuts never changes or loses the sheet that I'd have had.
+12. A first cut is never shorter than the leaf's final length, nor longer by more than I allowed.
+13. I drive on the first cuts, so their springs keep every rule for an offer but rule 6.
 
 ## Other rules
 - Height is the loaded spring's arch: from the line between the top leaf's ends down to its middle. With the spring over the axle, the stack's thickness adds to the ride height.
@@ -25,7 +28,7 @@
 - The stress limit also applies to the clamped spring with no load, since a leaf that yields on the bench loses the curve that was measured.
 - A leaf with eyes fits if it's within 10 mm of the span. If the pile has any, both top leaves must have eyes.
 - A lower leaf sticks out of the clamp by at least 50 mm at each end.
-- A lower leaf is left whole, or cut to a multiple of 5 mm.
+- A lower leaf is left whole, or cut to a multiple of 5 mm. That goes for a first cut too.
 - A refusal gives the nearest safe pair's sides in a sheet's order: the car's left first with `--keep`, and otherwise that of their top leaves in the list.
 - The same list and options always give the same sheet.
 - A height, a bounce or a stress gets more decimals where rounding would carry it across its limit, either way. With `--check` that goes for each figure, even one leaf's stress. A refusal gets just enough to show that its pair fails.
@@ -40,3 +43,5 @@
 - Measurements that are exactly the tolerance apart, or exactly that far from the height, are within it.
 - A measured side that's neither kept nor checked is bad input. A message about a present spring or its measurement names the side.
 - `--add` without `--keep` is bad input, even `--add 0`, and so is `--check` with `--keep`.
+- If the full allowance would overstress a spring, its first cuts get the most that they can all have alike, and then each gets as much more as is safe. The other spring isn't held back.
+- A first cut that can't be any longer than its final length still has its row.
