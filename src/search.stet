@@ -2,7 +2,7 @@
 // at first often keeps a change for the worse, so as not to settle on the first fair answer.
 import parallel
 import random { Rng }
-import ./car { Car, Cut, top_cuts }
+import ./car { Car, Cut, cut_step, marked_cut, top_cuts }
 import ./leaves { Leaf, Side }
 import ./offer { Offer, Spring }
 import ./present { Correction }
@@ -18,9 +18,6 @@ const tastes = [1.0, 0.3, 0.1, 0.02]
 const first_temperature = 0.5
 const first_careful_temperature = 0.1
 const last_temperature = 0.02
-
-// Cuts are marked to this many millimeters, unless a leaf is left whole.
-const cut_step = 5
 
 // The search's springs have this as their touching stress until it's worked out, which is slow.
 // No spring has less, so checking a pair can only make its score worse.
@@ -237,7 +234,7 @@ fn Search.neighbor(self, pair: Pair, edit rng: Rng) -> Pair? {
     :add_leaf => {
       leaf = rng.below(@pile.size)
       if pair.uses_leaf(leaf) { return none }
-      cuts.push(@cut(leaf, rng.below(@car.span)))
+      cuts.push(marked_cut(@pile, leaf, rng.below(@car.span)))
     }
     :drop_leaf | :recut if at == 0 => return none
     :drop_leaf => _ = cuts.remove(at)
@@ -258,7 +255,8 @@ fn Search.neighbor(self, pair: Pair, edit rng: Rng) -> Pair? {
     }
     :recut => {
       most = 10 << rng.below(6)
-      cuts[at] = @cut(old_cut.leaf, old_cut.length - most + rng.below(2 * most + cut_step))
+      cuts[at] =
+        marked_cut(@pile, old_cut.leaf, old_cut.length - most + rng.below(2 * most + cut_step))
     }
   }
 
@@ -284,17 +282,13 @@ fn Pair.uses_leaf(self, leaf: Size) -> Bool {
   @springs.any(spring => spring.cuts.any(cut => cut.leaf == leaf))
 }
 
-// The leaf at about the length that's wanted, or whole if it's no longer than that.
-fn Search.cut(self, leaf: Size, wanted: Int) -> Cut {
-  claim result.leaf == leaf and (result.length == @pile[leaf].length or result.length % 5 == 0)
-
-  whole = @pile[leaf].length
-  Cut { leaf, length: if wanted >= whole { whole } else { wanted - wanted % cut_step } }
-}
-
 // The cut that puts this leaf in another's place, or none if that's the top and it can't go there.
 fn Search.in_place_of(self, cuts: [Cut], at: Size, leaf: Size) -> Cut? {
-  if at == 0 { @tops.first_where(top => top.leaf == leaf) } else { @cut(leaf, cuts[at].length) }
+  if at == 0 {
+    @tops.first_where(top => top.leaf == leaf)
+  } else {
+    marked_cut(@pile, leaf, cuts[at].length)
+  }
 }
 
 fn Search.rebuilt(self, pair: Pair, side: Size, take cuts: List<Cut>) -> Spring? {
