@@ -48,7 +48,9 @@ pub fn approve(car: Car, pile: [Leaf], left: [Cut], right: [Cut]) -> Offer? {
   if is_matched(car, offer.left.ride, offer.right.ride) { offer } else { none }
 }
 
-fn safe_spring(car: Car, pile: [Leaf], side: Side, cuts: [Cut]) -> Spring? {
+// Returns one side's spring with its figures, or none if it breaks a rule by itself. Its height is
+// left for `approve` to judge.
+pub fn safe_spring(car: Car, pile: [Leaf], side: Side, cuts: [Cut]) -> Spring? {
   claim if result is some(spring) {
     spring.cuts == cuts and is_sound_spring(car, pile, side, spring)
   }

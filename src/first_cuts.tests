@@ -1,0 +1,79 @@
+import random
+import ./fixtures { leaf, sedan }
+
+// No stress would be refused, so only the leaves' lengths can hold a cut back.
+fn lenient() -> Car { Car { ..sedan(), stress_limit: 3000.0 } }
+
+// The pile's leaves are stacked in order, and cut to these lengths.
+fn stacked(asked: Car, pile: [Leaf], lengths: [Int]) -> Spring {
+  cuts = List.filled_by(lengths.size, at => Cut { leaf: at, length: lengths[at] })
+  offer.safe_spring(asked, pile, :left, cuts) else panic("the sheet's spring is sound")
+}
+
+fn first_lengths(asked: Car, pile: [Leaf], final: [Int], allowance: Allowance) -> List<Int> {
+  spring(asked, pile, :left, stacked(asked, pile, final), allowance).cuts.map(cut => cut.length)
+}
+
+fn flat_leaves(lengths: [Int]) -> List<Leaf> { lengths.map(length => leaf(length, 11.0)) }
+
+test "only a lower leaf that's cut gets the allowance" {
+  pile = flat_leaves([1500, 1200, 803, 700])
+  final = [1400, 1000, 803, 500]
+  expect first_lengths(lenient(), pile, final, 30) == [1400, 1030, 803, 530]
+  expect cut_places(pile, stacked(lenient(), pile, final).cuts) == [1, 3]
+}
+
+test "a leaf with too little to spare stays whole" {
+  (whole, first) = each((1001, 1001), (1029, 1029), (1030, 1030), (1031, 1030))
+  expect first_lengths(lenient(), flat_leaves([1400, whole]), [1400, 1000], 30) == [1400, first]
+}
+
+test "a first cut is shorter than the leaf above it" {
+  (above, whole, first) =
+    each((900, 1200, 895), (903, 1200, 900), (900, 900, 895), (900, 905, 895), (900, 899, 899))
+  pile = flat_leaves([1400, above, whole])
+  expect first_lengths(lenient(), pile, [1400, above, 880], 30) == [1400, above, first]
+}
+
+test "a first cut has the room that the first cut above it leaves" {
+  pile = flat_leaves([1500, 1500, 1500])
+  expect first_lengths(lenient(), pile, [1400, 1000, 995], 30) == [1400, 1030, 1025]
+  expect first_lengths(lenient(), pile, [1400, 1380, 1375], 30) == [1400, 1395, 1390]
+  expect first_lengths(lenient(), pile, [1400, 1395, 900], 30) == [1400, 1395, 930]
+}
+
+test "a first cut isn't overstressed where its leaves would meet" {
+  // test/audit.py's solver gives under 790 MPa at the tips. Anywhere, it gives over 938.65 just
+  // when the second leaf is from 335 to 345 mm long.
+  pile = [leaf(1200, 9.5, 170.0), leaf(360, 8.0, 3.0), leaf(200, 9.5, 6.0)]
+  asked = Car { ..sedan(), span: 1200, load: 300.0, full_load: 450.0, stress_limit: 938.65 }
+  (allowance, first) = each((10, 330), (15, 330), (25, 330), (30, 350))
+  expect first_lengths(asked, pile, [1200, 320, 200], allowance) == [1200, first, 200]
+}
+
+// Makes up a spring with this many lower leaves, and a car whose stress limit it only just meets.
+fn drawn(seed: Int, lower_leaves: Int) -> (Car, List<Leaf>, Spring) {
+  var rng = random.new(seed), pile = List<Leaf>(), lengths = List<Int>(), length = 1400
+  for _ in 0..=lower_leaves {
+    whole = length + rng.below(150)
+    arch = F64((500 + rng.below(500)) * whole * whole) / 8e6
+    pile.push(leaf(whole, 9.0 + F64(rng.below(7)) / 2.0, arch))
+    lengths.push(length)
+    length -= 5 + 5 * rng.below(240 / lower_leaves)
+  }
+
+  final = stacked(lenient(), pile, lengths)
+  (Car { ..sedan(), stress_limit: final.worst_stress() + F64(rng.below(10)) }, pile, final)
+}
+
+test "any first cuts are safe, and can be trimmed to the sheet's" (seed: Int) {
+  (asked, pile, final) = drawn(seed, each(1, 4))
+  allowance = each(5, 25)
+  first = spring(asked, pile, :left, final, allowance)
+  expect first == stacked(asked, pile, first.cuts.map(cut => cut.length))
+  expect first.cuts.size == final.cuts.size and first.cuts[0] == final.cuts[0]
+  for at, cut in first.cuts {
+    expect 0 <= cut.length - final.cuts[at].length <= allowance
+    expect cut.length % 5 == 0 or cut.length == pile[at].length
+  }
+}
