@@ -6,6 +6,7 @@ import cli
 import io
 import system
 import ./car { Car }
+import ./first_cuts
 import ./leaves { Leaf, Side }
 import ./offer
 import ./present
@@ -37,8 +38,10 @@ data Options {
   check: Bool,  // judge the car's two springs as they are
   measured_left: car.Height?,  // the left spring's arch on the parked car now
   measured_right: car.Height?,  // the right spring's arch on the parked car now
+  allowance: first_cuts.Allowance?,  // also give first cuts that are up to this much longer
 }
   where load <= (full_load else load), "--full-load is less than --load",
+    not check or allowance is none, "--allowance can't be used with --check",
     add is none or keep is not none, "--add needs --keep",
     not check or keep is none, "--check can't be used with --keep",
     measured_left is none or check or keep is some(:left | :both),
@@ -60,7 +63,8 @@ Options is cli.Cli {
   keep as "--keep SIDE",
   add as "--add N",
   measured_left as "--measured-left MM",
-  measured_right as "--measured-right MM"
+  measured_right as "--measured-right MM",
+  allowance as "--allowance MM"
 }
 
 // To check the springs is to ask whether both could be kept as they are.
@@ -68,7 +72,8 @@ fn Options.kept(self) -> car.Keep? {
   if @check { :both } else { @keep }
 }
 
-// Nothing reaches standard output but a sheet or a judgment from `run`, or the help.
+// Nothing reaches standard output but a sheet, its first cuts or a judgment from `run`, or the
+// help.
 claim never uses Stdout except [run, cli.read, cli.report]
 
 // Each case holds the message for the user.
@@ -162,8 +167,8 @@ fn run(options: Options) -> u8 {
 
   claim before search.best_pair(_, _, steps) { steps == options.effort * steps_per_effort }
 
-  // That sheet is all that's printed.
-  claim if succeeds and not options.check {
+  // That sheet is all that's printed, unless first cuts are asked for.
+  claim if succeeds and not options.check and options.allowance is none {
     result == 0 and any report.sheet(_, _, _) returned sheet { io.printed() == sheet.bytes }
   }
 
@@ -195,7 +200,14 @@ fn run(options: Options) -> u8 {
     fail Failure.no_pair(report.refusal(asked, pile, reason))
   }
 
+  // The sheet is out before any work on the first cuts, so that nothing there can lose it.
   print(report.sheet(asked, pile, pair))
+  if options.allowance is some(allowance) {
+    left = first_cuts.spring(asked, pile, :left, pair.left, allowance)
+    right = first_cuts.spring(asked, pile, :right, pair.right, allowance)
+    print(report.first_cut_list(pile, pair, left, right))
+  }
+
   0
 }
 

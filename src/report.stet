@@ -1,6 +1,7 @@
 // The sheet that a member takes to the workshop, or the reason why there isn't one.
 import unicode
 import ./car { Car, Cut, Ride, hair, shackle_play }
+import ./first_cuts
 import ./leaves { Leaf, Side }
 import ./offer { Offer, Spring, least_reach }
 import ./present { Correction, Misfit, most_correction }
@@ -118,12 +119,11 @@ fn cutting_list(pile: [Leaf], spring: Spring, places: Places) -> Text {
 
   for i, cut in spring.cuts {
     leaf = pile[cut.leaf]
-    waste = leaf.length - cut.length
     var row: List<Text> = [
       leaf.name,
       "{leaf.thickness} mm",
       "{cut.length} mm",
-      if waste == 0 { "whole" } else { "{F64(waste) / 2.0} mm" },
+      off_each_end(leaf, cut),
       "{figure(spring.ride.peak_stresses[i], places.stress)} MPa",
     ]
 
@@ -138,8 +138,34 @@ fn cutting_list(pile: [Leaf], spring: Spring, places: Places) -> Text {
   unicode.format_table(rows, [:left, :right, :right, :right, :right, :right, :right])
 }
 
+fn off_each_end(leaf: Leaf, cut: Cut) -> Text {
+  waste = leaf.length - cut.length
+  if waste == 0 { "whole" } else { "{F64(waste) / 2.0} mm" }
+}
+
 fn contact(force: F64) -> Text {
   if force > 0.0 { "{force.to_fixed(0)} N" } else { "clear" }
+}
+
+// What follows the pair's sheet, given the springs that are built with its first cuts.
+pub fn first_cut_list(pile: [Leaf], pair: Offer, left: Spring, right: Spring) -> Text {
+  rows =
+    first_cut_rows(pile, :left, pair.left, left) + first_cut_rows(pile, :right, pair.right, right)
+  if rows.is_empty() { return "\nNothing needs a first cut.\n" }
+
+  header: List<List<Text>> = [["Leaf", "Side", "Length", "Off each end"]]
+  "\nFirst cuts, to try on the car\n"
+    + unicode.format_table(header + rows, [:left, :left, :right, :right])
+    + "Parked on these: left {figure(left.ride.height, 1)} mm, "
+    + "right {figure(right.ride.height, 1)} mm.\n"
+}
+
+fn first_cut_rows(pile: [Leaf], side: Side, final: Spring, first: Spring) -> List<List<Text>> {
+  first_cuts.cut_places(pile, final.cuts).map(at => {
+    cut = first.cuts[at]
+    leaf = pile[cut.leaf]
+    [leaf.name, side.name, "{cut.length} mm", off_each_end(leaf, cut)]
+  })
 }
 
 // This names no leaves or cuts, so that a pair that was refused can't be built from it.
