@@ -4,6 +4,10 @@ import ./car { Car, Cut, cut_step, marked_cut }
 import ./leaves { Leaf, Side }
 import ./offer { Spring }
 
+// Neighbors can be safe if they're lengthened together, though neither is alone. Each one more here
+// makes up to 21 times as many stacks to try.
+const leaves_at_once = 3
+
 pub type Allowance = Int
   where 5 <= it <= 100 and it % 5 == 0, "must be a multiple of 5 from 5 to 100 mm"
 
@@ -19,7 +23,17 @@ pub fn cut_places(pile: [Leaf], cuts: [Cut]) -> List<Size> {
 
 // The spring to try on the car, before it's trimmed to the sheet's.
 pub fn spring(car: Car, pile: [Leaf], side: Side, final: Spring, allowance: Allowance) -> Spring {
-  Trial { car, pile, side, final, allowance }.evenly_longer()
+  trial = Trial { car, pile, side, final, allowance }
+  places = cut_places(pile, final.cuts)
+  var first = trial.evenly_longer()
+  loop {
+    before = total_length(first.cuts)
+    for start in 0..places.size {
+      first = trial.longer_at(first, places[start..].first_items(leaves_at_once))
+    }
+
+    if total_length(first.cuts) <= before { return first }
+  }
 }
 
 type Trial { car: Car, pile: [Leaf], side: Side, final: Spring, allowance: Allowance }
@@ -34,6 +48,36 @@ fn Trial.evenly_longer(self) -> Spring {
 
   @final
 }
+
+// Tries every way to lengthen the leaves at these places, and returns the longest that's safe.
+fn Trial.longer_at(self, first: Spring, places: [Size]) -> Spring {
+  var stacks: List<List<Cut>> = [first.cuts]
+  for at in places { stacks += stacks.flat_map(cuts => @longer_stacks(cuts, at)) }
+
+  for cuts in stacks[1..].sorted_by(cuts => -total_length(cuts)) {
+    // This rules out most stacks, and is far quicker than the touching stress.
+    if @car.ride(@pile, cuts).peak_stress() > @car.stress_limit { continue }
+    if offer.safe_spring(@car, @pile, @side, cuts) is some(safe) { return safe }
+  }
+
+  first
+}
+
+// The stack with each greater length that the leaf at this place may have.
+fn Trial.longer_stacks(self, take cuts: List<Cut>, at: Size) -> List<List<Cut>> {
+  var stacks = List<List<Cut>>()
+  for steps in 1..=(@allowance / cut_step) {
+    cut = lengthened(@pile, @final.cuts[at], cuts[at - 1], steps * cut_step)
+    if cut.length > cuts[at].length {
+      cuts[at] = cut
+      stacks.push(cuts)
+    }
+  }
+
+  stacks
+}
+
+fn total_length(cuts: [Cut]) -> Int { cuts.sum(cut => cut.length) }
 
 fn all_lengthened(pile: [Leaf], final: [Cut], extra: Int) -> List<Cut> {
   var cuts = copy final

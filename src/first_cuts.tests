@@ -5,9 +5,12 @@ import ./fixtures { leaf, sedan }
 fn lenient() -> Car { Car { ..sedan(), stress_limit: 3000.0 } }
 
 // The pile's leaves are stacked in order, and cut to these lengths.
+fn cut_to(lengths: [Int]) -> List<Cut> {
+  List.filled_by(lengths.size, at => Cut { leaf: at, length: lengths[at] })
+}
+
 fn stacked(asked: Car, pile: [Leaf], lengths: [Int]) -> Spring {
-  cuts = List.filled_by(lengths.size, at => Cut { leaf: at, length: lengths[at] })
-  offer.safe_spring(asked, pile, :left, cuts) else panic("the sheet's spring is sound")
+  offer.safe_spring(asked, pile, :left, cut_to(lengths)) else panic("the sheet's spring is sound")
 }
 
 fn first_lengths(asked: Car, pile: [Leaf], final: [Int], allowance: Allowance) -> List<Int> {
@@ -51,6 +54,14 @@ test "a first cut isn't overstressed where its leaves would meet" {
   expect first_lengths(asked, pile, [1200, 320, 200], allowance) == [1200, first, 200]
 }
 
+test "two leaves are lengthened together if neither can be alone, nor both alike" {
+  pile = [leaf(1200, 7.0, 181.0), leaf(1005, 7.5, 132.0), leaf(638, 7.0, 29.0)]
+  asked = Car { ..sedan(), span: 1200, load: 490.0, full_load: 735.0 }
+  expect first_lengths(asked, pile, [1200, 815, 400], 20) == [1200, 835, 415]
+  expect first_lengths(asked, pile, [1200, 815, 400], 100) == [1200, 915, 490]
+  expect first_lengths(asked, pile, [1200, 815, 400], 5) == [1200, 815, 400]
+}
+
 // Makes up a spring with this many lower leaves, and a car whose stress limit it only just meets.
 fn drawn(seed: Int, lower_leaves: Int) -> (Car, List<Leaf>, Spring) {
   var rng = random.new(seed), pile = List<Leaf>(), lengths = List<Int>(), length = 1400
@@ -75,5 +86,36 @@ test "any first cuts are safe, and can be trimmed to the sheet's" (seed: Int) {
   for at, cut in first.cuts {
     expect 0 <= cut.length - final.cuts[at].length <= allowance
     expect cut.length % 5 == 0 or cut.length == pile[at].length
+  }
+}
+
+// Every length that a first cut could have, from this one up.
+fn lengths_from(first: Cut, final: Cut, pile: [Leaf], allowance: Int) -> List<Int> {
+  List.filled_by(allowance + 1, extra => final.length + extra).filter(length => {
+    length >= first.length and (length % 5 == 0 or length == pile[final.leaf].length)
+  })
+}
+
+test "of up to three first cuts, none could be longer unless another were shorter" (seed: Int) {
+  (asked, pile, final) = drawn(seed, 3)
+  first = spring(asked, pile, :left, final, 20).cuts
+  for second in lengths_from(first[1], final.cuts[1], pile, 20) {
+    for third in lengths_from(first[2], final.cuts[2], pile, 20) {
+      for fourth in lengths_from(first[3], final.cuts[3], pile, 20) {
+        cuts = cut_to([1400, second, third, fourth])
+        expect (offer.safe_spring(asked, pile, :left, cuts) is not none) == (cuts == first)
+      }
+    }
+  }
+}
+
+test "of many first cuts, no one could be longer" (seed: Int) {
+  (asked, pile, final) = drawn(seed, 6)
+  first = spring(asked, pile, :left, final, 20).cuts
+  for at in 1..first.size {
+    for length in lengths_from(first[at], final.cuts[at], pile, 20) {
+      cuts = first.map(cut => if cut.leaf == at { Cut { ..cut, length } } else { cut })
+      expect (offer.safe_spring(asked, pile, :left, cuts) is not none) == (cuts == first)
+    }
   }
 }
