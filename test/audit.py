@@ -267,6 +267,55 @@ def audit(pile, car):
     return pair
 
 
+FIRST_CUT = re.compile(r"(leaf-\d+) +(left|right) +(\d+) mm +(?:whole|(\S+) mm)")
+
+
+def audit_first_cuts(pile, car, allowance):
+    """Checks what --allowance adds to the sheet, and returns what held any cut back."""
+    sheet = run_program(pile, car).stdout
+    answer = run_program(pile, car, "--allowance", str(allowance))
+    assert answer.returncode == 0 and answer.stdout.startswith(sheet), "the sheet changed"
+    print(answer.stdout)
+
+    blank, title, _, *lines, last = answer.stdout[len(sheet) :].splitlines()
+    assert (blank, title) == ("", "First cuts, to try on the car")
+    rows = [FIRST_CUT.fullmatch(line).groups() for line in lines]
+    heights = re.fullmatch(r"Parked on these: left (-?\d+\.\d) mm, right (-?\d+\.\d) mm\.", last).groups()
+
+    def fault(cuts):
+        if any(length > leaf.length for leaf, length in cuts):
+            return "stretched"
+        if any(upper <= lower for (_, upper), (_, lower) in zip(cuts, cuts[1:])):
+            return "not stepped"
+        if max(peak_stresses(cuts, car)) > car.stress_limit or touching_stress(cuts, car) > car.stress_limit:
+            return "overstressed"
+
+    reasons = set()
+    for side, cutting_list, height in zip(SIDES, sheet.split("from the top down")[1:], heights):
+        cuts, longest = [], {}
+        for at, row in enumerate(ROW.finditer(cutting_list)):
+            leaf, length = pile[row["name"]], int(row["length"])
+            if at > 0 and row["trim"]:
+                name, its_side, first, trim = rows.pop(0)
+                assert (name, its_side) == (row["name"], side) and length <= int(first) <= length + allowance
+                longest[at], length = length + allowance, int(first)
+                assert length + 2 * float(trim or 0) == leaf.length and (not trim or length % 5 == 0)
+            cuts.append((leaf, length))
+
+        assert not fault(cuts), fault(cuts)
+        assert abs(bend(cuts, car.clamp, car.load).height + correction_of(pile, car, side) - float(height)) <= 0.051
+
+        for at, most in longest.items():
+            leaf, first = cuts[at]
+            for length in range(first + 1, most + 1):
+                if length % 5 == 0 or length == leaf.length:
+                    reasons.add(fault([*cuts[:at], (leaf, length), *cuts[at + 1 :]]))
+
+    assert not rows, "a leaf that isn't cut has a first cut"
+    assert None not in reasons, "a first cut could be longer"
+    return reasons
+
+
 def audit_plain_pile(pile, car):
     for cuts in audit(pile, car):
         # On these piles, letting the leaves touch anywhere hardly changes the answer. That shows
@@ -331,6 +380,17 @@ for seed in range(9):
     audit(make_tired_pile(seed, 12), Car(height=80, keep=keep, add=2, effort=2, **(measured if seed % 2 else {})))
 
 audit(make_tired_pile(0, 20_000), Car(height=90, keep="both", add=29, max_leaves=30, measured_left=60))
+
+reasons = audit_first_cuts(make_pile(0, 20_000), Car(height=60, max_leaves=30), 100)
+for seed in range(8):
+    reasons |= audit_first_cuts(make_pile(seed, 24), Car(height=70, effort=2), 100 - 10 * seed)
+    car = Car(height=80, keep="both", add=2, effort=2, measured_left=55 + seed)
+    reasons |= audit_first_cuts(make_tired_pile(seed, 12), car, 30 + 10 * seed)
+
+# A heavy axle takes so many leaves that the second one is nearly as long as the top.
+heavy = Car(height=60, load=1500, full_load=2250, tolerance=30, max_leaves=30, effort=2)
+reasons |= audit_first_cuts(named([Leaf(1500, 6.5, 205)] * 30), heavy, 100)
+assert reasons == {"stretched", "not stepped", "overstressed"}, "some reason for a shorter cut was never tried"
 
 verdicts = []
 for seed in range(60):
