@@ -23,12 +23,20 @@ pub fn cut_places(pile: [Leaf], cuts: [Cut]) -> List<Size> {
 
 // The spring to try on the car, before it's trimmed to the sheet's.
 pub fn spring(car: Car, pile: [Leaf], side: Side, final: Spring, allowance: Allowance) -> Spring {
+  proved require offer.is_sound_spring(car, pile, side, final)
+
+  claim is_fit_to_try(car, pile, side, result, final, allowance)
+
   trial = Trial { car, pile, side, final, allowance }
   places = cut_places(pile, final.cuts)
   var first = trial.evenly_longer()
   loop {
+    invariant trial.admits(first)
+
     before = total_length(first.cuts)
     for start in 0..places.size {
+      invariant trial.admits(first)
+
       first = trial.longer_at(first, places[start..].first_items(leaves_at_once))
     }
 
@@ -37,10 +45,13 @@ pub fn spring(car: Car, pile: [Leaf], side: Side, final: Spring, allowance: Allo
 }
 
 type Trial { car: Car, pile: [Leaf], side: Side, final: Spring, allowance: Allowance }
+  claim offer.is_sound_spring(@car, @pile, @side, @final)
 
 // Gives all the leaves the same allowance, which is the greatest that's safe. A longer leaf can
 // raise its own stress or another's.
 fn Trial.evenly_longer(self) -> Spring {
+  claim @admits(result)
+
   for steps in reverse 1..=(@allowance / cut_step) {
     cuts = all_lengthened(@pile, @final.cuts, steps * cut_step)
     if offer.safe_spring(@car, @pile, @side, cuts) is some(safe) { return safe }
@@ -51,8 +62,16 @@ fn Trial.evenly_longer(self) -> Spring {
 
 // Tries every way to lengthen the leaves at these places, and returns the longest that's safe.
 fn Trial.longer_at(self, first: Spring, places: [Size]) -> Spring {
+  proved require @admits(first)
+
+  claim @admits(result)
+
   var stacks: List<List<Cut>> = [first.cuts]
-  for at in places { stacks += stacks.flat_map(cuts => @longer_stacks(cuts, at)) }
+  for at in places {
+    invariant every cuts in stacks { trims_to(cuts, @final.cuts, @allowance) }
+
+    stacks += stacks.flat_map(cuts => @longer_stacks(cuts, at))
+  }
 
   for cuts in stacks[1..].sorted_by(cuts => -total_length(cuts)) {
     // This rules out most stacks, and is far quicker than the touching stress.
@@ -65,6 +84,10 @@ fn Trial.longer_at(self, first: Spring, places: [Size]) -> Spring {
 
 // The stack with each greater length that the leaf at this place may have.
 fn Trial.longer_stacks(self, take cuts: List<Cut>, at: Size) -> List<List<Cut>> {
+  claim if trims_to(old cuts, @final.cuts, @allowance) {
+    every longer in result { trims_to(longer, @final.cuts, @allowance) }
+  }
+
   var stacks = List<List<Cut>>()
   for steps in 1..=(@allowance / cut_step) {
     cut = lengthened(@pile, @final.cuts[at], cuts[at - 1], steps * cut_step)
@@ -79,14 +102,47 @@ fn Trial.longer_stacks(self, take cuts: List<Cut>, at: Size) -> List<List<Cut>> 
 
 fn total_length(cuts: [Cut]) -> Int { cuts.sum(cut => cut.length) }
 
-fn all_lengthened(pile: [Leaf], final: [Cut], extra: Int) -> List<Cut> {
+fn all_lengthened(pile: [Leaf], final: [Cut], extra: Size) -> List<Cut> {
+  proved require every cut in final { cut.length > 0 }
+
+  claim trims_to(result, final, extra)
+
   var cuts = copy final
   for at in 1..cuts.size { cuts[at] = lengthened(pile, cuts[at], cuts[at - 1], extra) }
   cuts
 }
 
 // The cut with as much of the extra length as its leaf can spare, and as fits under the one above.
-fn lengthened(pile: [Leaf], cut: Cut, above: Cut, extra: Int) -> Cut {
+fn lengthened(pile: [Leaf], cut: Cut, above: Cut, extra: Size) -> Cut {
+  proved require cut.length > 0
+
+  claim result.leaf == cut.leaf and cut.length <= result.length <= cut.length + extra
+
   longest = marked_cut(pile, cut.leaf, min(cut.length + extra, above.length - 1))
   if longest.length > cut.length { longest } else { cut }
+}
+
+// The promises, written apart from the code that keeps them.
+
+pub spec fn is_fit_to_try(
+  car: Car,
+  pile: [Leaf],
+  side: Side,
+  first: Spring,
+  final: Spring,
+  allowance: Int,
+) -> Bool {
+  offer.is_sound_spring(car, pile, side, first) and trims_to(first.cuts, final.cuts, allowance)
+}
+
+spec fn Trial.admits(self, first: Spring) -> Bool {
+  is_fit_to_try(@car, @pile, @side, first, @final, @allowance)
+}
+
+// They're the same leaves in the same order, and only the lower ones have anything to trim.
+spec fn trims_to(first: [Cut], final: [Cut], allowance: Int) -> Bool {
+  first.size == final.size and every at, cut in first {
+    cut.leaf == final[at].leaf
+      and 0 <= cut.length - final[at].length <= (if at == 0 { 0 } else { allowance })
+  }
 }

@@ -172,6 +172,29 @@ fn run(options: Options) -> u8 {
     result == 0 and any report.sheet(_, _, _) returned sheet { io.printed() == sheet.bytes }
   }
 
+  // Then they follow it, and aren't begun until it has been printed.
+  claim if succeeds and options.allowance is not none {
+    result == 0 and any report.sheet(_, _, _) returned sheet {
+      any report.first_cut_list(_, _, _, _) returned list {
+        io.printed() == sheet.bytes + list.bytes
+      }
+    }
+  }
+
+  claim before first_cuts.spring(_, _, _, _, _) {
+    any report.sheet(_, _, _) returned sheet { print(sheet) returned _ }
+  }
+
+  // They're safe on that sheet's car, and can be trimmed to its springs.
+  claim before report.first_cut_list(pile, pair, left, right) {
+    options.allowance is some(allowance) and any report.sheet(asked, listed, offered) returned _ {
+      identical(listed, pile)
+        and identical(offered, pair)
+        and first_cuts.is_fit_to_try(asked, pile, :left, left, pair.left, allowance)
+        and first_cuts.is_fit_to_try(asked, pile, :right, right, pair.right, allowance)
+    }
+  }
+
   // A check prints a true verdict on that list and that car, and exits with 0 just when they pass.
   claim before report.judgment(asked, pile, judged) {
     judged.is_true_of(asked, pile)
