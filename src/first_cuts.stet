@@ -26,16 +26,29 @@ pub fn spring(car: Car, pile: [Leaf], side: Side, final: Spring, allowance: Allo
   proved require offer.is_sound_spring(car, pile, side, final)
 
   claim is_fit_to_try(car, pile, side, result, final, allowance)
+  claim terminates
+
+  // No cut is held back if the spring would keep the rules with the full allowance.
+  claim every full: Spring {
+    if offer.is_sound_spring(car, pile, side, full)
+        and adds_all(pile, full.cuts, final.cuts, allowance) {
+      result.cuts == full.cuts
+    }
+  }
 
   trial = Trial { car, pile, side, final, allowance }
   places = cut_places(pile, final.cuts)
   var first = trial.evenly_longer()
+  spec even = first.cuts
   loop {
-    invariant trial.admits(first)
+    invariant trial.admits(first) and trial.may_lengthen(even, first.cuts)
+
+    // No leaf is over 5000 mm.
+    decreases 5000 * final.cuts.size - first.cuts.sum(cut => cut.length)
 
     before = total_length(first.cuts)
     for start in 0..places.size {
-      invariant trial.admits(first)
+      invariant trial.admits(first) and trial.may_lengthen(even, first.cuts)
 
       first = trial.longer_at(first, places[start..].first_items(leaves_at_once))
     }
@@ -51,6 +64,12 @@ type Trial { car: Car, pile: [Leaf], side: Side, final: Spring, allowance: Allow
 // raise its own stress or another's.
 fn Trial.evenly_longer(self) -> Spring {
   claim @admits(result)
+  claim every full: Spring {
+    if offer.is_sound_spring(@car, @pile, @side, full)
+        and adds_all(@pile, full.cuts, @final.cuts, @allowance) {
+      result.cuts == full.cuts
+    }
+  }
 
   for steps in reverse 1..=(@allowance / cut_step) {
     cuts = all_lengthened(@pile, @final.cuts, steps * cut_step)
@@ -64,11 +83,11 @@ fn Trial.evenly_longer(self) -> Spring {
 fn Trial.longer_at(self, first: Spring, places: [Size]) -> Spring {
   proved require @admits(first)
 
-  claim @admits(result)
+  claim @admits(result) and @may_lengthen(first.cuts, result.cuts)
 
   var stacks: List<List<Cut>> = [first.cuts]
   for at in places {
-    invariant every cuts in stacks { trims_to(cuts, @final.cuts, @allowance) }
+    invariant every cuts in stacks { @may_lengthen(first.cuts, cuts) }
 
     stacks += stacks.flat_map(cuts => @longer_stacks(cuts, at))
   }
@@ -83,17 +102,21 @@ fn Trial.longer_at(self, first: Spring, places: [Size]) -> Spring {
 }
 
 // The stack with each greater length that the leaf at this place may have.
-fn Trial.longer_stacks(self, take cuts: List<Cut>, at: Size) -> List<List<Cut>> {
-  claim if trims_to(old cuts, @final.cuts, @allowance) {
-    every longer in result { trims_to(longer, @final.cuts, @allowance) }
+fn Trial.longer_stacks(self, cuts: [Cut], at: Size) -> List<List<Cut>> {
+  claim if trims_to(cuts, @final.cuts, @allowance) {
+    every longer in result { @may_lengthen(cuts, longer) }
   }
 
-  var stacks = List<List<Cut>>()
+  var stacks = List<List<Cut>>(), longer = copy cuts
   for steps in 1..=(@allowance / cut_step) {
+    invariant if trims_to(cuts, @final.cuts, @allowance) {
+      @may_lengthen(cuts, longer) and every stack in stacks { @may_lengthen(cuts, stack) }
+    }
+
     cut = lengthened(@pile, @final.cuts[at], cuts[at - 1], steps * cut_step)
-    if cut.length > cuts[at].length {
-      cuts[at] = cut
-      stacks.push(cuts)
+    if cut.length > longer[at].length {
+      longer[at] = cut
+      stacks.push(longer)
     }
   }
 
@@ -106,9 +129,23 @@ fn all_lengthened(pile: [Leaf], final: [Cut], extra: Size) -> List<Cut> {
   proved require every cut in final { cut.length > 0 }
 
   claim trims_to(result, final, extra)
+  claim every full: List<Cut> {
+    if offer.gets_shorter(full) and adds_all(pile, full, final, extra) { result == full }
+  }
 
   var cuts = copy final
-  for at in 1..cuts.size { cuts[at] = lengthened(pile, cuts[at], cuts[at - 1], extra) }
+  for at in 1..cuts.size {
+    invariant every full: List<Cut> {
+      if offer.gets_shorter(full) and adds_all(pile, full, final, extra) {
+        every i, cut in cuts {
+          cut == (if i < at { full[i] } else { final[i] })
+        }
+      }
+    }
+
+    cuts[at] = lengthened(pile, final[at], cuts[at - 1], extra)
+  }
+
   cuts
 }
 
@@ -139,10 +176,28 @@ spec fn Trial.admits(self, first: Spring) -> Bool {
   is_fit_to_try(@car, @pile, @side, first, @final, @allowance)
 }
 
+spec fn Trial.may_lengthen(self, cuts: [Cut], longer: [Cut]) -> Bool {
+  trims_to(longer, @final.cuts, @allowance)
+    and longer.size == cuts.size
+    and every at, cut in longer { cut.length >= cuts[at].length }
+}
+
 // They're the same leaves in the same order, and only the lower ones have anything to trim.
 spec fn trims_to(first: [Cut], final: [Cut], allowance: Int) -> Bool {
   first.size == final.size and every at, cut in first {
     cut.leaf == final[at].leaf
       and 0 <= cut.length - final[at].length <= (if at == 0 { 0 } else { allowance })
+  }
+}
+
+// Each lower leaf has all the extra length and ends on a mark, or is whole for want of it.
+spec fn adds_all(pile: [Leaf], first: [Cut], final: [Cut], extra: Int) -> Bool {
+  trims_to(first, final, extra) and every at, cut in first {
+    cut.leaf < pile.size
+      and (at == 0
+        or cut.length == pile[cut.leaf].length
+        or (cut.length == final[at].length + extra
+          and cut.length < pile[cut.leaf].length
+          and cut.length % 5 == 0))
   }
 }

@@ -196,7 +196,7 @@ spec fn shares_no_leaf(left: [Cut], right: [Cut]) -> Bool {
   }
 }
 
-spec fn gets_shorter(cuts: [Cut]) -> Bool {
+pub spec fn gets_shorter(cuts: [Cut]) -> Bool {
   every i in 1..cuts.size { cuts[i].length < cuts[i - 1].length }
 }
 
