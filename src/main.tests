@@ -884,3 +884,27 @@ test "an allowance changes no refusal" with scenarios {
     expect refused.exit_code == 1 and ask_of_car("{options} --allowance 20") == refused
   })
 }
+
+test "a spring that can't bear the allowance keeps its rows, and holds back nothing else"
+    with scenarios {
+  options = "--load 490 --height 82"
+  listing = "name,length,thickness,arch,eyes\nmain-a,1200,7,176,yes\nmain-b,1200,7,181,yes\n"
+    + "s0,1005,7.5,132,\ns1,1294,6,180,\ns2,1294,6.5,236,\n"
+    + "s3,1082,8,154,\ns4,638,7,29,\ns5,1094,7,127,\n"
+  with_tool(() => {
+    answer = ask_of_car("{options} --allowance 5", listing)
+    expect answer.exit_code == 0 and answer.stdout.starts_with(ask_of_car(options, listing).stdout)
+    expect answer.stdout.contains("""
+      s0         7.5 mm   815 mm         95 mm      900 MPa      1334 N    2030 N
+      s4           7 mm   400 mm        119 mm      745 MPa      1067 N    2028 N
+
+      First cuts, to try on the car
+      Leaf  Side   Length  Off each end
+      s2    left   855 mm      219.5 mm
+      s5    left   550 mm        272 mm
+      s1    left   230 mm        532 mm
+      s0    right  815 mm         95 mm
+      s4    right  400 mm        119 mm
+      """)
+  })
+}

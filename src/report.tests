@@ -289,3 +289,13 @@ test "a check's printed figures show each fault just when it's listed" (seed: In
     expect text.contains("bounces differ") == (100 * left[2] > 105 * right[2])
   }
 }
+
+test "first cuts' heights have one decimal, even if the sheet's have more" {
+  asked = Car { ..sedan(), height: 74.62 }
+  left = [Cut { leaf: 0, length: 1400 }, Cut { leaf: 2, length: 700 }]
+  pair =
+    offer.approve(asked, pile(), left, [Cut { leaf: 1, length: 1400 }]) else panic("it's sound")
+  expect sheet(asked, pile(), pair).contains(" 69.64 ")
+  expect first_cut_list(pile(), pair, pair.left, pair.right)
+    .ends_with("Parked on these: left 69.6 mm, right 70.3 mm.\n")
+}
