@@ -129,6 +129,30 @@ A kept or checked spring is bad input if it has no leaves, or breaks [an offer's
 
 Each leaf is a slender steel beam of even thickness, rigid inside the clamp, which presses on the leaf above only at its tip. Its slope is taken to be small, which understates the curve of a deeply arched leaf: by about 4 mm of arch, for 185 mm in 1470. The model leaves out the stress inside the clamp, friction, the shackle's angle, the bolt hole, bumps, braking and fatigue, and it hasn't been compared with a real spring. So cut a little long, and try the spring on the car.
 
+### First cuts
+
+`--allowance` says how much to leave for trimming, both ends together. It's a multiple of 5 from 5 to 100 mm, and works with `--keep`, but not with `--check`.
+
+    tmp/leafspring examples/pile.csv --load 650 --height 60 --allowance 30
+
+That prints the same sheet as before, and then:
+
+    First cuts, to try on the car
+    Leaf     Side    Length  Off each end
+    uaz-1    left   1215 mm       92.5 mm
+    truck-1  left    785 mm      157.5 mm
+    chevy-3  left    675 mm      167.5 mm
+    volga-1  right  1005 mm      172.5 mm
+    volga-3  right   790 mm         95 mm
+    truck-2  right   590 mm         30 mm
+    Parked on these: left 63.1 mm, right 62.9 mm.
+
+Each lower leaf that the sheet cuts has a row. If there's none, you get "Nothing needs a first cut." Top leaves and whole leaves are as on the sheet. The heights include any correction. They needn't be within the tolerance, or match, until you trim.
+
+A leaf with too little to spare stays whole. But you'll drive on these springs, so a first cut gets less, or even nothing extra, if it would be as long as the leaf above, or take its spring over the stress limit. **A longer leaf isn't always safer,** so don't add to these lengths. When you trim a spring, trim all its leaves, since nothing between the first cuts and the sheet is checked.
+
+First cuts seldom add a noticeable wait, though a spring of 30 leaves that was right at its limit took half a minute.
+
 ### The second check
 
 Real leaves can also meet short of their tips, which can stress them far more, or less. So each spring is solved again with twelve contacts on each lower leaf at each end, evenly spaced from the clamp's edge out to its tip. Each can only push on the leaf above. "Touching anywhere" is the greatest bending stress in any leaf, outside the clamp, with no load, parked or at full load. A spring is safe only if that and its peak stress are both within the limit. No margin is added.
@@ -154,6 +178,8 @@ All of this is about [the model](#the-model), and not about a real spring.
 - No leaf's peak stress is over the limit, and nor is its stress when the spring is clamped with no load, parked, or at full load.
 - Each side's "touching anywhere" stress is the second check's for exactly those cuts, and isn't over the limit.
 
+[First cuts](#first-cuts) go through that check too, a side at a time. Their springs keep all those rules, except that they needn't stand at the height or match.
+
 **Proved.**
 
 - A leaf's peak stress is at least its stress at each of those three loads, or else isn't a number, which the check refuses. The claims work that stress out apart from the solver, at the clamp's edge and at the next leaf's tip, from the leaf's measurements, the axle load and the contact forces. They take those forces from the solver.
@@ -162,7 +188,10 @@ All of this is about [the model](#the-model), and not about a real spring.
 - When `--check` gives a verdict, it begins "These springs pass." and exits with 0 if the two present springs keep all the rules above. Otherwise it begins "These springs fail:" and exits with 1.
 - If both springs are kept and already keep those rules, the search returns them unchanged.
 - If neither is kept, the left spring's top leaf comes before the right one's in the pile. When a refusal gives the nearest safe pair, that pair is within the limit by both figures.
-- Without `--check`, a sheet is only made for a pair that keeps the rules above, for the leaves that were read and the car that the options describe. Once the options are accepted, nothing but that sheet, or a check's verdict and figures, goes to standard output, so a refusal prints nothing there.
+- Without `--check`, a sheet is only made for a pair that keeps the rules above, for the leaves that were read and the car that the options describe. Once the options are accepted, nothing but that sheet and any first cuts, or a check's verdict and figures, goes to standard output, so a refusal prints nothing there.
+- The whole sheet is printed before any work on first cuts begins, and that work comes to an end.
+- Springs with first cuts have the sheet's leaves in the sheet's order, and its top leaves' lengths. No leaf is shorter than on the sheet, or longer by more than the allowance.
+- A spring gets the full allowance, with any leaf that can't spare it left whole, if it would then pass that check. This supposes that the sheet's cuts are multiples of 5 mm.
 
 The proofs don't rule out a crash, and don't say how long a run takes.
 
@@ -173,5 +202,7 @@ The proofs don't rule out a crash, and don't say how long a run takes.
 - That the peak stress covers the loads in between those three, and isn't overstated.
 - That the search finds a pair when there is one. It's tried on piles with a pair planted in them, and against every possible pair of a small pile. So is the stress that a refusal gives for the strongest pair, which is the greater of its two figures, and on a larger pile can be 10% or so above the least.
 - That a lower leaf is whole or cut to a multiple of 5 mm, the choice of a span when you give none, and that the same question gets the same sheet.
+- That `--allowance` changes no sheet or refusal, and which leaves get a row.
+- That a first cut that's held back couldn't be any longer, with the others as they are. With up to three in a spring, they couldn't be longer together either. With more, only three neighbors are tried at once, so longer cuts can be missed.
 - Which faults a check lists, the 30 mm limit on a correction, and the side and stress that are given for an overstressed kept spring.
-- Reading the list and the options, and the words and numbers on the sheet. test/audit.py works the built program's sheets and verdicts out again with a separate solver, on piles of up to 20,000 leaves.
+- Reading the list and the options, and the words and numbers on the sheet. test/audit.py works the built program's sheets, first cuts and verdicts out again with a separate solver, on piles of up to 20,000 leaves.

@@ -31,6 +31,10 @@ if taskset -c 0 true 2> /dev/null; then
   cmp out on_every_core
 fi
 
+# These are README.md's first cuts.
+expect_exit 0 "$PROGRAM" "$pile" --load 650 --height 60 --allowance 30
+expect_text out 'Parked on these: left 63.1 mm, right 62.9 mm.'
+
 # The best pair by its tips is overstressed where its leaves meet, so the search has to go on.
 expect_exit 0 "$PROGRAM" "$pile" --load 650 --height 60 --stress-limit 750
 
