@@ -149,7 +149,7 @@ That prints the same sheet as before, and then:
 
 Each lower leaf that the sheet cuts has a row. If there's none, you get "Nothing needs a first cut." Top leaves and whole leaves are as on the sheet. The heights include any correction. They needn't be within the tolerance, or match, until you trim.
 
-A leaf with too little to spare stays whole. But you'll drive on these springs, so a first cut gets less, or even nothing extra, if it would be as long as the leaf above, or take its spring over the stress limit. **A longer leaf isn't always safer,** so don't add to these lengths. When you trim a spring, trim all its leaves, since nothing between the first cuts and the sheet is checked.
+A leaf with too little to spare stays whole. But you'll drive on these springs, so a first cut gets less, or even nothing extra, if it would be as long as the leaf above, or take its spring over the stress limit. **A longer leaf isn't always safer,** so don't add to these lengths. When you trim a spring, trim all its leaves right down to the sheet's lengths. Nothing in between is checked, and a spring that's trimmed part of the way, even evenly, can be over the limit.
 
 First cuts seldom add a noticeable wait, though a spring of 30 leaves that was right at its limit took half a minute.
 
@@ -159,18 +159,18 @@ Real leaves can also meet short of their tips, which can stress them far more, o
 
 It still leaves out:
 
-- Contact between the twelve points. In a trial of 318 offered springs, 48 points gave up to 1% more stress, which took one of them over the limit.
+- Contact between the twelve points. In a trial of 318 offered springs, 48 points gave up to 1% more stress, which took one of them over the limit. In 20,000 made-up stacks, such as `--check` might be given, 96 points gave up to 4% more.
 - The loads in between those three, which only the peak stress covers. In that trial, none of them gave more than the sheet's greater figure, but no bound is known.
 - The other figures. Heights, bounce, tip forces and each leaf's peak stress are all those of contact at the tips, so leaves that meet elsewhere can stand and ride differently.
 - All else that the model leaves out, such as the stress inside the clamp, friction, bumps and fatigue. So leave a margin in `--stress-limit`.
 
 ## What's proved and what's tested
 
-All of this is about [the model](#the-model), and not about a real spring.
+All of this is about [the model](#the-model), and not about a real spring. The proofs start from the leaves and options as they were read, and stop at the lengths and figures that are worked out. Reading and printing them is only tested.
 
 **Checked on every run.** The search isn't proved, but its answer goes through a final check. It's proved that a pair passes that check if it keeps these rules, and only then:
 
-- No leaf is used twice, on one side or across both, and none is made longer. That each line of the list is read as just one leaf, with a name of its own, is only tested.
+- No leaf is used twice, on one side or across both, and none is made longer.
 - Each leaf is shorter than the one above it. A side has at most `--max-leaves`. The top leaf is longer than the clamp, and each lower leaf sticks out of it by at least 50 mm at each end.
 - A leaf with eyes only goes on top, and is never cut. If the pile has any, both top leaves have eyes and are within 10 mm of the span. Otherwise they're exactly the span.
 - A kept spring is on its own side, with every leaf that the pile gives that side, whole. One of those is on top, and it has gained at most `--add` leaves.
@@ -178,20 +178,22 @@ All of this is about [the model](#the-model), and not about a real spring.
 - No leaf's peak stress is over the limit, and nor is its stress when the spring is clamped with no load, parked, or at full load.
 - Each side's "touching anywhere" stress is the second check's for exactly those cuts, and isn't over the limit.
 
-[First cuts](#first-cuts) go through that check too, a side at a time. Their springs keep all those rules, except that they needn't stand at the height or match.
+[First cuts](#first-cuts) go through the final check too, a side at a time. Their springs keep all those rules, except that they needn't stand at the height or match. A partly trimmed spring isn't checked.
 
 **Proved.**
 
-- A leaf's peak stress is at least its stress at each of those three loads, or else isn't a number, which the check refuses. The claims work that stress out apart from the solver, at the clamp's edge and at the next leaf's tip, from the leaf's measurements, the axle load and the contact forces. They take those forces from the solver.
+- In a spring that's offered or passed, a leaf's peak stress is at least its stress at the clamp's edge and at the next leaf's tip, with no load, parked and at full load. This supposes that the model's contact forces are right.
 - The model never gives a contact a pulling force. It counts a pull as zero, so this doesn't show that the forces are right.
-- Each run of the search comes to an end, and so do the two solvers that it calls.
+- The search's main loop comes to an end, and so does solving a spring, in the model or the second check.
 - When `--check` gives a verdict, it begins "These springs pass." and exits with 0 if the two present springs keep all the rules above. Otherwise it begins "These springs fail:" and exits with 1.
 - If both springs are kept and already keep those rules, the search returns them unchanged.
-- If neither is kept, the left spring's top leaf comes before the right one's in the pile. When a refusal gives the nearest safe pair, that pair is within the limit by both figures.
-- Without `--check`, a sheet is only made for a pair that keeps the rules above, for the leaves that were read and the car that the options describe. Once the options are accepted, nothing but that sheet and any first cuts, or a check's verdict and figures, goes to standard output, so a refusal prints nothing there.
+- If neither is kept, the left spring's top leaf comes before the right one's in the pile.
+- When a refusal gives the nearest safe pair, that pair's peak and "touching anywhere" stresses are within the limit.
+- Without `--check`, a sheet is only made for a pair that keeps the rules above, for the leaves that were read and the car that the options describe.
+- Once the options are accepted, standard output gets only the sheet and any first cuts, or the verdict and figures of `--check`. A refusal prints nothing there.
 - The whole sheet is printed before any work on first cuts begins, and that work comes to an end.
-- Springs with first cuts have the sheet's leaves in the sheet's order, and its top leaves' lengths. No leaf is shorter than on the sheet, or longer by more than the allowance.
-- A spring gets the full allowance, with any leaf that can't spare it left whole, if it would then pass that check. This supposes that the sheet's cuts are multiples of 5 mm.
+- A first cut is never shorter than the sheet's length, or longer by more than the allowance. Its spring has the same leaves in the same order, and the top leaf is unchanged.
+- A spring's first cuts all get the full allowance if the spring would then pass the final check. Any leaf that can't spare that much is then left whole. This supposes that the sheet's cuts are multiples of 5 mm.
 
 The proofs don't rule out a crash, and don't say how long a run takes.
 
@@ -205,4 +207,5 @@ The proofs don't rule out a crash, and don't say how long a run takes.
 - That `--allowance` changes no sheet or refusal, and which leaves get a row.
 - That a first cut that's held back couldn't be any longer, with the others as they are. With up to three in a spring, they couldn't be longer together either. With more, only three neighbors are tried at once, so longer cuts can be missed.
 - Which faults a check lists, the 30 mm limit on a correction, and the side and stress that are given for an overstressed kept spring.
-- Reading the list and the options, and the words and numbers on the sheet. test/audit.py works the built program's sheets, first cuts and verdicts out again with a separate solver, on piles of up to 20,000 leaves.
+- Reading the options, and each line of the list as just one leaf, with a name of its own.
+- The words and numbers that are printed. test/audit.py works the built program's sheets, first cuts and verdicts out again with a separate solver, on piles of up to 20,000 leaves.
