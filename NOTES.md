@@ -1,7 +1,7 @@
 # Notes
 
 ## Open questions about the spec
-- **Should the first cuts say why one has less than the allowance?** Taken as no, since the ticket gives their form. Members drive on them, so rules 3 and 5 can hold one back, even to its final length, and even if the leaf would otherwise stay whole. Only README.md warns against cutting it longer.
+None.
 
 ## Rules that must always hold
 1. No leaf is used twice, on one side or across both.
@@ -44,4 +44,5 @@
 - A measured side that's neither kept nor checked is bad input. A message about a present spring or its measurement names the side.
 - `--add` without `--keep` is bad input, even `--add 0`, and so is `--check` with `--keep`.
 - If the full allowance would overstress a spring, its first cuts get the most that they can all have alike, and then each gets as much more as is safe. The other spring isn't held back.
-- A first cut that can't be any longer than its final length still has its row.
+- A first cut that's held back has no mark of its own, and still has its row if it can't be any longer than its final length. One warning follows them all.
+- The warning that the load may be too low goes by the corrections before rounding, so one that's printed as -10.0 may or may not bring it. A refusal never has it.
