@@ -146,6 +146,7 @@ That prints the same sheet as before, and then:
     volga-3  right   790 mm         95 mm
     truck-2  right   590 mm         30 mm
     Parked on these: left 63.1 mm, right 62.9 mm.
+    Don't cut these longer, or trim a spring only part of the way. Either can overstress it.
 
 Each lower leaf that the sheet cuts has a row. If there's none, you get "Nothing needs a first cut." Top leaves and whole leaves are as on the sheet. The heights include any correction. They needn't be within the tolerance, or match, until you trim.
 

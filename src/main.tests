@@ -650,6 +650,7 @@ test "first cuts follow the sheet" with scenarios {
       volga-2  left   430 mm        275 mm
       uaz-2    right  430 mm        255 mm
       Parked on these: left 95.6 mm, right 96.0 mm.
+      Don't cut these longer, or trim a spring only part of the way. Either can overstress it.
 
       """
     expect ask_of_car(options, listing) == printed(0, sheet)
@@ -693,6 +694,7 @@ test "first cuts' heights are corrected" with scenarios {
       uaz-3    left   685 mm       27.5 mm
       volga-2  right  605 mm       57.5 mm
       Parked on these: left 92.3 mm, right 93.2 mm.
+      Don't cut these longer, or trim a spring only part of the way. Either can overstress it.
 
       """
     expect ask_of_car(options, listing) == printed(0, sheet)
@@ -736,6 +738,7 @@ test "a first cut leaves a leaf whole if it has too little to spare" with scenar
       uaz-3    left   696 mm         whole
       volga-2  right  645 mm         43 mm
       Parked on these: left 92.4 mm, right 93.6 mm.
+      Don't cut these longer, or trim a spring only part of the way. Either can overstress it.
 
       """
     expect ask_of_car(options, listing) == printed(0, sheet)
@@ -779,6 +782,7 @@ test "the least allowance is 5 mm" with scenarios {
       uaz-3    left   605 mm         84 mm
       volga-2  right  515 mm         94 mm
       Parked on these: left 94.0 mm, right 94.1 mm.
+      Don't cut these longer, or trim a spring only part of the way. Either can overstress it.
 
       """
     expect ask_of_car(options, listing) == printed(0, sheet)
@@ -819,6 +823,7 @@ test "a side that has no first cuts still gets its height" with scenarios {
       Leaf     Side   Length  Off each end
       volga-2  right  660 mm         whole
       Parked on these: left 94.0 mm, right 97.6 mm.
+      Don't cut these longer, or trim a spring only part of the way. Either can overstress it.
 
       """
     expect ask_of_car(options, listing) == printed(0, sheet)

@@ -158,6 +158,7 @@ pub fn first_cut_list(pile: [Leaf], pair: Offer, left: Spring, right: Spring) ->
     + unicode.format_table(header + rows, [:left, :left, :right, :right])
     + "Parked on these: left {figure(left.ride.height, 1)} mm, "
     + "right {figure(right.ride.height, 1)} mm.\n"
+    + "Don't cut these longer, or trim a spring only part of the way. Either can overstress it.\n"
 }
 
 fn first_cut_rows(pile: [Leaf], side: Side, final: Spring, first: Spring) -> List<List<Text>> {

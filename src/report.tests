@@ -296,6 +296,8 @@ test "first cuts' heights have one decimal, even if the sheet's have more" {
   pair =
     offer.approve(asked, pile(), left, [Cut { leaf: 1, length: 1400 }]) else panic("it's sound")
   expect sheet(asked, pile(), pair).contains(" 69.64 ")
-  expect first_cut_list(pile(), pair, pair.left, pair.right)
-    .ends_with("Parked on these: left 69.6 mm, right 70.3 mm.\n")
+  expect first_cut_list(pile(), pair, pair.left, pair.right).ends_with(
+    "Parked on these: left 69.6 mm, right 70.3 mm.\n"
+      + "Don't cut these longer, or trim a spring only part of the way. Either can overstress it.\n"
+  )
 }

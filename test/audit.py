@@ -277,10 +277,11 @@ def audit_first_cuts(pile, car, allowance):
     assert answer.returncode == 0 and answer.stdout.startswith(sheet), "the sheet changed"
     print(answer.stdout)
 
-    blank, title, _, *lines, last = answer.stdout[len(sheet) :].splitlines()
+    blank, title, _, *lines, parked, warning = answer.stdout[len(sheet) :].splitlines()
     assert (blank, title) == ("", "First cuts, to try on the car")
     rows = [FIRST_CUT.fullmatch(line).groups() for line in lines]
-    heights = re.fullmatch(r"Parked on these: left (-?\d+\.\d) mm, right (-?\d+\.\d) mm\.", last).groups()
+    heights = re.fullmatch(r"Parked on these: left (-?\d+\.\d) mm, right (-?\d+\.\d) mm\.", parked).groups()
+    assert warning == "Don't cut these longer, or trim a spring only part of the way. Either can overstress it."
 
     def fault(cuts):
         if any(length > leaf.length for leaf, length in cuts):
