@@ -91,6 +91,12 @@ It exits with 1. Springs that could be offered as they are get "These springs pa
 
 "Correction" is your measurement less the model's parked height for that spring. It's added to both of that side's heights, also once leaves are added, and to nothing else, so it never lowers a stress.
 
+But a correction can hide a load that you guessed too low. If every side that you measured has one below -10 mm, the first table of a sheet or a check is followed by:
+
+    The car stands lower than this load explains. If it's heavier, the stresses are higher.
+
+That changes no verdict or exit code. **A smaller error in the load goes unnoticed.** With `--load 470` in place of the true 520, these springs seem to reach only 892 MPa, and there's no warning. So weigh the axle if you can.
+
 **4. Keep both, and let each gain a leaf.**
 
     tmp/leafspring examples/sagging.csv --load 520 --height 94 --measured-left 79 --measured-right 82 --keep both --add 1

@@ -913,3 +913,161 @@ test "a spring that can't bear the allowance keeps its rows, and holds back noth
       """)
   })
 }
+
+test "springs that pass get a warning if both stand too low for the load" with scenarios {
+  with_tool(() => {
+    answer = ask_of_car("--load 380 --height 80 --check --measured-left 79 --measured-right 82")
+    judgment = """
+      These springs pass.
+
+      A pair with a span of 1250 mm, for an axle that carries 380 kg parked and 570 kg at full load.
+
+                                 Left  Right  Wanted
+      Height parked (mm)         79.0   82.0  80 +/- 5
+      Height at full load (mm)   51.2   54.3
+      Correction (mm)           -26.3  -16.5
+      Bounce (Hz)                2.11   2.12  near 1.4
+      Peak stress (MPa)           728    734  at most 900
+      Touching anywhere (MPa)     728    734  at most 900
+
+      The car stands lower than this load explains. If it's heavier, the stresses are higher.
+
+      This pair rides noticeably harder than you wanted.
+
+      Left spring, from the top down
+      Leaf    Thickness   Length  Off each end  Peak stress  Tip parked  Tip full
+      main-a       8 mm  1250 mm         whole      459 MPa
+      a-2          8 mm   900 mm         whole      488 MPa      1040 N    1529 N
+      a-3          8 mm   560 mm         whole      728 MPa      1173 N    1689 N
+
+      Right spring, from the top down
+      Leaf    Thickness   Length  Off each end  Peak stress  Tip parked  Tip full
+      main-b       8 mm  1248 mm         whole      456 MPa
+      b-2          8 mm   900 mm         whole      490 MPa      1049 N    1537 N
+      b-3          8 mm   560 mm         whole      734 MPa      1188 N    1703 N
+
+      """
+    expect answer == printed(0, judgment)
+  })
+}
+
+test "one low side gets no warning if the other was measured too" with scenarios {
+  with_tool(() => {
+    answer = ask_of_car("--load 470 --height 80 --check --measured-left 79 --measured-right 82")
+    judgment = """
+      These springs pass.
+
+      A pair with a span of 1250 mm, for an axle that carries 470 kg parked and 705 kg at full load.
+
+                                 Left  Right  Wanted
+      Height parked (mm)         79.0   82.0  80 +/- 5
+      Height at full load (mm)   44.6   47.8
+      Correction (mm)           -13.1   -3.4
+      Bounce (Hz)                1.90   1.90  near 1.4
+      Peak stress (MPa)           886    892  at most 900
+      Touching anywhere (MPa)     886    892  at most 900
+
+      This pair rides noticeably harder than you wanted.
+
+      Left spring, from the top down
+      Leaf    Thickness   Length  Off each end  Peak stress  Tip parked  Tip full
+      main-a       8 mm  1250 mm         whole      567 MPa
+      a-2          8 mm   900 mm         whole      598 MPa      1272 N    1877 N
+      a-3          8 mm   560 mm         whole      886 MPa      1418 N    2055 N
+
+      Right spring, from the top down
+      Leaf    Thickness   Length  Off each end  Peak stress  Tip parked  Tip full
+      main-b       8 mm  1248 mm         whole      564 MPa
+      b-2          8 mm   900 mm         whole      600 MPa      1280 N    1884 N
+      b-3          8 mm   560 mm         whole      892 MPa      1432 N    2068 N
+
+      """
+    expect answer == printed(0, judgment)
+  })
+}
+
+test "one low side gets the warning if it's the only one measured" with scenarios {
+  with_tool(() => {
+    answer = ask_of_car("--load 470 --height 80 --check --measured-left 79")
+    judgment = """
+      These springs fail:
+      - right is too high
+      - parked heights differ
+      - full-load heights differ
+
+      A pair with a span of 1250 mm, for an axle that carries 470 kg parked and 705 kg at full load.
+
+                                 Left  Right  Wanted
+      Height parked (mm)         79.0   85.4  80 +/- 5
+      Height at full load (mm)   44.6   51.2
+      Correction (mm)           -13.1    0.0
+      Bounce (Hz)                1.90   1.90  near 1.4
+      Peak stress (MPa)           886    892  at most 900
+      Touching anywhere (MPa)     886    892  at most 900
+
+      The car stands lower than this load explains. If it's heavier, the stresses are higher.
+
+      This pair rides noticeably harder than you wanted.
+
+      Left spring, from the top down
+      Leaf    Thickness   Length  Off each end  Peak stress  Tip parked  Tip full
+      main-a       8 mm  1250 mm         whole      567 MPa
+      a-2          8 mm   900 mm         whole      598 MPa      1272 N    1877 N
+      a-3          8 mm   560 mm         whole      886 MPa      1418 N    2055 N
+
+      Right spring, from the top down
+      Leaf    Thickness   Length  Off each end  Peak stress  Tip parked  Tip full
+      main-b       8 mm  1248 mm         whole      564 MPa
+      b-2          8 mm   900 mm         whole      600 MPa      1280 N    1884 N
+      b-3          8 mm   560 mm         whole      892 MPa      1432 N    2068 N
+
+      """
+    expect answer == printed(1, judgment)
+  })
+}
+
+test "a sheet can have both warnings" with scenarios {
+  options = "--load 520 --height 77 --tolerance 0.5 --keep both --add 1 "
+    + "--measured-left 64 --measured-right 67 --allowance 20"
+  listing = both_springs + "volga-2,720,7,58,,\nuaz-3,740,7,62,,\n"
+  with_tool(() => {
+    sheet = """
+      A pair with a span of 1250 mm, for an axle that carries 520 kg parked and 780 kg at full load.
+
+                                 Left  Right  Wanted
+      Height parked (mm)         76.8   77.3  77 +/- 0.5
+      Height at full load (mm)   44.4   43.9
+      Correction (mm)           -20.8  -11.1
+      Bounce (Hz)                1.96   1.93  near 1.4
+      Peak stress (MPa)           821    797  at most 900
+      Touching anywhere (MPa)     821    798  at most 900
+
+      The car stands lower than this load explains. If it's heavier, the stresses are higher.
+
+      This pair rides noticeably harder than you wanted.
+
+      Left spring, from the top down
+      Leaf    Thickness   Length  Off each end  Peak stress  Tip parked  Tip full
+      main-a       8 mm  1250 mm         whole      627 MPa
+      a-2          8 mm   900 mm         whole      507 MPa      1560 N    2300 N
+      uaz-3        7 mm   665 mm       37.5 mm      579 MPa      1646 N    2386 N
+      a-3          8 mm   560 mm         whole      821 MPa      1308 N    1903 N
+
+      Right spring, from the top down
+      Leaf     Thickness   Length  Off each end  Peak stress  Tip parked  Tip full
+      main-b        8 mm  1248 mm         whole      624 MPa
+      b-2           8 mm   900 mm         whole      667 MPa      1537 N    2260 N
+      volga-2       7 mm   585 mm       67.5 mm      683 MPa      2013 N    2904 N
+      b-3           8 mm   560 mm         whole      797 MPa      1272 N    1849 N
+
+      First cuts, to try on the car
+      Leaf     Side   Length  Off each end
+      uaz-3    left   685 mm       27.5 mm
+      volga-2  right  605 mm       57.5 mm
+      Parked on these: left 77.3 mm, right 78.2 mm.
+      Don't cut these longer, or trim a spring only part of the way. Either can overstress it.
+
+      """
+    expect ask_of_car(options, listing) == printed(0, sheet)
+  })
+}

@@ -6,6 +6,9 @@ import ./offer { Spring, least_reach }
 // A greater correction, in millimeters, means that the load or a measurement is wrong.
 pub const most_correction = 30.0
 
+// Slips in measuring the leaves can explain a spring that stands this much lower than the model's.
+const explained_sag = 10.0
+
 // The side's leaves, whole, with the longest on top.
 pub fn cuts(pile: [Leaf], side: Side) -> List<Cut> {
   claim result.size == pile.count(leaf => leaf.side == side)
@@ -45,6 +48,12 @@ pub fn correction(car: Car, pile: [Leaf], side: Side) -> Correction? {
 }
 
 pub fn Correction.amount(self) -> F64 { @measured - @modeled }
+
+// Whether the measurements suggest that the car is heavier than its load says.
+pub fn stands_low(car: Car, pile: [Leaf]) -> Bool {
+  corrections = Side.all.filter_map(side => correction(car, pile, side))
+  not corrections.is_empty() and corrections.all(found => found.amount() < -explained_sag)
+}
 
 // Adds the correction's amount to both heights. Subtracting first leaves no rounding in the present
 // spring's, so it stands at exactly what was measured.

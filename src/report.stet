@@ -46,6 +46,7 @@ fn pair_figures(car: Car, pile: [Leaf], left: Spring, right: Spring) -> Text {
   places = Places.for_sheet(car, left, right)
   "A pair with a span of {car.span} mm, for an axle that carries {loads}.\n\n"
     + summary(car, pile, left, right, places)
+    + load_warning(car, pile)
     + bounce_remark(car, left.ride, right.ride)
     + "\nLeft spring, from the top down\n{cutting_list(pile, left, places)}"
     + "\nRight spring, from the top down\n{cutting_list(pile, right, places)}"
@@ -104,6 +105,11 @@ fn summary(
 
 fn correction(car: Car, pile: [Leaf], side: Side) -> Text {
   figure(present.correction(car, pile, side)?.amount() else 0.0, 1)
+}
+
+fn load_warning(car: Car, pile: [Leaf]) -> Text {
+  if not present.stands_low(car, pile) { return "" }
+  "\nThe car stands lower than this load explains. If it's heavier, the stresses are higher.\n"
 }
 
 fn bounce_remark(car: Car, left: Ride, right: Ride) -> Text {

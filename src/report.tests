@@ -301,3 +301,21 @@ test "first cuts' heights have one decimal, even if the sheet's have more" {
       + "Don't cut these longer, or trim a spring only part of the way. Either can overstress it.\n"
   )
 }
+
+test "the load is doubted just when every measured side is over 10 mm low, before rounding" {
+  modeled = sedan().ride(twins(), [Cut { leaf: 0, length: 1400 }]).height
+  corrections: List<F64?> = [none, -10.001, -10.0, 0.0, 10.001]
+  (left, right) = (each(corrections), each(corrections))
+  asked = Car {
+    ..sedan(),
+    bounce: 2.2,
+    measured_left: left.map(amount => modeled + amount),
+    measured_right: right.map(amount => modeled + amount),
+  }
+
+  doubted: List<(F64?, F64?)> = [(-10.001, -10.001), (-10.001, none), (none, -10.001)]
+  warning =
+    "The car stands lower than this load explains. If it's heavier, the stresses are higher."
+  text = judgment_of(asked, twins()[..1], twins()[1..])
+  expect text.contains("at most 900\n\n{warning}\n\nLeft spring") == doubted.has((left, right))
+}
