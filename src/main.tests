@@ -1071,3 +1071,14 @@ test "a sheet can have both warnings" with scenarios {
     expect ask_of_car(options, listing) == printed(0, sheet)
   })
 }
+
+test "--keep can't be given twice" with scenarios {
+  with_tool(() => {
+    refused = ask_of_car(
+      "--load 520 --height 94 --keep left --keep right --add 1",
+      both_springs + "volga-2,700,7,62,,\nvolga-3,610,6.5,46,,\n",
+    )
+    expect refused.exit_code == 2 and refused.stdout == ""
+    expect refused.stderr.lines()[0].contains("--keep both")
+  })
+}
