@@ -33,7 +33,7 @@ data Options {
   clamp: car.ClampLength = 100,  // the length that the U-bolts hold rigid
   max_leaves: car.LeafCount = 10,  // the most leaves on one side
   effort: Effort = 20,  // how long to search
-  keep: car.Keep?,  // the car's springs that stay, with all their leaves whole
+  keep: List<car.Keep>,  // the car's springs that stay, with all their leaves whole
   add: car.AddedCount?,  // the most leaves that each kept spring may gain (default: 0)
   check: Bool,  // judge the car's two springs as they are
   measured_left: car.Height?,  // the left spring's arch on the parked car now
@@ -42,11 +42,11 @@ data Options {
 }
   where load <= (full_load else load), "--full-load is less than --load",
     not check or allowance is none, "--allowance can't be used with --check",
-    add is none or keep is not none, "--add needs --keep",
-    not check or keep is none, "--check can't be used with --keep",
-    measured_left is none or check or keep is some(:left | :both),
+    add is none or not keep.is_empty(), "--add needs --keep",
+    not check or keep.is_empty(), "--check can't be used with --keep",
+    measured_left is none or check or keep.any(kept => kept.has(:left)),
     "the left spring is measured, but neither kept nor checked",
-    measured_right is none or check or keep is some(:right | :both),
+    measured_right is none or check or keep.any(kept => kept.has(:right)),
     "the right spring is measured, but neither kept nor checked"
 
 Options is cli.Cli {
@@ -69,7 +69,7 @@ Options is cli.Cli {
 
 // To check the springs is to ask whether both could be kept as they are.
 fn Options.kept(self) -> car.Keep? {
-  if @check { :both } else { @keep }
+  if @check { :both } else { @keep.last() }
 }
 
 // Nothing reaches standard output but a sheet, its first cuts or a judgment from `run`, or the
@@ -149,7 +149,7 @@ spec fn is_as_asked(asked: Car, options: Options) -> Bool {
     and asked.span == (options.span else asked.span)
     and asked.clamp_length == options.clamp
     and asked.max_leaves == options.max_leaves
-    and (if options.check { asked.keep == :both } else { asked.keep == options.keep })
+    and (if options.check { asked.keep == :both } else { asked.keep == options.keep.last() })
     and asked.most_added == (options.add else 0)
     and asked.measured_left == options.measured_left
     and asked.measured_right == options.measured_right
@@ -163,6 +163,14 @@ fn run(options: Options) -> u8 {
       and is_as_asked(asked, options)
       and last read_pile(_) returned listed
       and identical(listed, pile)
+  }
+
+  // No sheet cuts a spring that any --keep names.
+  claim before report.sheet(_, pile, pair) {
+    every kept in options.keep {
+      (not kept.has(:left) or offer.has_whole_spring(pile, :left, pair.left.cuts))
+        and (not kept.has(:right) or offer.has_whole_spring(pile, :right, pair.right.cuts))
+    }
   }
 
   claim before search.best_pair(_, _, steps) { steps == options.effort * steps_per_effort }

@@ -232,11 +232,15 @@ spec fn clears_clamp(car: Car, cuts: [Cut]) -> Bool {
 // more than is allowed.
 spec fn keeps_spring(car: Car, pile: [Leaf], side: Side, cuts: [Cut]) -> Bool {
   top = cuts.first() else return false
-  (every cut: Cut {
-    if is_whole_leaf_of(pile, side, cut) { cuts.has(cut) }
-  })
+  has_whole_spring(pile, side, cuts)
     and is_whole_leaf_of(pile, side, top)
     and cuts.size <= pile.count(leaf => leaf.side == side) + car.most_added
+}
+
+pub spec fn has_whole_spring(pile: [Leaf], side: Side, cuts: [Cut]) -> Bool {
+  every cut: Cut {
+    if is_whole_leaf_of(pile, side, cut) { cuts.has(cut) }
+  }
 }
 
 pub spec fn is_whole_leaf_of(pile: [Leaf], side: Side, cut: Cut) -> Bool {
