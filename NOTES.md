@@ -11,7 +11,7 @@ None.
 5. I'm never offered a stack that passes the stress limit under full load, or on the way there, whether its leaves touch only at their tips or short of them too.
 6. The pair that I'm offered stands at the height I asked for, and its two sides match.
 7. Each leaf's line in my list is read as one leaf, or else the list is refused.
-8. A spring that I keep stays on its side with all its leaves, uncut, and gains no more than I allowed.
+8. A spring that I ask to keep stays on its side with all its leaves, uncut, and gains no more than I allowed.
 9. I'm told that my springs pass exactly when they keep every rule for an offer.
 10. No keeping or correction gets an overstressed spring offered or passed.
 11. Asking for first cuts never changes or loses the sheet that I'd have had.
@@ -42,7 +42,7 @@ None.
 - A kept spring that's overstressed and may gain no leaves is refused by its side (left if both are) and its greater stress, rounded up. That comes before any other refusal with exit code 1.
 - Measurements that are exactly the tolerance apart, or exactly that far from the height, are within it.
 - A measured side that's neither kept nor checked is bad input. A message about a present spring or its measurement names the side.
-- `--add` without `--keep` is bad input, even `--add 0`, and so is `--check` with `--keep`.
+- `--add` without `--keep` is bad input, even `--add 0`, and so are `--check` with `--keep`, and a second `--keep`, even for the same side.
 - If the full allowance would overstress a spring, its first cuts get the most that they can all have alike, and then each gets as much more as is safe. The other spring isn't held back.
 - A first cut that's held back has no mark of its own, and still has its row if it can't be any longer than its final length. One warning follows them all.
 - The warning that the load may be too low goes by the corrections before rounding, so one that's printed as -10.0 may or may not bring it. A refusal never has it.

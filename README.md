@@ -127,7 +127,7 @@ That prints:
 
 A kept spring has all its leaves, whole. `--add` is the most that each may gain, cut as needed, anywhere below its top leaf, and within `--max-leaves`. If there's no such pair, allow more. If both springs already pass, nothing is added.
 
-**If one spring is broken,** leave the broken leaf off the list, and keep the other by `--keep left` or `--keep right`. The broken side is built anew from the spares and its own good leaves. Only measure the side that you keep. A kept spring that's overstressed and may gain nothing is refused, as in "the left spring reaches 975 MPa".
+**If one spring is broken,** leave the broken leaf off the list, and keep the other by `--keep left` or `--keep right`. The broken side is built anew from the spares and its own good leaves. Only measure the side that you keep. Giving `--keep` more than once is bad input. A kept spring that's overstressed and may gain nothing is refused, as in "the left spring reaches 975 MPa".
 
 A kept or checked spring is bad input if it has no leaves, or breaks [an offer's rules](#whats-proved-and-whats-tested) for lengths, eyes, span, clamp or `--max-leaves`. So is a correction of over 30 mm, since the load or a measurement must be wrong.
 

@@ -40,7 +40,8 @@ data Options {
   measured_right: car.Height?,  // the right spring's arch on the parked car now
   allowance: first_cuts.Allowance?,  // also give first cuts that are up to this much longer
 }
-  where load <= (full_load else load), "--full-load is less than --load",
+  where keep.size <= 1, "can only be given once. For both springs, use --keep both",
+    load <= (full_load else load), "--full-load is less than --load",
     not check or allowance is none, "--allowance can't be used with --check",
     add is none or not keep.is_empty(), "--add needs --keep",
     not check or keep.is_empty(), "--check can't be used with --keep",
@@ -74,7 +75,7 @@ fn Options.kept(self) -> car.Keep? {
 
 // Nothing reaches standard output but a sheet, its first cuts or a judgment from `run`, or the
 // help.
-claim never uses Stdout except [run, cli.read, cli.report]
+claim never uses Stdout except [run, print_help, cli.read, cli.report]
 
 // Each case holds the message for the user.
 type Failure = no_pair(Text) | bad_input(Text) | write_failed(Text)
@@ -253,10 +254,19 @@ fn report_error(exit_code: u8, message: Str) -> u8 {
   io.report(exit_code, "leafspring: {system.unquoted_line(message)}")
 }
 
+// --keep is only a list so that a repeat can be refused, but cli's own help would invite one.
+fn print_help(request: cli.Error) -> u8 {
+  for line in request.help { Console.print("{line}".trim_suffix(" (can be repeated)")) }
+  0
+}
+
 fn main() -> u8 {
   claim every run(_) returned exit_code { result == exit_code }
 
-  options = cli.read<Options>("leafspring") catch e { return cli.report(e) }
+  options = cli.read<Options>("leafspring", prints_help: false) catch e {
+    return if e.reason is :help { print_help(e) } else { cli.report(e) }
+  }
+
   run(options) catch failure {
     match failure {
       :no_pair(message) => {

@@ -1073,12 +1073,27 @@ test "a sheet can have both warnings" with scenarios {
 }
 
 test "--keep can't be given twice" with scenarios {
+  keeps = "--keep {each(car.Keep.all).name} --keep {each(car.Keep.all).name}"
+  others = each("--add 1", "--check", "--keep=both")
   with_tool(() => {
     refused = ask_of_car(
-      "--load 520 --height 94 --keep left --keep right --add 1",
+      "--load 520 --height 94 {keeps} {others}",
       both_springs + "volga-2,700,7,62,,\nvolga-3,610,6.5,46,,\n",
     )
     expect refused.exit_code == 2 and refused.stdout == ""
     expect refused.stderr.lines()[0].contains("--keep both")
+  })
+}
+
+test "any other option's last value wins" with scenarios {
+  with_tool(() => {
+    expect run_command("pile.csv --load 900 {request}") == run_command("pile.csv {request}")
+  })
+}
+
+test "the help doesn't say that --keep can be repeated" with scenarios {
+  with_tool(() => {
+    help = run_command("--help")
+    expect help.exit_code == 0 and help.stdout.contains("(one of left, right, both)\n")
   })
 }
