@@ -1097,3 +1097,34 @@ test "the help doesn't say that --keep can be repeated" with scenarios {
     expect help.exit_code == 0 and help.stdout.contains("(one of left, right, both)\n")
   })
 }
+
+test "a long leaf without eyes doesn't set the span" with scenarios {
+  options = "--load 200 --height 160"
+  listing = "name,length,thickness,arch,eyes\n"
+    + "a,1500,12,200,yes\nb,1500,12,150,yes\nc,1495,12,199,yes\ns,1510,7,200,\n"
+  with_tool(() => {
+    sheet = """
+      A pair with a span of 1500 mm, for an axle that carries 200 kg parked and 300 kg at full load.
+
+                                 Left  Right  Wanted
+      Height parked (mm)        162.2  161.6  160 +/- 5
+      Height at full load (mm)  143.3  142.9
+      Bounce (Hz)                2.56   2.58  near 1.4
+      Peak stress (MPa)           429    428  at most 900
+      Touching anywhere (MPa)     429    428  at most 900
+
+      This pair rides noticeably harder than you wanted.
+
+      Left spring, from the top down
+      Leaf  Thickness   Length  Off each end  Peak stress  Tip parked  Tip full
+      a         12 mm  1500 mm         whole      429 MPa
+
+      Right spring, from the top down
+      Leaf  Thickness   Length  Off each end  Peak stress  Tip parked  Tip full
+      c         12 mm  1495 mm         whole      428 MPa
+
+      """
+    expect ask_of_car("{options} --max-leaves 1", listing) == printed(0, sheet)
+    expect ask_of_car(options, listing).stdout.starts_with("A pair with a span of 1500 mm")
+  })
+}
