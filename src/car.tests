@@ -70,3 +70,16 @@ test "the longest span needs a top leaf for each side" {
   expect longest_span([leaf(1400)]) is none
   expect longest_span([]) is none
 }
+
+type NearSpan = Int where 1380 <= it <= 1420
+
+test "the longest span is the longest main leaf that has a mate, whatever else is listed" (
+  first_main: NearSpan,
+  other_mains: List<NearSpan>,
+  spares: List<NearSpan>,
+) {
+  mains = other_mains + [first_main]
+  mated = mains.filter(length => mains.count(other => (other - length).abs() <= 10) >= 2)
+  pile = spares.map(length => leaf(length)) + mains.map(length => with_eyes(leaf(length)))
+  expect longest_span(pile) == mated.max()
+}
