@@ -23,7 +23,7 @@ None.
 - Full load is 1.5 times the parked load, and the stress limit is 900 MPa, unless they're given.
 - Stress inside the clamp doesn't count.
 - Twelve contacts and three loads are enough for rule 5, with no margin.
-- Without `--span`, `--keep` or `--check`, only the leaves' own lengths are tried, and not one that lies between two leaves with eyes.
+- Without `--span`, `--keep` or `--check`, two leaves with eyes that are 11 to 20 mm apart don't make a pair, though a span between them would fit both.
 - A pair that misses the height isn't offered. The nearest safe pair's heights are reported, but not its cuts.
 - The stress limit also applies to the clamped spring with no load, since a leaf that yields on the bench loses the curve that was measured.
 - A leaf with eyes fits if it's within 10 mm of the span. If the pile has any, both top leaves must have eyes.

@@ -48,7 +48,7 @@ List them in a CSV file like [examples/pile.csv](examples/pile.csv), in millimet
 
 - `--load` is the kilograms on the axle's two springs together when the car is parked, without the weight of the axle and wheels. `--full-load` is the most that they'll carry, 1.5 times that by default.
 - `--height` is the top leaf's arch under the parked load. To raise a sagging car by 30 mm, measure its arch as it stands, and add 30.
-- `--span` is the length of the top leaf that the car takes, along its curve. Without it you get the longest that the pile has two of, so give it unless the car's own main leaves are the longest. With `--keep` or `--check`, you get the longest top leaf that's kept or checked.
+- `--span` is the length of the top leaf that the car takes, along its curve. Without it you get the longest that the pile has two of, so give it unless the car's own main leaves are the longest. If any leaf has eyes, only those leaves' lengths count. With `--keep` or `--check`, you get the longest top leaf that's kept or checked.
 - `--stress-limit` is 900 MPa by default, which supposes sound spring steel. It holds in [the model](#the-model) and [the second check](#the-second-check) only. Lower it for pitted leaves, and leave out any that are cracked.
 - `--help` lists the rest.
 

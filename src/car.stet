@@ -170,9 +170,12 @@ pub fn top_cuts(pile: [Leaf], span: Int) -> List<Cut> {
   tops
 }
 
-// The longest leaf's length that both sides can have as their span.
+// The longest leaf's length that both sides can have as their span. If any leaves have eyes, only
+// those count.
 pub fn longest_span(pile: [Leaf]) -> Length? {
-  lengths = Set.of(pile.map(leaf => leaf.length)).keys().sorted().reversed()
+  needs_eyes = pile.any(leaf => leaf.has_eyes)
+  tops = pile.filter(leaf => leaf.has_eyes or not needs_eyes)
+  lengths = Set.of(tops.map(leaf => leaf.length)).keys().sorted().reversed()
   Length.of(try lengths.first_where(span => top_cuts(pile, span).size >= 2))
 }
 
