@@ -1,4 +1,5 @@
 // These tests run the real main on a simulated machine.
+import random
 import server/scenarios { CommandResult, run_command, start_command }
 
 // With these two leaves there's only one pair, whose figures car.tests works out by hand.
@@ -1126,5 +1127,105 @@ test "a long leaf without eyes doesn't set the span" with scenarios {
       """
     expect ask_of_car("{options} --max-leaves 1", listing) == printed(0, sheet)
     expect ask_of_car(options, listing).stdout.starts_with("A pair with a span of 1500 mm")
+  })
+}
+
+test "spare main leaves don't hide an easy pair, in any order of rows" with scenarios {
+  var rng = random.new(each(0..12))
+  var rows = [
+    "left-1,1350,9,139,yes",
+    "left-2,940,9,67,",
+    "left-3,530,9,21,",
+    "right-1,1350,9,139,yes",
+    "right-2,940,9,67,",
+    "right-3,530,9,21,",
+    "spare-1,1350,10,175,yes",
+    "spare-2,1350,11,149,yes",
+  ]
+  rng.shuffle(edit rows)
+  listing = "name,length,thickness,arch,eyes\n" + rows.join("\n")
+  with_tool(() => {
+    expect ask_of_car("--load 530 --height 65", listing).exit_code == 0
+  })
+}
+
+test "an uncut pair is found beside two spare main leaves" with scenarios {
+  options = "--load 530 --height 81 --tolerance 0.5 --max-leaves 2"
+  listing = """
+    name,length,thickness,arch,eyes,side
+    main-a,1180,10,130,yes,
+    a-2,600,10,34,,
+    main-b,1180,10,126,yes,
+    b-2,610,10,38,,
+    spare-1,1180,11.5,99,yes,
+    spare-2,1180,12,124,yes,
+    """
+  with_tool(() => {
+    sheet = """
+      A pair with a span of 1180 mm, for an axle that carries 530 kg parked and 795 kg at full load.
+
+                                Left  Right  Wanted
+      Height parked (mm)        80.5   80.6  81 +/- 0.5
+      Height at full load (mm)  55.6   55.8
+      Bounce (Hz)               2.23   2.24  near 1.4
+      Peak stress (MPa)          808    870  at most 900
+      Touching anywhere (MPa)    808    870  at most 900
+
+      This pair rides noticeably harder than you wanted.
+
+      Left spring, from the top down
+      Leaf    Thickness   Length  Off each end  Peak stress  Tip parked  Tip full
+      main-a      10 mm  1180 mm         whole      678 MPa
+      a-2         10 mm   600 mm         whole      808 MPa      1802 N    2692 N
+
+      Right spring, from the top down
+      Leaf    Thickness   Length  Off each end  Peak stress  Tip parked  Tip full
+      main-b      10 mm  1180 mm         whole      667 MPa
+      b-2         10 mm   610 mm         whole      870 MPa      1974 N    2843 N
+
+      """
+    expect ask_of_car(options, listing) == printed(0, sheet)
+  })
+}
+
+test "an uncut pair is found beside five spare main leaves" with scenarios {
+  options = "--load 330 --height 50 --tolerance 0.5 --max-leaves 2"
+  listing = """
+    name,length,thickness,arch,eyes,side
+    main-a,1230,8,120,yes,
+    a-2,620,8,30,,
+    main-b,1230,8,112,yes,
+    b-2,640,8,37,,
+    spare-1,1230,9,96,yes,
+    spare-2,1230,10,117,yes,
+    spare-3,1230,8.5,129,yes,
+    spare-4,1230,10,125,yes,
+    spare-5,1230,10,122,yes,
+    """
+  with_tool(() => {
+    sheet = """
+      A pair with a span of 1230 mm, for an axle that carries 330 kg parked and 495 kg at full load.
+
+                                Left  Right  Wanted
+      Height parked (mm)        49.9   49.6  50 +/- 0.5
+      Height at full load (mm)  15.1   15.3
+      Bounce (Hz)               1.89   1.90  near 1.4
+      Peak stress (MPa)          810    891  at most 900
+      Touching anywhere (MPa)    810    891  at most 900
+
+      This pair rides noticeably harder than you wanted.
+
+      Left spring, from the top down
+      Leaf    Thickness   Length  Off each end  Peak stress  Tip parked  Tip full
+      main-a       8 mm  1230 mm         whole      694 MPa
+      a-2          8 mm   620 mm         whole      810 MPa      1103 N    1662 N
+
+      Right spring, from the top down
+      Leaf    Thickness   Length  Off each end  Peak stress  Tip parked  Tip full
+      main-b       8 mm  1230 mm         whole      671 MPa
+      b-2          8 mm   640 mm         whole      891 MPa      1227 N    1760 N
+
+      """
+    expect ask_of_car(options, listing) == printed(0, sheet)
   })
 }
