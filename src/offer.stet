@@ -180,6 +180,17 @@ spec fn on_the_car(car: Car, pile: [Leaf], side: Side, height: F64) -> F64 {
   height - car.ride(pile, present.cuts(pile, side)).height + measured
 }
 
+// A top leaf without eyes may still be cut to the span.
+pub spec fn is_uncut(pile: [Leaf], offer: Offer) -> Bool {
+  is_whole_below_top(pile, offer.left.cuts) and is_whole_below_top(pile, offer.right.cuts)
+}
+
+pub spec fn is_whole_below_top(pile: [Leaf], cuts: [Cut]) -> Bool {
+  every i in 1..cuts.size {
+    cuts[i].leaf < pile.size and cuts[i].length == pile[cuts[i].leaf].length
+  }
+}
+
 spec fn is_never_longer(pile: [Leaf], cuts: [Cut]) -> Bool {
   every cut in cuts { cut.leaf < pile.size and cut.length <= pile[cut.leaf].length }
 }

@@ -56,6 +56,13 @@ pub fn best_pair(car: Car, pile: [Leaf], steps: Size) -> Offer {
     succeeds and result.left.cuts == left_now and result.right.cuts == right_now
   }
 
+  // With up to twelve leaves, there's no refusal if a pair needs none of its lower leaves cut.
+  claim every pair: Offer {
+    if pile.size <= 12 and offer.is_sound(car, pile, pair) and offer.is_uncut(pile, pair) {
+      succeeds
+    }
+  }
+
   // A refusal's figures bear it out.
   claim if fails NoPair.kept_too_weak(side, stress) {
     car.is_kept(side) and car.most_added == 0 and not stress <= car.stress_limit

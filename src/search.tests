@@ -385,3 +385,77 @@ test "a kept spring that's only overstressed where its leaves meet is refused or
   mended = best_pair(Car { ..asked, most_added: 1 }, pile, 2000)
   expect mended.left.cuts.size == 4 and mended.right.cuts.size == 4
 }
+
+// Makes up two springs that are nearly alike, with main leaves on top. Each lower leaf is listed
+// this much longer than it should be, unless its side is kept.
+fn twin_springs(count: Size, waste: Size, keep: Keep?, edit rng: Rng) -> Twins {
+  var pile = List<Leaf>(), cuts: [List<Cut>; 2] = [[], []]
+  (thickness, curvature) = (7.0 + 3.0 * rng.float(), 500 + rng.below(300))
+  for i in 0..count {
+    for at, side in Side.all {
+      length = 1400 - i * (1300 / count / 5 * 5)
+      is_kept = keep is some(kept) and kept.has(side)
+      whole = if i == 0 or is_kept { length } else { length + waste }
+      cuts[at].push(Cut { leaf: pile.size, length })
+      plain = curved(whole, thickness + 0.05 * rng.float(), curvature + rng.below(5))
+      pile.push(Leaf { ..plain, has_eyes: i == 0, side })
+    }
+  }
+
+  Twins { pile, left: cuts[0], right: cuts[1] }
+}
+
+data Twins { pile: List<Leaf>, left: List<Cut>, right: List<Cut> }
+
+// A car that stresses the springs to about 800 MPa, and wants the left one's height.
+fn Twins.easy_car(self, keep: Keep?) -> Car {
+  load = sedan().load * 800.0 / sedan().ride(@pile, @left).peak_stress()
+  loaded = Car { ..sedan(), load, full_load: 1.5 * load, keep }
+  Car { ..loaded, height: loaded.ride(@pile, @left).height }
+}
+
+// These are stronger than the springs' own, and so easier to build on, but they stand too high.
+fn Twins.spare_mains(self, count: Size, edit rng: Rng) -> List<Leaf> {
+  own = @pile[0]
+  List.filled_by(count, _ => {
+    with_eyes(leaf(1400, own.thickness + 3.0 * rng.float(), own.arch + 20.0 + 50.0 * rng.float()))
+  })
+}
+
+const keeps: List<Keep?> = [none, :left, :right, :both]
+
+test "among twelve leaves, an uncut pair that only just fits is found with no search" (seed: Int) {
+  var rng = random.new(seed)
+  keep = keeps[rng.below(4)]
+  twins = twin_springs(1 + rng.below(6), 0, keep, edit rng)
+  var pile = twins.pile + twins.spare_mains(12 - twins.pile.size, edit rng)
+  for edit listed in pile[2..] {
+    if rng.below(2) == 0 { listed.side = none }
+  }
+
+  var asked = Car { ..twins.easy_car(keep), most_added: 5 }
+  if asked.is_kept(:right) {
+    asked.measured_right = present.spring(asked, pile, :right).ride.height - 2.0
+  }
+
+  (left, right) = (Spring(asked, pile, :left, twins.left), Spring(asked, pile, :right, twins.right))
+  gaps = [left.ride.height - right.ride.height, left.ride.full_height - right.ride.full_height]
+  asked.tolerance = max(0.1, max(gaps[0].abs(), gaps[1].abs()))
+  asked.stress_limit = max(left.worst_stress(), right.worst_stress())
+  expect offer.approve(asked, pile, twins.left, twins.right) is not none
+
+  rng.shuffle(edit pile)
+  _ = best_pair(asked, pile, 0)
+}
+
+test "spare main leaves don't hide an easy pair that needs cutting" {
+  var rng = random.new(each(0..3))
+  keep = each(keeps[..3])
+  twins = twin_springs(2 + rng.below(3), 100 + rng.below(200), keep, edit rng)
+  asked = twins.easy_car(keep)
+  var pile = twins.pile + twins.spare_mains(each(3, 8, 40), edit rng)
+  expect offer.approve(asked, pile, twins.left, twins.right) is not none
+
+  rng.shuffle(edit pile)
+  _ = best_pair(asked, pile, 50_000)
+}
