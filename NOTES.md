@@ -1,7 +1,7 @@
 # Notes
 
 ## Open questions about the spec
-None.
+- **Should rule 14 try shorter spans when none is given?** Taken as no, since a shorter spring may not fit the car. Fitting the span is a rule for an offer, so spare main leaves that are longer than the car's own can still set the default span and rule its own out. `--span` mends that.
 
 ## Rules that must always hold
 1. No leaf is used twice, on one side or across both.
@@ -17,6 +17,7 @@ None.
 11. Asking for first cuts never changes or loses the sheet that I'd have had.
 12. A first cut is never shorter than the leaf's final length, nor longer by more than I allowed.
 13. I drive on the first cuts, so their springs keep every rule for an offer but rule 6.
+14. With up to twelve leaves listed, I'm never told that no pair was found if some of them, uncut, make a pair that keeps every rule for an offer.
 
 ## Other rules
 - Height is the loaded spring's arch: from the line between the top leaf's ends down to its middle. With the spring over the axle, the stack's thickness adds to the ride height.

@@ -54,6 +54,8 @@ List them in a CSV file like [examples/pile.csv](examples/pile.csv), in millimet
 
 A pair is offered only if both sides are within `--tolerance` (5 mm) of the height, within that of each other both parked and full, and within 5% of each other's bounce. Among those, the search favors a bounce near `--bounce` (1.4 Hz), low stress and few leaves.
 
+With up to twelve leaves listed, it tries every pair of uncut stacks that fits the span before it gives up.
+
 If it finds no pair, it says how near it came and exits with 1. The search can miss a pair that only just fits, so try `--effort 200` before you give up. It can also miss one among hundreds of unsuitable leaves, so leave those off the list. If the second check counts against its best pair, it searches on, which takes two to five times as long, or some 20 times if nothing else stands in the way of an offer. Bad input exits with 2, lost output with 3, and a closed pipe with 141.
 
 ## Starting from the car's springs
@@ -195,6 +197,7 @@ All of this is about [the model](#the-model), and not about a real spring. The p
 - When `--check` gives a verdict, it begins "These springs pass." and exits with 0 if the two present springs keep all the rules above. Otherwise it begins "These springs fail:" and exits with 1.
 - If both springs are kept and already keep those rules, the search returns them unchanged.
 - If neither is kept, the left spring's top leaf comes before the right one's in the pile.
+- With up to twelve leaves listed, the search never refuses if there's a pair that keeps the rules above, with its sides in that order and all its lower leaves whole. That's for the span that you gave, or else the default one, and no other.
 - When a refusal gives the nearest safe pair, that pair's peak and "touching anywhere" stresses are within the limit.
 - Without `--check`, a sheet is only made for a pair that keeps the rules above, for the leaves that were read and the car that the options describe.
 - Once the options are accepted, standard output gets only the sheet and any first cuts, or the verdict and figures of `--check`. A refusal prints nothing there.
@@ -209,7 +212,7 @@ The proofs don't rule out a crash, and don't say how long a run takes.
 - That the model's contact forces, heights and bounce are right, and that a leaf is stressed most at one of those two places. They're compared with hand calculations, and with the beam equation on generated stacks of up to 30 leaves.
 - That the second check's stress is right, and is taken at all three loads. Its forces are compared with the beam equation on generated stacks of up to 30 leaves. A stack that it couldn't solve would be refused, though no test has met one.
 - That the peak stress covers the loads in between those three, and isn't overstated.
-- That the search finds a pair when there is one. It's tried on piles with a pair planted in them, and against every possible pair of a small pile. So is the stress that a refusal gives for the strongest pair, which is the greater of its two figures, and on a larger pile can be 10% or so above the least.
+- That the search finds a pair that needs cutting, or one among more than twelve leaves. It's tried on piles with a pair planted in them, and against every possible pair of a small pile. So is the stress that a refusal gives for the strongest pair, which is the greater of its two figures, and on a larger pile can be 10% or so above the least.
 - That a lower leaf is whole or cut to a multiple of 5 mm, the choice of a span when you give none, and that the same question gets the same sheet.
 - That `--allowance` changes no sheet or refusal, and which leaves get a row.
 - That a first cut that's held back couldn't be any longer, with the others as they are. With up to three in a spring, they couldn't be longer together either. With more, only three neighbors are tried at once, so longer cuts can be missed.

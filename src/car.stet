@@ -157,6 +157,14 @@ pub fn Ride.peak_stress(self) -> F64 { @peak_stresses.max() else panic("a stack 
 // The leaves that can go on top, each with the length that it would have there. If the pile has
 // leaves with eyes, those are the only ones, and they can't be cut.
 pub fn top_cuts(pile: [Leaf], span: Int) -> List<Cut> {
+  claim every at, leaf in pile {
+    if leaf.has_eyes {
+      (leaf.length - span).abs() > 10 or result.has(Cut { leaf: at, length: leaf.length })
+    } else if leaf.length >= span and not pile.any(other => other.has_eyes) {
+      result.has(Cut { leaf: at, length: span })
+    }
+  }
+
   needs_eyes = pile.any(leaf => leaf.has_eyes)
   var tops = List<Cut>()
   for at, leaf in pile {

@@ -7,6 +7,7 @@ import ./leaves { Leaf, Side }
 import ./offer { Offer, Spring }
 import ./present { Correction }
 import ./score { Score }
+import ./uncut
 
 const runs = 16
 
@@ -58,7 +59,7 @@ pub fn best_pair(car: Car, pile: [Leaf], steps: Size) -> Offer {
 
   // With up to twelve leaves, there's no refusal if a pair needs none of its lower leaves cut.
   claim every pair: Offer {
-    if pile.size <= 12 and offer.is_sound(car, pile, pair) and offer.is_uncut(pile, pair) {
+    if pile.size <= 12 and uncut.can_be_offered(car, pile, pair) and offer.is_uncut(pile, pair) {
       succeeds
     }
   }
@@ -77,6 +78,14 @@ pub fn best_pair(car: Car, pile: [Leaf], steps: Size) -> Offer {
       and offer.has_own_figures(car, pile, :right, right)
   }
 
+  searched_pair(car, pile, steps) catch reason {
+    if pile.size > uncut.largest_pile { fail reason }
+    uncut.best_pair(car, pile) else fail reason
+  }
+}
+
+// The search alone, which can miss a pair.
+fn searched_pair(car: Car, pile: [Leaf], steps: Size) -> Offer {
   for side in Side.all {
     if car.is_kept(side) and car.most_added == 0 {
       kept = present.spring(car, pile, side)
