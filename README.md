@@ -54,7 +54,7 @@ List them in a CSV file like [examples/pile.csv](examples/pile.csv), in millimet
 
 A pair is offered only if both sides are within `--tolerance` (5 mm) of the height, within that of each other both parked and full, and within 5% of each other's bounce. Among those, the search favors a bounce near `--bounce` (1.4 Hz), low stress and few leaves.
 
-With up to twelve leaves listed, it tries every pair of uncut stacks that fits the span before it gives up.
+Before it gives up, it makes a short search with each two leaves that could go on top, or if over twenty could, with those that are most alike. With up to twelve leaves listed, it also tries every pair of uncut stacks that fits the span.
 
 If it finds no pair, it says how near it came and exits with 1. The search can miss a pair that only just fits, so try `--effort 200` before you give up. It can also miss one among hundreds of unsuitable leaves, so leave those off the list. If the second check counts against its best pair, it searches on, which takes two to five times as long, or some 20 times if nothing else stands in the way of an offer. Bad input exits with 2, lost output with 3, and a closed pipe with 141.
 
@@ -212,7 +212,7 @@ The proofs don't rule out a crash, and don't say how long a run takes.
 - That the model's contact forces, heights and bounce are right, and that a leaf is stressed most at one of those two places. They're compared with hand calculations, and with the beam equation on generated stacks of up to 30 leaves.
 - That the second check's stress is right, and is taken at all three loads. Its forces are compared with the beam equation on generated stacks of up to 30 leaves. A stack that it couldn't solve would be refused, though no test has met one.
 - That the peak stress covers the loads in between those three, and isn't overstated.
-- That the search finds a pair that needs cutting, or one among more than twelve leaves. It's tried on piles with a pair planted in them, and against every possible pair of a small pile. So is the stress that a refusal gives for the strongest pair, which is the greater of its two figures, and on a larger pile can be 10% or so above the least.
+- That the search finds a pair that needs cutting, or one among more than twelve leaves. It's tried on piles with a pair planted in them, beside up to 40 spare main leaves, and against every possible pair of a small pile. So is the stress that a refusal gives for the strongest pair, which is the greater of its two figures, and on a larger pile can be 10% or so above the least.
 - That a lower leaf is whole or cut to a multiple of 5 mm, the choice of a span when you give none, and that the same question gets the same sheet.
 - That `--allowance` changes no sheet or refusal, and which leaves get a row.
 - That a first cut that's held back couldn't be any longer, with the others as they are. With up to three in a spring, they couldn't be longer together either. With more, only three neighbors are tried at once, so longer cuts can be missed.

@@ -12,7 +12,13 @@ import ./uncut
 const runs = 16
 
 // When few pairs meet the request, taste leads away from them, so some runs give it little say.
-const tastes = [1.0, 0.3, 0.1, 0.02]
+const least_taste = 0.02
+const tastes = [1.0, 0.3, 0.1, least_taste]
+
+// The short runs that try pairs of top leaves share the steps of this many full ones. With many
+// more pairs than this, each would get too few.
+const runs_for_top_pairs = 4
+const most_top_pairs = 400
 
 // These were tuned, along with Score.blend, on requests that a pile can only just meet. A careful
 // run starts cooler, so as to keep most of the pair that it goes on from.
@@ -106,7 +112,9 @@ fn searched_pair(car: Car, pile: [Leaf], steps: Size) -> Offer {
   kept = [kept_cuts(car, pile, :left), kept_cuts(car, pile, :right)]
   corrections = [present.correction(car, pile, :left), present.correction(car, pile, :right)]
   has_choice = car.keep != :both or car.most_added > 0
-  best = Search { car, pile, tops, kept, corrections }.best(if has_choice { steps } else { 0 })
+  spares = List.filled_by(pile.size, at => at)
+  search = Search { car, pile, tops, spares, kept, corrections }
+  best = search.best(if has_choice { steps } else { 0 })
   var left_cuts = copy best.springs[0].cuts, right_cuts = copy best.springs[1].cuts
   if car.keep is none and right_cuts[0].leaf < left_cuts[0].leaf {
     swap(edit left_cuts, edit right_cuts)
@@ -131,7 +139,8 @@ fn kept_cuts(car: Car, pile: [Leaf], side: Side) -> List<Cut>? {
 type Search {
   car: Car,
   pile: [Leaf],
-  tops: List<Cut>,
+  tops: [Cut],
+  spares: [Int],  // The leaves to try below the top. One that can't go there wastes a step.
   kept: [List<Cut>?; 2],
   corrections: [Correction?; 2],
   is_careful: Bool = false,  // A careful search steers by the touching stress too.
@@ -141,9 +150,16 @@ type Pair { springs: [Spring; 2], score: Score }
 
 fn Pair.rank(self) -> (F64, F64, F64) { @score.rank() }
 
+fn Search.best(self, steps: Size) -> Pair {
+  best = @best_of_runs(steps)
+  has_spare_tops = @tops.size > 2 and @car.keep != :both
+  if best.score.has_no_fault() or not has_spare_tops { return best }
+  best_of([best] + @run_top_pairs(steps))
+}
+
 // Most often, the best pair by contact at the tips is no worse for being checked. If it is worse,
 // each run goes on carefully from its own best.
-fn Search.best(self, steps: Size) -> Pair {
+fn Search.best_of_runs(self, steps: Size) -> Pair {
   found = @run_all([], steps)
   hoped_for = best_of(found)
   if @checked(hoped_for).rank() == hoped_for.rank() { return hoped_for }
@@ -178,6 +194,45 @@ fn Search.run_all(self, starts: [Pair], steps: Size) -> List<Pair> {
     start = starts.get(run) else @scored([@first_spring(0, choices), @first_spring(1, choices)])
     Search { ..self, tops: choices }.anneal(start, steps, tastes[run % tastes.size], edit rng)
   })
+}
+
+// The runs can all settle on top leaves that nearly do, since a change of just one spoils the
+// match. So this gives each two a short run of their own, and returns their best pairs, checked.
+fn Search.run_top_pairs(self, steps: Size) -> List<Pair> {
+  top_pairs = @top_pairs()
+  share = min(steps / 8, runs_for_top_pairs * steps / top_pairs.size)
+  spares = @spares.filter(leaf => not @pile[leaf].has_eyes)
+  parallel.filled_by(top_pairs.size, run => {
+    var rng = random.new(run)
+    tops = top_pairs[run]
+    fixed = Search { ..self, tops, spares }
+    start = @scored([@first_spring(0, tops), @first_spring(1, tops)])
+    hoped_for = fixed.anneal(start, share, least_taste, edit rng)
+    checked = @checked(hoped_for)
+    if checked.score.has_no_fault() or not hoped_for.score.has_no_fault() { return checked }
+
+    careful = Search { ..fixed, is_careful: true }
+    careful.anneal(checked, share / careful_step_cost, least_taste, edit rng)
+  })
+}
+
+// A kept spring's top leaf goes with each other one. Otherwise, if there are too many to pair them
+// all, each goes with those that are most like it.
+fn Search.top_pairs(self) -> List<[Cut; 2]> {
+  for side, kept in @kept {
+    own = (kept else continue)[0]
+    others = @tops.filter(top => top != own)
+    return others.map(other => if side == 0 { [own, other] } else { [other, own] })
+  }
+
+  alike = @tops.sorted_by(top => (@pile[top.leaf].thickness, @pile[top.leaf].arch))
+  partners = most_top_pairs.ceil_div(alike.size)
+  var pairs = List<[Cut; 2]>()
+  for at, top in alike {
+    for other in alike[(at + 1)..].first_items(partners) { pairs.push([top, other]) }
+  }
+
+  pairs
 }
 
 fn Search.first_spring(self, side: Size, tops: [Cut]) -> Spring {
@@ -248,14 +303,14 @@ fn Search.neighbor(self, pair: Pair, edit rng: Rng) -> Pair? {
 
   match changes[rng.below(changes.size)] {
     :add_leaf => {
-      leaf = rng.below(@pile.size)
+      leaf = try rng.choice(@spares)
       if pair.uses_leaf(leaf) { return none }
       cuts.push(marked_cut(@pile, leaf, rng.below(@car.span)))
     }
     :drop_leaf | :recut if at == 0 => return none
     :drop_leaf => _ = cuts.remove(at)
     :use_spare => {
-      leaf = if at == 0 { @tops[rng.below(@tops.size)].leaf } else { rng.below(@pile.size) }
+      leaf = if at == 0 { @tops[rng.below(@tops.size)].leaf } else { try rng.choice(@spares) }
       if pair.uses_leaf(leaf) { return none }
       cuts[at] = try @in_place_of(cuts, at, leaf)
     }
