@@ -8,7 +8,7 @@
 2. No leaf is made longer than it is.
 3. Each leaf is shorter than the one above it.
 4. Leaves only push on each other. A tip that would have to pull lifts off.
-5. I'm never offered a stack that passes the stress limit under full load, or on the way there, whether its leaves touch only at their tips or short of them too.
+5. I'm never offered a stack that passes the stress limit under full load, or on the way there, whether its leaves touch only at their tips or short of them too, and however quickly it's found.
 6. The pair that I'm offered stands at the height I asked for, and its two sides match.
 7. Each leaf's line in my list is read as one leaf, or else the list is refused.
 8. A spring that I ask to keep stays on its side with all its leaves, uncut, and gains no more than I allowed.

@@ -56,7 +56,7 @@ A pair is offered only if both sides are within `--tolerance` (5 mm) of the heig
 
 Before it gives up, it makes a short search with each two leaves that could go on top, or if over twenty could, with those that are most alike. With up to twelve leaves listed, it also tries every pair of uncut stacks that fits the span.
 
-If it finds no pair, it says how near it came and exits with 1. The search can miss a pair that only just fits, so try `--effort 200` before you give up. It can also miss one among hundreds of unsuitable leaves, so leave those off the list. If the second check counts against its best pair, it searches on, which takes two to five times as long, or some 20 times if nothing else stands in the way of an offer. Bad input exits with 2, lost output with 3, and a closed pipe with 141.
+If it finds no pair, it says how near it came and exits with 1. The search can miss a pair that only just fits, so try `--effort 200` before you give up. It can also miss one among hundreds of unsuitable leaves, so leave those off the list. If the second check counts against its best pair, it searches on, which takes two to five times as long, or some 20 times if nothing else stands in the way of an offer. That extra work has a limit, which grows with `--effort`, so a truck's spring of 30 equal leaves takes about 20 seconds on four cores. The final check is never cut short. Bad input exits with 2, lost output with 3, and a closed pipe with 141.
 
 ## Starting from the car's springs
 

@@ -33,6 +33,10 @@ const unchecked = 0.0
 // A step that works it out takes about as long as this many that don't.
 const careful_step_cost = 8
 
+// But a tall stack whose leaves touch all along takes hundreds of times that. So a careful run also
+// ends when its checks have done this much work for each step of the run that it goes on from.
+const check_work_per_step = 300
+
 // Why there's no offer. The last two hold the nearest that the search came.
 pub type NoPair =
   | kept_too_weak(side: Side, stress: F64)
@@ -143,10 +147,15 @@ type Search {
   spares: [Int],  // The leaves to try below the top. One that can't go there wastes a step.
   kept: [List<Cut>?; 2],
   corrections: [Correction?; 2],
-  is_careful: Bool = false,  // A careful search steers by the touching stress too.
+  // A careful search steers by the touching stress too, and each run may spend this much on it.
+  check_budget: Int? = none,
 }
 
-type Pair { springs: [Spring; 2], score: Score }
+fn Search.careful(self, steps: Size) -> Search {
+  Search { ..self, check_budget: check_work_per_step * steps }
+}
+
+type Pair { springs: [Spring; 2], score: Score, check_work: Int = 0 }
 
 fn Pair.rank(self) -> (F64, F64, F64) { @score.rank() }
 
@@ -164,7 +173,7 @@ fn Search.best_of_runs(self, steps: Size) -> Pair {
   hoped_for = best_of(found)
   if @checked(hoped_for).rank() == hoped_for.rank() { return hoped_for }
 
-  careful = Search { ..self, is_careful: true }
+  careful = @careful(steps)
   mended = careful.run_all(found.map(pair => @checked(pair)), steps / careful_step_cost)
   best = best_of(mended)
 
@@ -210,9 +219,7 @@ fn Search.run_top_pairs(self, steps: Size) -> List<Pair> {
     hoped_for = fixed.anneal(start, share, least_taste, edit rng)
     checked = @checked(hoped_for)
     if checked.score.has_no_fault() or not hoped_for.score.has_no_fault() { return checked }
-
-    careful = Search { ..fixed, is_careful: true }
-    careful.anneal(checked, share / careful_step_cost, least_taste, edit rng)
+    fixed.careful(share).anneal(checked, share / careful_step_cost, least_taste, edit rng)
   })
 }
 
@@ -243,18 +250,23 @@ fn Search.first_spring(self, side: Size, tops: [Cut]) -> Spring {
 fn Search.anneal(self, start: Pair, steps: Size, taste: F64, edit rng: Rng) -> Pair {
   claim terminates  // So do the two solvers, which it calls.
 
-  hottest = if @is_careful { first_careful_temperature } else { first_temperature }
-  var pair = start, best = start
+  is_careful = @check_budget is not none
+  hottest = if is_careful { first_careful_temperature } else { first_temperature }
+  var pair = start, best = start, check_work = 0
 
   for step in 0..steps {
     var next = @neighbor(pair, edit rng) else continue
-    progress = F64(step) / F64(steps)
+    var progress = F64(step) / F64(steps)
+    if @check_budget is some(budget) { progress = max(progress, F64(check_work) / F64(budget)) }
+    if progress >= 1.0 { break }
+
     temperature = hottest * (last_temperature / hottest).pow(progress)
     worst_kept = pair.score.blend(taste) - temperature * rng.float().ln()
 
     // A pair that would be passed over anyway needn't be checked.
-    if @is_careful and (next.rank() < best.rank() or next.score.blend(taste) < worst_kept) {
+    if is_careful and (next.rank() < best.rank() or next.score.blend(taste) < worst_kept) {
       next = @checked(next)
+      check_work += next.check_work
     }
 
     if next.rank() < best.rank() { best = next }
@@ -270,13 +282,16 @@ fn Search.spring(self, side: Size, take cuts: List<Cut>) -> Spring {
 }
 
 fn Search.checked(self, take pair: Pair) -> Pair {
+  var check_work = 0
   for edit spring in pair.springs {
     if spring.touching_stress == unchecked {
-      spring.touching_stress = @car.touching_stress(@pile, spring.cuts)
+      solution = @car.second_check(@pile, spring.cuts)
+      spring.touching_stress = solution.stress
+      check_work += solution.work
     }
   }
 
-  @scored(pair.springs)
+  Pair { ..@scored(pair.springs), check_work }
 }
 
 fn Search.scored(self, take springs: [Spring; 2]) -> Pair {

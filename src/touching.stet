@@ -20,18 +20,29 @@ type Force = F64 where it >= 0.0
 data Push { leaf: Size, at: F64, force: Force }
 
 // The pushes are the gaps that are closed, listed by leaf from the top down.
-type Bundle { strips: [Strip], load: Push, pushes: List<Push> }
+type Bundle { strips: [Strip], load: Push, pushes: List<Push>, work: Int = 0 }
 
-// The greatest stress in any leaf, at any of these loads on each end of the top leaf. It's infinite
-// if the stack can't be solved, so that it meets no limit.
-pub fn greatest_stress(strips: [Strip], loads: [F64]) -> F64 {
+pub data Solution {
+  // The greatest in any leaf. It's infinite if the stack can't be solved, so that it meets no
+  // limit.
+  stress: F64,
+  // Roughly how many terms the equations of all the trials had. It stands for the time taken, but
+  // is the same on any machine.
+  work: Int,
+}
+
+// Solves the stack at each of these loads on each end of the top leaf.
+pub fn solve(strips: [Strip], loads: [F64]) -> Solution {
   var bundle = Bundle(strips), greatest = 0.0
   for load in loads {
-    if not bundle.settle(load) { return F64.infinity() }
+    if not bundle.settle(load) {
+      return Solution { stress: F64.infinity(), work: bundle.work }
+    }
+
     greatest = max(greatest, bundle.stress())
   }
 
-  greatest
+  Solution { stress: greatest, work: bundle.work }
 }
 
 // The first guess is that the tips touch.
@@ -44,6 +55,7 @@ fn Bundle.new(strips: [Strip]) -> Bundle {
 fn Bundle.settle(edit self, load: Force) -> Bool {
   @load.force = load
   for _ in 0..most_trials {
+    @work += @pushes.size * @pushes.size / @strips.size
     if @move_toward(@closing_forces()) and not @close_overlaps() { return true }
   }
 

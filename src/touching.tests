@@ -6,7 +6,7 @@ const clamp = 80
 
 fn strips_of(pile: [Leaf]) -> List<Strip> { pile.map(whole => Strip(whole, whole.length, clamp)) }
 
-fn stress_of(pile: [Leaf], loads: [F64]) -> F64 { greatest_stress(strips_of(pile), loads) }
+fn stress_of(pile: [Leaf], loads: [F64]) -> F64 { solve(strips_of(pile), loads).stress }
 
 fn is_near(a: F64, b: F64) -> Bool { (a - b).abs() <= 1e-6 * (1.0 + b.abs()) }
 
