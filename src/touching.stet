@@ -11,7 +11,11 @@ const points = 12
 // movement.
 const rounding = 1e-13
 
-// Each trial lowers the stack's energy, so only rounding could keep them going for this long.
+// Opening many gaps at once takes far fewer trials, but could go round in circles, so only this
+// many may do it.
+const most_jumps = 100
+
+// Each later trial lowers the stack's energy, so only rounding could keep them going for this long.
 const most_trials = 10_000
 
 type Force = F64 where it >= 0.0
@@ -52,14 +56,26 @@ fn Bundle.new(strips: [Strip]) -> Bundle {
 }
 
 // Finds the pushes that leave no overlap under this load, or returns false.
-fn Bundle.settle(edit self, load: Force) -> Bool {
+fn Bundle.settle(edit self, load: Force, jumps: Size = most_jumps) -> Bool {
   @load.force = load
-  for _ in 0..most_trials {
+  for trial in 0..most_trials {
     @work += @pushes.size * @pushes.size / @strips.size
-    if @move_toward(@closing_forces()) and not @close_overlaps() { return true }
+    wanted = @closing_forces()
+    got_there = if trial < jumps { @jump_to(wanted) } else { @move_toward(wanted) }
+    if got_there and not @close_overlaps() { return true }
   }
 
   false
+}
+
+// Takes these forces, and returns whether they all push. Every gap that would have to pull opens.
+fn Bundle.jump_to(edit self, wanted: [F64]) -> Bool {
+  for i, edit push in @pushes {
+    push.force = if wanted[i] > 0.0 { wanted[i] } else { 0.0 }
+  }
+
+  @pushes.retain(push => push.force > 0.0)
+  @pushes.size == wanted.size
 }
 
 // Moves the forces toward these, and returns whether they got there. If one would have to pull,

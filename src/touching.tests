@@ -68,11 +68,11 @@ fn Beam.stress(self) -> F64 {
 }
 
 // Only one set of forces can meet these conditions, so this checks that they're the right ones.
-fn expect_balance(pile: [Leaf], loads: [F64]) {
+fn expect_balance(pile: [Leaf], loads: [F64], jumps: Size) {
   strips = strips_of(pile)
   var bundle = Bundle(strips), greatest = 0.0
   for load in loads {
-    expect bundle.settle(load)
+    expect bundle.settle(load, jumps)
     beams = beams_of(pile, load, bundle.pushes)
     var pushes_seen = 0
     for i in 1..pile.size {
@@ -93,6 +93,9 @@ fn expect_balance(pile: [Leaf], loads: [F64]) {
   expect is_near(stress_of(pile, loads), greatest)
 }
 
+// Few stacks use up their jumps, so lower limits try the trials that follow.
+const jump_limits = [0, 2, most_jumps]
+
 type Step = Int where 1 <= it <= 300
 type TenthsOfMm = Int where 10 <= it <= 500
 type Percent = Int where -25 <= it <= 25
@@ -107,7 +110,7 @@ test "no leaf passes through another, or pushes across a gap" (draws: Draws, loa
     Leaf { ..plain, width: drawn.width }
   })
 
-  expect_balance(pile, loads.map(load => F64(load)))
+  for jumps in jump_limits { expect_balance(pile, loads.map(load => F64(load)), jumps) }
 }
 
 // Drawn stacks are mostly extreme ones. Leaves with just the same curve are hard in another way,
@@ -123,5 +126,5 @@ test "stacks like a club's balance too, up to the tallest that's allowed" (seed:
   })
 
   load = 10_000.0 * rng.float()
-  expect_balance(pile, [0.0, load, 1.5 * load])
+  for jumps in jump_limits { expect_balance(pile, [0.0, load, 1.5 * load], jumps) }
 }
