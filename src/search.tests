@@ -459,3 +459,8 @@ test "spare main leaves don't hide an easy pair that needs cutting" {
   rng.shuffle(edit pile)
   _ = best_pair(asked, pile, 50_000)
 }
+
+test "a high stress limit doesn't leave the top leaves bare" {
+  asked = Car { ..sedan(), load: 900.0, full_load: 1350.0, span: 1500, stress_limit: 3000.0 }
+  _ = best_pair(asked, List.filled(20, leaf(1500, 6.5, 205.0)), 10_000)
+}
