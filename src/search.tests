@@ -464,3 +464,12 @@ test "a high stress limit doesn't leave the top leaves bare" {
   asked = Car { ..sedan(), load: 900.0, full_load: 1350.0, span: 1500, stress_limit: 3000.0 }
   _ = best_pair(asked, List.filled(20, leaf(1500, 6.5, 205.0)), 10_000)
 }
+
+test "a pair that's known to exist is found however far the stress limit is raised" {
+  var rng = random.new(each(0..6))
+  twins = twin_springs(5 + rng.below(6), 100, none, edit rng)
+  asked = Car { ..twins.easy_car(none), stress_limit: each(1200.0, 2000.0, 3000.0) }
+  expect offer.approve(asked, twins.pile, twins.left, twins.right) is not none
+
+  _ = best_pair(asked, twins.pile, 10_000)
+}
