@@ -169,7 +169,7 @@ fn Search.best(self, steps: Size) -> Pair {
 // Most often, the best pair by contact at the tips is no worse for being checked. If it is worse,
 // each run goes on carefully from its own best.
 fn Search.best_of_runs(self, steps: Size) -> Pair {
-  found = @run_all([], steps)
+  found = @first_runs(steps)
   hoped_for = best_of(found)
   if @checked(hoped_for).rank() == hoped_for.rank() { return hoped_for }
 
@@ -180,6 +180,19 @@ fn Search.best_of_runs(self, steps: Size) -> Pair {
   // Many more steps are only worth the wait if the check is all that stands in the way of an offer.
   if best.score.has_no_fault() or not hoped_for.score.has_no_fault() { return best }
   best_of(careful.run_all(mended, steps))
+}
+
+// Under a high stress limit, a leaf added to one side can spoil the match by more than it eases the
+// stress, and then the runs never build up. So if they end too weak, and brief ones under a very
+// low limit do better, they start again from those.
+fn Search.first_runs(self, steps: Size) -> List<Pair> {
+  found = @run_all([], steps)
+  overstress = best_of(found).score.overstress
+  if overstress == 0.0 { return found }
+
+  strict = Search { ..self, car: Car { ..@car, stress_limit: 100.0 } }
+  strong = strict.run_all([], steps / 32).map(pair => @scored(pair.springs))
+  if best_of(strong).score.overstress < overstress { @run_all(strong, steps) } else { found }
 }
 
 fn best_of(pairs: [Pair]) -> Pair {
