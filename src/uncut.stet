@@ -16,6 +16,8 @@ pub fn best_pair(car: Car, pile: [Leaf]) -> Offer? {
   }
 
   (lefts, rights) = (springs(car, pile, :left), springs(car, pile, :right))
+
+  // Both sides of an uncut pair are among those.
   prove every pair: Offer {
     if can_be_offered(car, pile, pair) and offer.is_uncut(pile, pair) {
       (any left in lefts { identical(left, pair.left) })
@@ -23,7 +25,18 @@ pub fn best_pair(car: Car, pile: [Leaf]) -> Offer? {
     }
   }
 
-  pairs = lefts.flat_map(left => rights.filter_map(right => paired(car, pile, left, right)))
+  var pairs = List<Offer>()
+  for at, left in lefts {
+    invariant every found in pairs { can_be_offered(car, pile, found) }
+    invariant every pair: Offer {
+      if pairs.is_empty() and can_be_offered(car, pile, pair) and offer.is_uncut(pile, pair) {
+        every i in 0..at { not identical(lefts[i], pair.left) }
+      }
+    }
+
+    pairs += rights.filter_map(right => paired(car, pile, left, right))
+  }
+
   pairs.min_by(pair => Score(car, pile, pair.left, pair.right).drawback)
 }
 
@@ -75,14 +88,6 @@ fn stacks(car: Car, pile: [Leaf]) -> List<List<Cut>> {
     }
 
     tallest.retain(cuts => offer.can_stack(car, pile, cuts))
-    prove every cuts: List<Cut> {
-      if offer.fits(car, pile, cuts)
-          and offer.is_whole_below_top(pile, cuts)
-          and cuts.size >= size {
-        offer.can_stack(car, pile, cuts[..size]) and tallest.has(cuts[..size])
-      }
-    }
-
     all += tallest
     tallest = taller(pile, tallest)
   }
