@@ -184,7 +184,7 @@ fn Search.best_of_runs(self, steps: Size) -> Pair {
 
 // Under a high stress limit, a leaf added to one side can spoil the match by more than it eases the
 // stress, and then the runs never build up. So if they end too weak, and brief ones under a very
-// low limit do better, they start again from those.
+// low limit do far better, they start again from those.
 fn Search.first_runs(self, steps: Size) -> List<Pair> {
   found = @run_all([], steps)
   overstress = best_of(found).score.overstress
@@ -192,7 +192,7 @@ fn Search.first_runs(self, steps: Size) -> List<Pair> {
 
   strict = Search { ..self, car: Car { ..@car, stress_limit: 100.0 } }
   strong = strict.run_all([], steps / 32).map(pair => @scored(pair.springs))
-  if best_of(strong).score.overstress < overstress { @run_all(strong, steps) } else { found }
+  if best_of(strong).score.overstress < overstress / 2.0 { @run_all(strong, steps) } else { found }
 }
 
 fn best_of(pairs: [Pair]) -> Pair {
