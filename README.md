@@ -196,6 +196,7 @@ All of this is about [the model](#the-model), and not about a real spring. The p
 - The search's main loop comes to an end, and so does solving a spring, in the model or the second check.
 - When `--check` gives a verdict, it begins "These springs pass." and exits with 0 if the two present springs keep all the rules above. Otherwise it begins "These springs fail:" and exits with 1.
 - If both springs are kept and already keep those rules, the search returns them unchanged.
+- No sheet cuts or leaves out a leaf of a spring that `--keep` names.
 - If neither is kept, the left spring's top leaf comes before the right one's in the pile.
 - With up to twelve leaves listed, the search never refuses if there's a pair that keeps the rules above, with its sides in that order and all its lower leaves whole. That's for the span that you gave, or else the default one, and no other.
 - When a refusal gives the nearest safe pair, that pair's peak and "touching anywhere" stresses are within the limit.
@@ -216,6 +217,7 @@ The proofs don't rule out a crash, and don't say how long a run takes.
 - That a lower leaf is whole or cut to a multiple of 5 mm, the choice of a span when you give none, and that the same question gets the same sheet.
 - That `--allowance` changes no sheet or refusal, and which leaves get a row.
 - That a first cut that's held back couldn't be any longer, with the others as they are. With up to three in a spring, they couldn't be longer together either. With more, only three neighbors are tried at once, so longer cuts can be missed.
-- Which faults a check lists, the 30 mm limit on a correction, and the side and stress that are given for an overstressed kept spring.
+- That a truck's spring is answered within two minutes at the usual effort. test/speed.py times tall stacks of equal leaves.
+- Which faults a check lists, the 30 mm limit on a correction, when the load gets its warning, and the side and stress that are given for an overstressed kept spring.
 - Reading the options, and each line of the list as just one leaf, with a name of its own.
 - The words and numbers that are printed. test/audit.py works the built program's sheets, first cuts and verdicts out again with a separate solver, on piles of up to 20,000 leaves.
