@@ -216,7 +216,8 @@ test "a refusal doesn't call for top leaves that the pile has" with scenarios {
   with_tool(() => {
     far_apart = "{header}a,1400,15,120,yes\nb,1420,15,124,yes\n"
     expect run_command("- {request} --span 1410", input: far_apart).exit_code == 0
-    expect run_command("- {request}", input: far_apart).stderr.contains("--span")
+    refused = run_command("- {request}", input: far_apart)
+    expect refused.exit_code == 1 and refused.stdout == "" and refused.stderr.contains("--span")
 
     stubs = "{header}a,300,15,20,yes\nb,305,15,20,yes\n"
     expect run_command("- {request} --clamp 300", input: stubs)
@@ -1227,5 +1228,200 @@ test "an uncut pair is found beside five spare main leaves" with scenarios {
 
       """
     expect ask_of_car(options, listing) == printed(0, sheet)
+  })
+}
+
+test "a check reads decimal commas, and goes by the full load, clamp and width" with scenarios {
+  options = "--load 400 --full-load 560 --height 95 --clamp 120 --width 60 --check"
+  listing = """
+    name;length;thickness;arch;width;eyes;side
+    main-a;1250;8,5;150;57;yes;left
+    a-2;850;8,5;72;;;left
+    main-b;1250;8,5;151,5;57;yes;right
+    b-2;850;8,5;70;;;right
+    """
+  with_tool(() => {
+    judgment = """
+      These springs pass.
+
+      A pair with a span of 1250 mm, for an axle that carries 400 kg parked and 560 kg at full load.
+
+                                Left  Right  Wanted
+      Height parked (mm)        98.7   98.4  95 +/- 5
+      Height at full load (mm)  77.5   77.1
+      Bounce (Hz)               2.16   2.16  near 1.4
+      Peak stress (MPa)          667    648  at most 900
+      Touching anywhere (MPa)    667    648  at most 900
+
+      This pair rides noticeably harder than you wanted.
+
+      Left spring, from the top down
+      Leaf    Thickness   Length  Off each end  Peak stress  Tip parked  Tip full
+      main-a     8.5 mm  1250 mm         whole      428 MPa
+      a-2        8.5 mm   850 mm         whole      667 MPa       953 N    1320 N
+
+      Right spring, from the top down
+      Leaf    Thickness   Length  Off each end  Peak stress  Tip parked  Tip full
+      main-b     8.5 mm  1250 mm         whole      448 MPa
+      b-2        8.5 mm   850 mm         whole      648 MPa       916 N    1282 N
+
+      """
+    expect ask_of_car(options, listing) == printed(0, judgment)
+  })
+}
+
+test "a broken spring is rebuilt on a spare main leaf" with scenarios {
+  options = "--load 400 --height 97.5 --tolerance 2.3 --keep left"
+  listing = """
+    name,length,thickness,arch,eyes,side
+    spare-main,1246,8.5,145,yes,
+    b-2,1000,10,100,,right
+    main-a,1248,8,148,yes,left
+    a-2,900,8,82,,left
+    a-3,560,8,34,,left
+    """
+  with_tool(() => {
+    sheet = """
+      A pair with a span of 1248 mm, for an axle that carries 400 kg parked and 600 kg at full load.
+
+                                Left  Right  Wanted
+      Height parked (mm)        95.6   95.3  97.5 +/- 2.3
+      Height at full load (mm)  66.5   68.4
+      Bounce (Hz)               2.06   2.15  near 1.4
+      Peak stress (MPa)          769    780  at most 900
+      Touching anywhere (MPa)    769    780  at most 900
+
+      This pair rides noticeably harder than you wanted.
+
+      Left spring, from the top down
+      Leaf    Thickness   Length  Off each end  Peak stress  Tip parked  Tip full
+      main-a       8 mm  1248 mm         whole      480 MPa
+      a-2          8 mm   900 mm         whole      514 MPa      1100 N    1614 N
+      a-3          8 mm   560 mm         whole      769 MPa      1242 N    1784 N
+
+      Right spring, from the top down
+      Leaf        Thickness   Length  Off each end  Peak stress  Tip parked  Tip full
+      spare-main     8.5 mm  1246 mm         whole      545 MPa
+      b-2             10 mm   800 mm        100 mm      780 MPa      1262 N    1856 N
+
+      """
+    expect ask_of_car(options, listing) == printed(0, sheet)
+  })
+}
+
+test "springs can fail the check by their bounces alone" with scenarios {
+  options = "--load 650 --height 70 --bounce 3 --tolerance 8 --stress-limit 950 --check"
+  listing = """
+    name,length,thickness,arch,eyes,side
+    main-a,1400,15,120,yes,left
+    helper,800,12,8,,left
+    main-b,1400,14.4,128,yes,right
+    """
+  with_tool(() => {
+    judgment = """
+      These springs fail:
+      - bounces differ
+
+      A pair with a span of 1400 mm, for an axle that carries 650 kg parked and 975 kg at full load.
+
+                                Left  Right  Wanted
+      Height parked (mm)        69.6   71.1  70 +/- 8
+      Height at full load (mm)  46.8   42.6
+      Bounce (Hz)               2.22   2.09  near 3
+      Peak stress (MPa)          789    899  at most 950
+      Touching anywhere (MPa)    751    899  at most 950
+
+      This pair rides noticeably softer than you wanted.
+
+      Left spring, from the top down
+      Leaf    Thickness   Length  Off each end  Peak stress  Tip parked  Tip full
+      main-a      15 mm  1400 mm         whole      789 MPa
+      helper      12 mm   800 mm         whole       62 MPa       clear     211 N
+
+      Right spring, from the top down
+      Leaf    Thickness   Length  Off each end  Peak stress  Tip parked  Tip full
+      main-b    14.4 mm  1400 mm         whole      899 MPa
+
+      """
+    expect ask_of_car(options, listing) == printed(1, judgment)
+  })
+}
+
+test "a stress that's just within the limit is printed with a decimal" with scenarios {
+  options = "--load 650 --height 70 --stress-limit 828.7"
+  listing = """
+    name,length,thickness,arch,eyes,side
+    main-a,1400,15,120,yes,left
+    main-b,1400,15,120,yes,right
+    """
+  with_tool(() => {
+    sheet = """
+      A pair with a span of 1400 mm, for an axle that carries 650 kg parked and 975 kg at full load.
+
+                                 Left  Right  Wanted
+      Height parked (mm)         69.6   69.6  70 +/- 5
+      Height at full load (mm)   44.5   44.5
+      Bounce (Hz)                2.22   2.22  near 1.4
+      Peak stress (MPa)         828.7  828.7  at most 828.7
+      Touching anywhere (MPa)   828.7  828.7  at most 828.7
+
+      This pair rides noticeably harder than you wanted.
+
+      Left spring, from the top down
+      Leaf    Thickness   Length  Off each end  Peak stress  Tip parked  Tip full
+      main-a      15 mm  1400 mm         whole    828.7 MPa
+
+      Right spring, from the top down
+      Leaf    Thickness   Length  Off each end  Peak stress  Tip parked  Tip full
+      main-b      15 mm  1400 mm         whole    828.7 MPa
+
+      """
+    expect ask_of_car(options, listing) == printed(0, sheet)
+  })
+}
+
+test "longer spare main leaves set the span, and no shorter one is tried" with scenarios {
+  listing = """
+    name,length,thickness,arch,eyes,side
+    own-a,1400,15,120,yes,
+    own-b,1405,15,122,yes,
+    bus-a,1600,17,220,yes,
+    bus-b,1600,17,222,yes,
+    """
+  with_tool(() => {
+    refused = ask_of_car("--load 650 --height 70", listing)
+    expect refused.exit_code == 1 and refused.stdout == "" and refused.stderr.contains("matched")
+
+    sheet = """
+      A pair with a span of 1400 mm, for an axle that carries 650 kg parked and 975 kg at full load.
+
+                                Left  Right  Wanted
+      Height parked (mm)        69.6   71.1  70 +/- 5
+      Height at full load (mm)  44.5   45.6
+      Bounce (Hz)               2.22   2.21  near 1.4
+      Peak stress (MPa)          829    832  at most 900
+      Touching anywhere (MPa)    829    832  at most 900
+
+      This pair rides noticeably harder than you wanted.
+
+      Left spring, from the top down
+      Leaf   Thickness   Length  Off each end  Peak stress  Tip parked  Tip full
+      own-a      15 mm  1400 mm         whole      829 MPa
+
+      Right spring, from the top down
+      Leaf   Thickness   Length  Off each end  Peak stress  Tip parked  Tip full
+      own-b      15 mm  1405 mm         whole      832 MPa
+
+      """
+    expect ask_of_car("--load 650 --height 70 --span 1400", listing) == printed(0, sheet)
+  })
+}
+
+test "a spring of one leaf can't be corrected by over 30 mm either" with scenarios {
+  listing = "name,length,thickness,arch,eyes,side\n"
+    + "main-a,1400,15,120,yes,left\nmain-b,1400,15,120,yes,right\n"
+  with_tool(() => {
+    refused = ask_of_car("--load 650 --height 70 --check --measured-right 39.5", listing)
+    expect refused.exit_code == 2 and refused.stdout == "" and refused.stderr.contains("over 30 mm")
   })
 }
