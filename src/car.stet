@@ -141,10 +141,10 @@ pub fn Car.clamped(self, pile: [Leaf], cuts: [Cut]) -> Stack {
 // The greatest stress in any leaf if the leaves can touch anywhere, at full load, parked or with no
 // load. It takes far longer to work out than a ride does.
 pub fn Car.touching_stress(self, pile: [Leaf], cuts: [Cut]) -> F64 {
-  @second_check(pile, cuts).stress
+  @solve_touching(pile, cuts).stress
 }
 
-pub fn Car.second_check(self, pile: [Leaf], cuts: [Cut]) -> touching.Solution {
+pub fn Car.solve_touching(self, pile: [Leaf], cuts: [Cut]) -> touching.Solution {
   loads = [@full_load, @load, 0.0].map(axle_load => force_on_each_end(axle_load))
   touching.solve(@strips(pile, cuts), loads)
 }

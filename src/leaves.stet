@@ -9,6 +9,13 @@ pub type Width = F64 where 10.0 <= it <= 200.0, "must be from 10 to 200 mm"
 
 pub type Side = left | right
 
+pub fn Side.other(self) -> Side {
+  match self {
+    :left => :right
+    :right => :left
+  }
+}
+
 pub data Leaf {
   name: Text,
   length: Length,  // Measured along the curve.

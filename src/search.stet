@@ -2,11 +2,11 @@
 // at first often keeps a change for the worse, so as not to settle on the first fair answer.
 import parallel
 import random { Rng }
+import ./candidate { Pair, Request, Sides }
 import ./car { Car, Cut, cut_step, marked_cut, top_cuts }
 import ./leaves { Leaf, Side }
 import ./offer { Offer, Spring }
-import ./present { Correction }
-import ./score { Score }
+import ./present
 import ./uncut
 
 const runs = 16
@@ -26,11 +26,7 @@ const first_temperature = 0.5
 const first_careful_temperature = 0.1
 const last_temperature = 0.02
 
-// The search's springs have this as their touching stress until it's worked out, which is slow.
-// No spring has less, so checking a pair can only make its score worse.
-const unchecked = 0.0
-
-// A step that works it out takes about as long as this many that don't.
+// A step that works out the touching stress takes about as long as this many that don't.
 const careful_step_cost = 8
 
 // But a tall stack whose leaves touch all along takes hundreds of times that. So a careful run also
@@ -113,13 +109,11 @@ fn searched_pair(car: Car, pile: [Leaf], steps: Size) -> Offer {
   tops = spanning.filter(top => offer.can_stack(car, pile, [top]))
   if tops.size < 2 { fail NoPair.tops_within_clamp }
 
-  kept = [kept_cuts(car, pile, :left), kept_cuts(car, pile, :right)]
-  corrections = [present.correction(car, pile, :left), present.correction(car, pile, :right)]
   has_choice = car.keep != :both or car.most_added > 0
   spares = List.filled_by(pile.size, at => at)
-  search = Search { car, pile, tops, spares, kept, corrections }
+  search = Search { request: Request(car, pile), tops, spares }
   best = search.best(if has_choice { steps } else { 0 })
-  var left_cuts = copy best.springs[0].cuts, right_cuts = copy best.springs[1].cuts
+  var left_cuts = copy best.springs.left.cuts, right_cuts = copy best.springs.right.cuts
   if car.keep is none and right_cuts[0].leaf < left_cuts[0].leaf {
     swap(edit left_cuts, edit right_cuts)
   }
@@ -135,18 +129,10 @@ fn searched_pair(car: Car, pile: [Leaf], steps: Size) -> Offer {
   offer.approve(car, pile, left.cuts, right.cuts) else panic("the search broke a rule of cutting")
 }
 
-fn kept_cuts(car: Car, pile: [Leaf], side: Side) -> List<Cut>? {
-  if car.is_kept(side) { present.cuts(pile, side) } else { none }
-}
-
-// Here a side is a position, and the left is first.
 type Search {
-  car: Car,
-  pile: [Leaf],
+  request: Request,
   tops: [Cut],
   spares: [Int],  // The leaves to try below the top. One that can't go there wastes a step.
-  kept: [List<Cut>?; 2],
-  corrections: [Correction?; 2],
   // A careful search steers by the touching stress too, and each run may spend this much on it.
   check_budget: Int? = none,
 }
@@ -155,13 +141,9 @@ fn Search.careful(self, steps: Size) -> Search {
   Search { ..self, check_budget: check_work_per_step * steps }
 }
 
-type Pair { springs: [Spring; 2], score: Score, check_work: Int = 0 }
-
-fn Pair.rank(self) -> (F64, F64, F64) { @score.rank() }
-
 fn Search.best(self, steps: Size) -> Pair {
   best = @best_of_runs(steps)
-  has_spare_tops = @tops.size > 2 and @car.keep != :both
+  has_spare_tops = @tops.size > 2 and @request.car.keep != :both
   if best.score.has_no_fault() or not has_spare_tops { return best }
   best_of([best] + @run_top_pairs(steps))
 }
@@ -171,10 +153,13 @@ fn Search.best(self, steps: Size) -> Pair {
 fn Search.best_of_runs(self, steps: Size) -> Pair {
   found = @first_runs(steps)
   hoped_for = best_of(found)
-  if @checked(hoped_for).rank() == hoped_for.rank() { return hoped_for }
+  if @request.solve_touching(hoped_for).pair.rank() == hoped_for.rank() { return hoped_for }
 
   careful = @careful(steps)
-  mended = careful.run_all(found.map(pair => @checked(pair)), steps / careful_step_cost)
+  mended = careful.run_all(
+    found.map(pair => @request.solve_touching(pair).pair),
+    steps / careful_step_cost,
+  )
   best = best_of(mended)
 
   // Many more steps are only worth the wait if the check is all that stands in the way of an offer.
@@ -190,8 +175,12 @@ fn Search.first_runs(self, steps: Size) -> List<Pair> {
   overstress = best_of(found).score.overstress
   if overstress == 0.0 { return found }
 
-  strict = Search { ..self, car: Car { ..@car, stress_limit: 100.0 } }
-  strong = strict.run_all([], steps / 32).map(pair => @scored(pair.springs))
+  strict = Search {
+    ..self,
+    request: Request(Car { ..@request.car, stress_limit: 100.0 }, @request.pile),
+  }
+
+  strong = strict.run_all([], steps / 32).map(pair => @request.scored(pair.springs))
   if best_of(strong).score.overstress < overstress / 2.0 { @run_all(strong, steps) } else { found }
 }
 
@@ -205,15 +194,16 @@ fn Search.run_all(self, starts: [Pair], steps: Size) -> List<Pair> {
   parallel.filled_by(runs, run => {
     var rng = random.new(run), choices = copy @tops
     rng.shuffle(edit choices)
-    for side, kept in @kept {
-      own = kept else continue
-      choices.swap(side, choices.find(own[0]) else panic("a kept spring fits"))
+    for place, side in Side.all {
+      own = @request.kept.on(side) else continue
+      choices.swap(place, choices.find(own[0]) else panic("a kept spring fits"))
     }
 
     // Half the runs keep the top leaves that they start with. Left free, they'd all drift to those
     // that are easiest to build on, which may not be the ones that can meet the request.
     if run >= runs / 2 { choices.truncate(2) }
-    start = starts.get(run) else @scored([@first_spring(0, choices), @first_spring(1, choices)])
+    start =
+      starts.get(run) else @request.starting_pair(Sides { left: choices[0], right: choices[1] })
     Search { ..self, tops: choices }.anneal(start, steps, tastes[run % tastes.size], edit rng)
   })
 }
@@ -223,14 +213,15 @@ fn Search.run_all(self, starts: [Pair], steps: Size) -> List<Pair> {
 fn Search.run_top_pairs(self, steps: Size) -> List<Pair> {
   top_pairs = @top_pairs()
   share = min(steps / 8, runs_for_top_pairs * steps / top_pairs.size)
-  spares = @spares.filter(leaf => not @pile[leaf].has_eyes)
+  spares = @spares.filter(leaf => not @request.pile[leaf].has_eyes)
   parallel.filled_by(top_pairs.size, run => {
     var rng = random.new(run)
     tops = top_pairs[run]
-    fixed = Search { ..self, tops, spares }
-    start = @scored([@first_spring(0, tops), @first_spring(1, tops)])
+    both = [tops.left, tops.right]
+    fixed = Search { ..self, tops: both, spares }
+    start = @request.starting_pair(tops)
     hoped_for = fixed.anneal(start, share, least_taste, edit rng)
-    checked = @checked(hoped_for)
+    checked = @request.solve_touching(hoped_for).pair
     if checked.score.has_no_fault() or not hoped_for.score.has_no_fault() { return checked }
     fixed.careful(share).anneal(checked, share / careful_step_cost, least_taste, edit rng)
   })
@@ -238,25 +229,23 @@ fn Search.run_top_pairs(self, steps: Size) -> List<Pair> {
 
 // A kept spring's top leaf goes with each other one. Otherwise, if there are too many to pair them
 // all, each goes with those that are most like it.
-fn Search.top_pairs(self) -> List<[Cut; 2]> {
-  for side, kept in @kept {
-    own = (kept else continue)[0]
+fn Search.top_pairs(self) -> List<Sides<Cut>> {
+  for side in Side.all {
+    own = (@request.kept.on(side) else continue)[0]
     others = @tops.filter(top => top != own)
-    return others.map(other => if side == 0 { [own, other] } else { [other, own] })
+    return others.map(other => Sides.with_one_on(side, own, other))
   }
 
-  alike = @tops.sorted_by(top => (@pile[top.leaf].thickness, @pile[top.leaf].arch))
+  alike = @tops.sorted_by(top => (@request.pile[top.leaf].thickness, @request.pile[top.leaf].arch))
   partners = most_top_pairs.ceil_div(alike.size)
-  var pairs = List<[Cut; 2]>()
+  var pairs = List<Sides<Cut>>()
   for at, top in alike {
-    for other in alike[(at + 1)..].first_items(partners) { pairs.push([top, other]) }
+    for other in alike[(at + 1)..].first_items(partners) {
+      pairs.push(Sides { left: top, right: other })
+    }
   }
 
   pairs
-}
-
-fn Search.first_spring(self, side: Size, tops: [Cut]) -> Spring {
-  if @kept[side] is some(own) { @spring(side, own) } else { @spring(side, [tops[side]]) }
 }
 
 // Returns the best pair that one run passes through.
@@ -278,8 +267,9 @@ fn Search.anneal(self, start: Pair, steps: Size, taste: F64, edit rng: Rng) -> P
 
     // A pair that would be passed over anyway needn't be checked.
     if is_careful and (next.rank() < best.rank() or next.score.blend(taste) < worst_kept) {
-      next = @checked(next)
-      check_work += next.check_work
+      solved = @request.solve_touching(next)
+      check_work += solved.work
+      next = solved.pair
     }
 
     if next.rank() < best.rank() { best = next }
@@ -287,28 +277,6 @@ fn Search.anneal(self, start: Pair, steps: Size, taste: F64, edit rng: Rng) -> P
   }
 
   best
-}
-
-fn Search.spring(self, side: Size, take cuts: List<Cut>) -> Spring {
-  ride = present.corrected(@car.ride(@pile, cuts), @corrections[side])
-  Spring { ride, cuts, touching_stress: unchecked }
-}
-
-fn Search.checked(self, take pair: Pair) -> Pair {
-  var check_work = 0
-  for edit spring in pair.springs {
-    if spring.touching_stress == unchecked {
-      solution = @car.second_check(@pile, spring.cuts)
-      spring.touching_stress = solution.stress
-      check_work += solution.work
-    }
-  }
-
-  Pair { ..@scored(pair.springs), check_work }
-}
-
-fn Search.scored(self, take springs: [Spring; 2]) -> Pair {
-  Pair { score: Score(@car, @pile, springs[0], springs[1]), springs }
 }
 
 table Change | weight: Int {
@@ -324,8 +292,8 @@ const changes: List<Change> = Change.all.flat_map(change => List.filled(change.w
 
 // The pair after one random change, or none if that change can't be made.
 fn Search.neighbor(self, pair: Pair, edit rng: Rng) -> Pair? {
-  side = rng.below(2)
-  var cuts = copy pair.springs[side].cuts, others = copy pair.springs[1 - side].cuts
+  side = Side.all[rng.below(2)]
+  var cuts = copy pair.springs.on(side).cuts, others = copy pair.springs.on(side.other()).cuts
   at = @place_to_change(side, cuts, edit rng)
   old_cut = cuts[at]
 
@@ -333,7 +301,7 @@ fn Search.neighbor(self, pair: Pair, edit rng: Rng) -> Pair? {
     :add_leaf => {
       leaf = try rng.choice(@spares)
       if pair.uses_leaf(leaf) { return none }
-      cuts.push(marked_cut(@pile, leaf, rng.below(@car.span)))
+      cuts.push(marked_cut(@request.pile, leaf, rng.below(@request.car.span)))
     }
     :drop_leaf | :recut if at == 0 => return none
     :drop_leaf => _ = cuts.remove(at)
@@ -348,28 +316,33 @@ fn Search.neighbor(self, pair: Pair, edit rng: Rng) -> Pair? {
       cuts[other] = try @in_place_of(cuts, other, old_cut.leaf)
     }
     :trade => {
-      other = @place_to_change(1 - side, others, edit rng)
+      other = @place_to_change(side.other(), others, edit rng)
       cuts[at] = try @in_place_of(cuts, at, others[other].leaf)
       others[other] = try @in_place_of(others, other, old_cut.leaf)
     }
     :recut => {
       most = 10 << rng.below(6)
-      cuts[at] =
-        marked_cut(@pile, old_cut.leaf, old_cut.length - most + rng.below(2 * most + cut_step))
+      cuts[at] = marked_cut(
+        @request.pile,
+        old_cut.leaf,
+        old_cut.length - most + rng.below(2 * most + cut_step),
+      )
     }
   }
 
   changed = try @rebuilt(pair, side, cuts)
-  other = try @rebuilt(pair, 1 - side, others)
+  other = try @rebuilt(pair, side.other(), others)
 
   // If neither is kept, the springs have no sides yet, and the changed one goes first. Any order
   // would do there, but another would give a different sheet for the same list.
-  @scored(if side == 0 or @car.keep is none { [changed, other] } else { [other, changed] })
+  @request.scored(
+    Sides.with_one_on(if @request.car.keep is none { :left } else { side }, changed, other)
+  )
 }
 
 // A change to a kept leaf is a wasted step, so this picks an added one if there are any.
-fn Search.place_to_change(self, side: Size, cuts: [Cut], edit rng: Rng) -> Size {
-  if @kept[side] is some(own) and cuts.size > own.size {
+fn Search.place_to_change(self, side: Side, cuts: [Cut], edit rng: Rng) -> Size {
+  if @request.kept.on(side) is some(own) and cuts.size > own.size {
     added = List.filled_by(cuts.size, at => at).filter(at => not own.has(cuts[at]))
     return added[rng.below(added.size)]
   }
@@ -377,23 +350,26 @@ fn Search.place_to_change(self, side: Size, cuts: [Cut], edit rng: Rng) -> Size 
   rng.below(cuts.size)
 }
 
-fn Pair.uses_leaf(self, leaf: Size) -> Bool {
-  @springs.any(spring => spring.cuts.any(cut => cut.leaf == leaf))
-}
-
 // The cut that puts this leaf in another's place, or none if that's the top and it can't go there.
 fn Search.in_place_of(self, cuts: [Cut], at: Size, leaf: Size) -> Cut? {
   if at == 0 {
     @tops.first_where(top => top.leaf == leaf)
   } else {
-    marked_cut(@pile, leaf, cuts[at].length)
+    marked_cut(@request.pile, leaf, cuts[at].length)
   }
 }
 
-fn Search.rebuilt(self, pair: Pair, side: Size, take cuts: List<Cut>) -> Spring? {
-  before = pair.springs[side]
+fn Search.rebuilt(self, pair: Pair, side: Side, take cuts: List<Cut>) -> Spring? {
+  before = pair.springs.on(side)
   if cuts == before.cuts { return before }
   cuts[1..].sort_by(cut => -cut.length)
-  if @kept[side] is some(own) and not offer.builds_on(@car, own, cuts) { return none }
-  if offer.can_stack(@car, @pile, cuts) { @spring(side, cuts) } else { none }
+  if @request.kept.on(side) is some(own) and not offer.builds_on(@request.car, own, cuts) {
+    return none
+  }
+
+  if offer.can_stack(@request.car, @request.pile, cuts) {
+    @request.spring(side, cuts)
+  } else {
+    none
+  }
 }

@@ -1,5 +1,6 @@
 import ./car { Keep }
 import ./fixtures { leaf, on_side, sedan, with_eyes }
+import ./score { Score }
 
 // A leaf with this curvature, in millionths per millimeter.
 fn curved(length: Int, thickness: F64, curvature: Int) -> Leaf {
