@@ -3,7 +3,8 @@
 import parallel
 import random { Rng }
 import ./candidate { Pair, Request, Sides }
-import ./car { Car, Cut, cut_step, marked_cut, top_cuts }
+import ./car { Car, Cut, top_cuts }
+import ./changes { Choices }
 import ./leaves { Leaf, Side }
 import ./offer { Offer, Spring }
 import ./present
@@ -110,8 +111,8 @@ fn searched_pair(car: Car, pile: [Leaf], steps: Size) -> Offer {
   if tops.size < 2 { fail NoPair.tops_within_clamp }
 
   has_choice = car.keep != :both or car.most_added > 0
-  spares = List.filled_by(pile.size, at => at)
-  search = Search { request: Request(car, pile), tops, spares }
+  choices = Choices { tops, lower_leaves: List.filled_by(pile.size, at => at) }
+  search = Search { request: Request(car, pile), choices }
   best = search.best(if has_choice { steps } else { 0 })
   var left_cuts = copy best.springs.left.cuts, right_cuts = copy best.springs.right.cuts
   if car.keep is none and right_cuts[0].leaf < left_cuts[0].leaf {
@@ -131,8 +132,7 @@ fn searched_pair(car: Car, pile: [Leaf], steps: Size) -> Offer {
 
 type Search {
   request: Request,
-  tops: [Cut],
-  spares: [Int],  // The leaves to try below the top. One that can't go there wastes a step.
+  choices: Choices,
   // A careful search steers by the touching stress too, and each run may spend this much on it.
   check_budget: Int? = none,
 }
@@ -143,7 +143,7 @@ fn Search.careful(self, steps: Size) -> Search {
 
 fn Search.best(self, steps: Size) -> Pair {
   best = @best_of_runs(steps)
-  has_spare_tops = @tops.size > 2 and @request.car.keep != :both
+  has_spare_tops = @choices.tops.size > 2 and @request.car.keep != :both
   if best.score.has_no_fault() or not has_spare_tops { return best }
   best_of([best] + @run_top_pairs(steps))
 }
@@ -192,19 +192,23 @@ fn best_of(pairs: [Pair]) -> Pair {
 // else a bare top leaf.
 fn Search.run_all(self, starts: [Pair], steps: Size) -> List<Pair> {
   parallel.filled_by(runs, run => {
-    var rng = random.new(run), choices = copy @tops
-    rng.shuffle(edit choices)
+    var rng = random.new(run), tops = copy @choices.tops
+    rng.shuffle(edit tops)
     for place, side in Side.all {
       own = @request.kept.on(side) else continue
-      choices.swap(place, choices.find(own[0]) else panic("a kept spring fits"))
+      tops.swap(place, tops.find(own[0]) else panic("a kept spring fits"))
     }
 
     // Half the runs keep the top leaves that they start with. Left free, they'd all drift to those
     // that are easiest to build on, which may not be the ones that can meet the request.
-    if run >= runs / 2 { choices.truncate(2) }
-    start =
-      starts.get(run) else @request.starting_pair(Sides { left: choices[0], right: choices[1] })
-    Search { ..self, tops: choices }.anneal(start, steps, tastes[run % tastes.size], edit rng)
+    if run >= runs / 2 { tops.truncate(2) }
+    start = starts.get(run) else @request.starting_pair(Sides { left: tops[0], right: tops[1] })
+    Search { ..self, choices: Choices { ..@choices, tops } }.anneal(
+      start,
+      steps,
+      tastes[run % tastes.size],
+      edit rng,
+    )
   })
 }
 
@@ -213,12 +217,12 @@ fn Search.run_all(self, starts: [Pair], steps: Size) -> List<Pair> {
 fn Search.run_top_pairs(self, steps: Size) -> List<Pair> {
   top_pairs = @top_pairs()
   share = min(steps / 8, runs_for_top_pairs * steps / top_pairs.size)
-  spares = @spares.filter(leaf => not @request.pile[leaf].has_eyes)
+  lower_leaves = @choices.lower_leaves.filter(leaf => not @request.pile[leaf].has_eyes)
   parallel.filled_by(top_pairs.size, run => {
     var rng = random.new(run)
     tops = top_pairs[run]
     both = [tops.left, tops.right]
-    fixed = Search { ..self, tops: both, spares }
+    fixed = Search { ..self, choices: Choices { tops: both, lower_leaves } }
     start = @request.starting_pair(tops)
     hoped_for = fixed.anneal(start, share, least_taste, edit rng)
     checked = @request.solve_touching(hoped_for).pair
@@ -232,11 +236,13 @@ fn Search.run_top_pairs(self, steps: Size) -> List<Pair> {
 fn Search.top_pairs(self) -> List<Sides<Cut>> {
   for side in Side.all {
     own = (@request.kept.on(side) else continue)[0]
-    others = @tops.filter(top => top != own)
+    others = @choices.tops.filter(top => top != own)
     return others.map(other => Sides.with_one_on(side, own, other))
   }
 
-  alike = @tops.sorted_by(top => (@request.pile[top.leaf].thickness, @request.pile[top.leaf].arch))
+  alike = @choices.tops.sorted_by(
+    top => (@request.pile[top.leaf].thickness, @request.pile[top.leaf].arch)
+  )
   partners = most_top_pairs.ceil_div(alike.size)
   var pairs = List<Sides<Cut>>()
   for at, top in alike {
@@ -257,7 +263,7 @@ fn Search.anneal(self, start: Pair, steps: Size, taste: F64, edit rng: Rng) -> P
   var pair = start, best = start, check_work = 0
 
   for step in 0..steps {
-    var next = @neighbor(pair, edit rng) else continue
+    var next = changes.neighbor(@request, @choices, pair, edit rng) else continue
     var progress = F64(step) / F64(steps)
     if @check_budget is some(budget) { progress = max(progress, F64(check_work) / F64(budget)) }
     if progress >= 1.0 { break }
@@ -277,99 +283,4 @@ fn Search.anneal(self, start: Pair, steps: Size, taste: F64, edit rng: Rng) -> P
   }
 
   best
-}
-
-table Change | weight: Int {
-  add_leaf   | 1
-  drop_leaf  | 1
-  use_spare  | 1
-  reorder    | 1
-  trade      | 1
-  recut      | 5
-}
-
-const changes: List<Change> = Change.all.flat_map(change => List.filled(change.weight, change))
-
-// The pair after one random change, or none if that change can't be made.
-fn Search.neighbor(self, pair: Pair, edit rng: Rng) -> Pair? {
-  side = Side.all[rng.below(2)]
-  var cuts = copy pair.springs.on(side).cuts, others = copy pair.springs.on(side.other()).cuts
-  at = @place_to_change(side, cuts, edit rng)
-  old_cut = cuts[at]
-
-  match changes[rng.below(changes.size)] {
-    :add_leaf => {
-      leaf = try rng.choice(@spares)
-      if pair.uses_leaf(leaf) { return none }
-      cuts.push(marked_cut(@request.pile, leaf, rng.below(@request.car.span)))
-    }
-    :drop_leaf | :recut if at == 0 => return none
-    :drop_leaf => _ = cuts.remove(at)
-    :use_spare => {
-      leaf = if at == 0 { @tops[rng.below(@tops.size)].leaf } else { try rng.choice(@spares) }
-      if pair.uses_leaf(leaf) { return none }
-      cuts[at] = try @in_place_of(cuts, at, leaf)
-    }
-    :reorder => {
-      other = @place_to_change(side, cuts, edit rng)
-      cuts[at] = try @in_place_of(cuts, at, cuts[other].leaf)
-      cuts[other] = try @in_place_of(cuts, other, old_cut.leaf)
-    }
-    :trade => {
-      other = @place_to_change(side.other(), others, edit rng)
-      cuts[at] = try @in_place_of(cuts, at, others[other].leaf)
-      others[other] = try @in_place_of(others, other, old_cut.leaf)
-    }
-    :recut => {
-      most = 10 << rng.below(6)
-      cuts[at] = marked_cut(
-        @request.pile,
-        old_cut.leaf,
-        old_cut.length - most + rng.below(2 * most + cut_step),
-      )
-    }
-  }
-
-  changed = try @rebuilt(pair, side, cuts)
-  other = try @rebuilt(pair, side.other(), others)
-
-  // If neither is kept, the springs have no sides yet, and the changed one goes first. Any order
-  // would do there, but another would give a different sheet for the same list.
-  @request.scored(
-    Sides.with_one_on(if @request.car.keep is none { :left } else { side }, changed, other)
-  )
-}
-
-// A change to a kept leaf is a wasted step, so this picks an added one if there are any.
-fn Search.place_to_change(self, side: Side, cuts: [Cut], edit rng: Rng) -> Size {
-  if @request.kept.on(side) is some(own) and cuts.size > own.size {
-    added = List.filled_by(cuts.size, at => at).filter(at => not own.has(cuts[at]))
-    return added[rng.below(added.size)]
-  }
-
-  rng.below(cuts.size)
-}
-
-// The cut that puts this leaf in another's place, or none if that's the top and it can't go there.
-fn Search.in_place_of(self, cuts: [Cut], at: Size, leaf: Size) -> Cut? {
-  if at == 0 {
-    @tops.first_where(top => top.leaf == leaf)
-  } else {
-    marked_cut(@request.pile, leaf, cuts[at].length)
-  }
-}
-
-fn Search.rebuilt(self, pair: Pair, side: Side, take cuts: List<Cut>) -> Spring? {
-  before = pair.springs.on(side)
-  if cuts == before.cuts { return before }
-  cuts[1..].sort_by(cut => -cut.length)
-  if @request.kept.on(side) is some(own) and not offer.builds_on(@request.car, own, cuts) {
-    return none
-  }
-
-  if offer.can_stack(@request.car, @request.pile, cuts) {
-    @request.spring(side, cuts)
-  } else {
-    none
-  }
 }
