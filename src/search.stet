@@ -1,7 +1,8 @@
 // Looks for a good pair of stacks by simulated annealing: it makes one small change at a time, and
 // at first often keeps a change for the worse, so as not to settle on the first fair answer.
 import parallel
-import random { Rng }
+import random
+import ./annealing { Mode, Run }
 import ./candidate { Pair, Request, Sides }
 import ./car { Car, Cut, top_cuts }
 import ./changes { Choices }
@@ -21,18 +22,12 @@ const tastes = [1.0, 0.3, 0.1, least_taste]
 const runs_for_top_pairs = 4
 const most_top_pairs = 400
 
-// These were tuned, along with Score.blend, on requests that a pile can only just meet. A careful
-// run starts cooler, so as to keep most of the pair that it goes on from.
-const first_temperature = 0.5
-const first_careful_temperature = 0.1
-const last_temperature = 0.02
-
 // A step that works out the touching stress takes about as long as this many that don't.
 const careful_step_cost = 8
 
 // But a tall stack whose leaves touch all along takes hundreds of times that. So a careful run also
-// ends when its checks have done this much work for each step of the run that it goes on from.
-const check_work_per_step = 300
+// ends when its solver has done this much work for each step of the run that it goes on from.
+const touching_work_per_step = 300
 
 // Why there's no offer. The last two hold the nearest that the search came.
 pub type NoPair =
@@ -130,16 +125,10 @@ fn searched_pair(car: Car, pile: [Leaf], steps: Size) -> Offer {
   offer.approve(car, pile, left.cuts, right.cuts) else panic("the search broke a rule of cutting")
 }
 
-type Search {
-  request: Request,
-  choices: Choices,
-  // A careful search steers by the touching stress too, and each run may spend this much on it.
-  check_budget: Int? = none,
-}
+type Search { request: Request, choices: Choices }
 
-fn Search.careful(self, steps: Size) -> Search {
-  Search { ..self, check_budget: check_work_per_step * steps }
-}
+// The mode for going on from a quick run of this many steps.
+fn careful_after(steps: Size) -> Mode { :careful(touching_work_per_step * steps) }
 
 fn Search.best(self, steps: Size) -> Pair {
   best = @best_of_runs(steps)
@@ -155,16 +144,17 @@ fn Search.best_of_runs(self, steps: Size) -> Pair {
   hoped_for = best_of(found)
   if @request.solve_touching(hoped_for).pair.rank() == hoped_for.rank() { return hoped_for }
 
-  careful = @careful(steps)
-  mended = careful.run_all(
+  careful = careful_after(steps)
+  mended = @run_all(
     found.map(pair => @request.solve_touching(pair).pair),
     steps / careful_step_cost,
+    careful,
   )
   best = best_of(mended)
 
   // Many more steps are only worth the wait if the check is all that stands in the way of an offer.
   if best.score.has_no_fault() or not hoped_for.score.has_no_fault() { return best }
-  best_of(careful.run_all(mended, steps))
+  best_of(@run_all(mended, steps, careful))
 }
 
 // Under a high stress limit, a leaf added to one side can spoil the match by more than it eases the
@@ -190,9 +180,9 @@ fn best_of(pairs: [Pair]) -> Pair {
 
 // Returns each run's best pair. A run that has no start begins with each side's kept spring, or
 // else a bare top leaf.
-fn Search.run_all(self, starts: [Pair], steps: Size) -> List<Pair> {
-  parallel.filled_by(runs, run => {
-    var rng = random.new(run), tops = copy @choices.tops
+fn Search.run_all(self, starts: [Pair], steps: Size, mode: Mode = :quick) -> List<Pair> {
+  parallel.filled_by(runs, number => {
+    var rng = random.new(number), tops = copy @choices.tops
     rng.shuffle(edit tops)
     for place, side in Side.all {
       own = @request.kept.on(side) else continue
@@ -201,14 +191,11 @@ fn Search.run_all(self, starts: [Pair], steps: Size) -> List<Pair> {
 
     // Half the runs keep the top leaves that they start with. Left free, they'd all drift to those
     // that are easiest to build on, which may not be the ones that can meet the request.
-    if run >= runs / 2 { tops.truncate(2) }
-    start = starts.get(run) else @request.starting_pair(Sides { left: tops[0], right: tops[1] })
-    Search { ..self, choices: Choices { ..@choices, tops } }.anneal(
-      start,
-      steps,
-      tastes[run % tastes.size],
-      edit rng,
-    )
+    if number >= runs / 2 { tops.truncate(2) }
+    start = starts.get(number) else @request.starting_pair(Sides { left: tops[0], right: tops[1] })
+    taste = tastes[number % tastes.size]
+    run = Run { request: @request, choices: Choices { ..@choices, tops }, taste }
+    run.anneal(start, steps, mode, edit rng)
   })
 }
 
@@ -218,16 +205,17 @@ fn Search.run_top_pairs(self, steps: Size) -> List<Pair> {
   top_pairs = @top_pairs()
   share = min(steps / 8, runs_for_top_pairs * steps / top_pairs.size)
   lower_leaves = @choices.lower_leaves.filter(leaf => not @request.pile[leaf].has_eyes)
-  parallel.filled_by(top_pairs.size, run => {
-    var rng = random.new(run)
-    tops = top_pairs[run]
+  parallel.filled_by(top_pairs.size, number => {
+    var rng = random.new(number)
+    tops = top_pairs[number]
     both = [tops.left, tops.right]
-    fixed = Search { ..self, choices: Choices { tops: both, lower_leaves } }
+    choices = Choices { tops: both, lower_leaves }
+    run = Run { request: @request, choices, taste: least_taste }
     start = @request.starting_pair(tops)
-    hoped_for = fixed.anneal(start, share, least_taste, edit rng)
+    hoped_for = run.anneal(start, share, :quick, edit rng)
     checked = @request.solve_touching(hoped_for).pair
     if checked.score.has_no_fault() or not hoped_for.score.has_no_fault() { return checked }
-    fixed.careful(share).anneal(checked, share / careful_step_cost, least_taste, edit rng)
+    run.anneal(checked, share / careful_step_cost, careful_after(share), edit rng)
   })
 }
 
@@ -252,35 +240,4 @@ fn Search.top_pairs(self) -> List<Sides<Cut>> {
   }
 
   pairs
-}
-
-// Returns the best pair that one run passes through.
-fn Search.anneal(self, start: Pair, steps: Size, taste: F64, edit rng: Rng) -> Pair {
-  claim terminates  // So do the two solvers, which it calls.
-
-  is_careful = @check_budget is not none
-  hottest = if is_careful { first_careful_temperature } else { first_temperature }
-  var pair = start, best = start, check_work = 0
-
-  for step in 0..steps {
-    var next = changes.neighbor(@request, @choices, pair, edit rng) else continue
-    var progress = F64(step) / F64(steps)
-    if @check_budget is some(budget) { progress = max(progress, F64(check_work) / F64(budget)) }
-    if progress >= 1.0 { break }
-
-    temperature = hottest * (last_temperature / hottest).pow(progress)
-    worst_kept = pair.score.blend(taste) - temperature * rng.float().ln()
-
-    // A pair that would be passed over anyway needn't be checked.
-    if is_careful and (next.rank() < best.rank() or next.score.blend(taste) < worst_kept) {
-      solved = @request.solve_touching(next)
-      check_work += solved.work
-      next = solved.pair
-    }
-
-    if next.rank() < best.rank() { best = next }
-    if next.score.blend(taste) < worst_kept { pair = next }
-  }
-
-  best
 }

@@ -1,3 +1,4 @@
+import random { Rng }
 import ./car { Keep }
 import ./fixtures { leaf, on_side, sedan, with_eyes }
 import ./score { Score }
