@@ -1,7 +1,14 @@
-// Looks for a good pair of stacks by simulated annealing: it makes one small change at a time, and
-// at first often keeps a change for the worse, so as not to settle on the first fair answer.
+// Finds the pair to offer, or the reason why there's none. A request goes through these stages:
+//
+// 1. Kept springs that settle the answer as they are get refused or offered at once.
+// 2. Quick runs of annealing each look for a pair, going by contact at the tips alone.
+// 3. If they all end overstressed, they may start again from stronger stacks.
+// 4. If the touching stress counts against their best pair, they go on carefully.
+// 5. If the best pair still has a fault, each two top leaves get a short run of their own.
+// 6. The best pair goes to the final check, or its figures go into a refusal.
+// 7. Before a small pile is refused, every uncut pair is tried.
 import parallel
-import random
+import random { Rng }
 import ./annealing { Mode, Run }
 import ./candidate { Pair, Request, Sides }
 import ./car { Car, Cut, top_cuts }
@@ -17,10 +24,18 @@ const runs = 16
 const least_taste = 0.02
 const tastes = [1.0, 0.3, 0.1, least_taste]
 
+// Brief runs under this limit, in MPa, build the strongest stacks that they can. This many of them
+// take the steps of a full run.
+const strict_stress_limit = 100.0
+const strict_runs_per_full_run = 32
+
 // The short runs that try pairs of top leaves share the steps of this many full ones. With many
 // more pairs than this, each would get too few.
 const runs_for_top_pairs = 4
 const most_top_pairs = 400
+
+// However few the pairs are, it takes at least this many of those runs to make a full one.
+const short_runs_per_full_run = 8
 
 // A step that works out the touching stress takes about as long as this many that don't.
 const careful_step_cost = 8
@@ -37,7 +52,7 @@ pub type NoPair =
   | too_weak(least_stress: F64)
   | no_match(left: Spring, right: Spring)
 
-// Each run tries `steps` changes. The seeds are fixed, so a question always gets the same answer.
+// A full run tries `steps` changes. The seeds are fixed, so a question always gets the same answer.
 pub fn best_pair(car: Car, pile: [Leaf], steps: Size) -> Offer {
   require Side.all.all(side => {
     if car.is_kept(side) {
@@ -80,36 +95,42 @@ pub fn best_pair(car: Car, pile: [Leaf], steps: Size) -> Offer {
       and offer.has_own_figures(car, pile, :right, right)
   }
 
-  searched_pair(car, pile, steps) catch reason {
+  {
+    refuse_weak_kept_spring(car, pile)
+    unchanged_offer(car, pile) else offer_or_refuse(car, pile, annealed_pair(car, pile, steps))
+  } catch reason {
     if pile.size > uncut.largest_pile { fail reason }
     uncut.best_pair(car, pile) else fail reason
   }
 }
 
-// The search alone, which can miss a pair.
-fn searched_pair(car: Car, pile: [Leaf], steps: Size) -> Offer {
+// A kept spring that may gain no leaves can't be mended.
+fn refuse_weak_kept_spring(car: Car, pile: [Leaf]) {
   for side in Side.all {
     if car.is_kept(side) and car.most_added == 0 {
       kept = present.spring(car, pile, side)
       if not offer.is_safe(car, kept) { fail NoPair.kept_too_weak(side, kept.worst_stress()) }
     }
   }
+}
 
-  if car.keep == :both {
-    (left, right) = (present.cuts(pile, :left), present.cuts(pile, :right))
-    if offer.approve(car, pile, left, right) is some(unchanged) { return unchanged }
-  }
+// The car's own springs, if both are kept and already pass.
+fn unchanged_offer(car: Car, pile: [Leaf]) -> Offer? {
+  if car.keep != :both { return none }
+  offer.approve(car, pile, present.cuts(pile, :left), present.cuts(pile, :right))
+}
 
-  spanning = top_cuts(pile, car.span)
-  if spanning.size < 2 { fail NoPair.no_top_leaves }
-  tops = spanning.filter(top => offer.can_stack(car, pile, [top]))
-  if tops.size < 2 { fail NoPair.tops_within_clamp }
+// Stages 2 to 5. Their pair may still have a fault, even if the pile has one without.
+fn annealed_pair(car: Car, pile: [Leaf], steps: Size) -> Pair {
+  search = Search(car, pile, steps)
+  opening = search.run_all([], search.steps)
+  built_up = search.restart_if_too_weak(opening)
+  mended = search.mend_touching_stress(built_up)
+  search.try_other_tops(mended)
+}
 
-  has_choice = car.keep != :both or car.most_added > 0
-  choices = Choices { tops, lower_leaves: List.filled_by(pile.size, at => at) }
-  search = Search { request: Request(car, pile), choices }
-  best = search.best(if has_choice { steps } else { 0 })
-  var left_cuts = copy best.springs.left.cuts, right_cuts = copy best.springs.right.cuts
+fn offer_or_refuse(car: Car, pile: [Leaf], found: Pair) -> Offer {
+  var left_cuts = copy found.springs.left.cuts, right_cuts = copy found.springs.right.cuts
   if car.keep is none and right_cuts[0].leaf < left_cuts[0].leaf {
     swap(edit left_cuts, edit right_cuts)
   }
@@ -125,64 +146,116 @@ fn searched_pair(car: Car, pile: [Leaf], steps: Size) -> Offer {
   offer.approve(car, pile, left.cuts, right.cuts) else panic("the search broke a rule of cutting")
 }
 
-type Search { request: Request, choices: Choices }
-
-// The mode for going on from a quick run of this many steps.
-fn careful_after(steps: Size) -> Mode { :careful(touching_work_per_step * steps) }
-
-fn Search.best(self, steps: Size) -> Pair {
-  best = @best_of_runs(steps)
-  has_spare_tops = @choices.tops.size > 2 and @request.car.keep != :both
-  if best.score.has_no_fault() or not has_spare_tops { return best }
-  best_of([best] + @run_top_pairs(steps))
+type Search {
+  request: Request,
+  tops: List<Cut>,
+  steps: Size,  // Of a full run.
 }
 
-// Most often, the best pair by contact at the tips is no worse for being checked. If it is worse,
-// each run goes on carefully from its own best.
-fn Search.best_of_runs(self, steps: Size) -> Pair {
-  found = @first_runs(steps)
-  hoped_for = best_of(found)
-  if @request.solve_touching(hoped_for).pair.rank() == hoped_for.rank() { return hoped_for }
+// Fails unless each side can have a top leaf.
+fn Search.new(car: Car, pile: [Leaf], steps: Size) -> Search {
+  spanning = top_cuts(pile, car.span)
+  if spanning.size < 2 { fail NoPair.no_top_leaves }
+  tops = spanning.filter(top => offer.can_stack(car, pile, [top]))
+  if tops.size < 2 { fail NoPair.tops_within_clamp }
 
-  careful = careful_after(steps)
-  mended = @run_all(
-    found.map(pair => @request.solve_touching(pair).pair),
-    steps / careful_step_cost,
-    careful,
-  )
-  best = best_of(mended)
-
-  // Many more steps are only worth the wait if the check is all that stands in the way of an offer.
-  if best.score.has_no_fault() or not hoped_for.score.has_no_fault() { return best }
-  best_of(@run_all(mended, steps, careful))
+  has_choice = car.keep != :both or car.most_added > 0
+  Search { request: Request(car, pile), tops, steps: if has_choice { steps } else { 0 } }
 }
 
 // Under a high stress limit, a leaf added to one side can spoil the match by more than it eases the
 // stress, and then the runs never build up. So if they end too weak, and brief ones under a very
 // low limit do far better, they start again from those.
-fn Search.first_runs(self, steps: Size) -> List<Pair> {
-  found = @run_all([], steps)
-  overstress = best_of(found).score.overstress
+fn Search.restart_if_too_weak(self, take found: List<Pair>) -> List<Pair> {
+  overstress = first_ranked(found).score.overstress
   if overstress == 0.0 { return found }
 
-  strict = Search {
-    ..self,
-    request: Request(Car { ..@request.car, stress_limit: 100.0 }, @request.pile),
-  }
-
-  strong = strict.run_all([], steps / 32).map(pair => @request.scored(pair.springs))
-  if best_of(strong).score.overstress < overstress / 2.0 { @run_all(strong, steps) } else { found }
+  strict_car = Car { ..@request.car, stress_limit: strict_stress_limit }
+  strict = Search { ..self, request: Request(strict_car, @request.pile) }
+  strong = strict.run_all([], @steps / strict_runs_per_full_run)
+  starts = strong.map(pair => @request.scored(pair.springs))
+  is_far_better = first_ranked(starts).score.overstress < overstress / 2.0
+  if is_far_better { @run_all(starts, @steps) } else { found }
 }
 
-fn best_of(pairs: [Pair]) -> Pair {
-  pairs.min_by(pair => pair.rank()) else panic("there's at least one run")
+// Most often, the best pair by contact at the tips ranks no worse for its touching stress. If it
+// does, each run goes on carefully from its own best.
+fn Search.mend_touching_stress(self, found: [Pair]) -> Pair {
+  hoped_for = first_ranked(found)
+  if @request.solve_touching(hoped_for).pair.rank() == hoped_for.rank() { return hoped_for }
+
+  careful = careful_after(@steps)
+  starts = found.map(pair => @request.solve_touching(pair).pair)
+  mended = @run_all(starts, @steps / careful_step_cost, careful)
+  best = first_ranked(mended)
+
+  // Many more steps are only worth the wait if nothing else stands in the way of an offer.
+  if not fails_only_by_touching(hoped_for, best) { return best }
+  first_ranked(@run_all(mended, @steps, careful))
+}
+
+// The runs can all settle on top leaves that nearly do, since a change of just one spoils the
+// match. So this gives each two a short run of their own.
+fn Search.try_other_tops(self, take best: Pair) -> Pair {
+  has_spare_tops = @tops.size > 2 and @request.car.keep != :both
+  if best.score.has_no_fault() or not has_spare_tops { return best }
+
+  top_pairs = @top_pairs()
+  steps = min(@steps / short_runs_per_full_run, runs_for_top_pairs * @steps / top_pairs.size)
+  lower_leaves = @every_leaf().filter(leaf => not @request.pile[leaf].has_eyes)
+  others = parallel.filled_by(top_pairs.size, number => {
+    var rng = random.new(number)
+    @short_run(top_pairs[number], lower_leaves, steps, edit rng)
+  })
+
+  first_ranked([best] + others)
+}
+
+// Returns the best pair that it finds under these top leaves, with its touching stress worked out.
+fn Search.short_run(
+  self,
+  tops: Sides<Cut>,
+  lower_leaves: [Int],
+  steps: Size,
+  edit rng: Rng,
+) -> Pair {
+  both = [tops.left, tops.right]
+  run = Run { request: @request, choices: Choices { tops: both, lower_leaves }, taste: least_taste }
+  hoped_for = run.anneal(@request.starting_pair(tops), steps, :quick, edit rng)
+  solved = @request.solve_touching(hoped_for).pair
+  if not fails_only_by_touching(hoped_for, solved) { return solved }
+  run.anneal(solved, steps / careful_step_cost, careful_after(steps), edit rng)
+}
+
+// A kept spring's top leaf goes with each other one. Otherwise, if there are too many to pair them
+// all, each goes with those that are most like it.
+fn Search.top_pairs(self) -> List<Sides<Cut>> {
+  for side in Side.all {
+    own = (@request.kept.on(side) else continue)[0]
+    others = @tops.filter(top => top != own)
+    return others.map(other => Sides.with_one_on(side, own, other))
+  }
+
+  pile = @request.pile
+  alike = @tops.sorted_by(top => (pile[top.leaf].thickness, pile[top.leaf].arch))
+  partners = most_top_pairs.ceil_div(alike.size)
+  var pairs = List<Sides<Cut>>()
+  for at, top in alike {
+    for other in alike[(at + 1)..].first_items(partners) {
+      pairs.push(Sides { left: top, right: other })
+    }
+  }
+
+  pairs
 }
 
 // Returns each run's best pair. A run that has no start begins with each side's kept spring, or
 // else a bare top leaf.
 fn Search.run_all(self, starts: [Pair], steps: Size, mode: Mode = :quick) -> List<Pair> {
+  // Kept leaves and those with eyes only waste steps, but leaving them out would change the sheets.
+  lower_leaves = @every_leaf()
   parallel.filled_by(runs, number => {
-    var rng = random.new(number), tops = copy @choices.tops
+    var rng = random.new(number), tops = copy @tops
     rng.shuffle(edit tops)
     for place, side in Side.all {
       own = @request.kept.on(side) else continue
@@ -194,50 +267,21 @@ fn Search.run_all(self, starts: [Pair], steps: Size, mode: Mode = :quick) -> Lis
     if number >= runs / 2 { tops.truncate(2) }
     start = starts.get(number) else @request.starting_pair(Sides { left: tops[0], right: tops[1] })
     taste = tastes[number % tastes.size]
-    run = Run { request: @request, choices: Choices { ..@choices, tops }, taste }
+    run = Run { request: @request, choices: Choices { tops, lower_leaves }, taste }
     run.anneal(start, steps, mode, edit rng)
   })
 }
 
-// The runs can all settle on top leaves that nearly do, since a change of just one spoils the
-// match. So this gives each two a short run of their own, and returns their best pairs, checked.
-fn Search.run_top_pairs(self, steps: Size) -> List<Pair> {
-  top_pairs = @top_pairs()
-  share = min(steps / 8, runs_for_top_pairs * steps / top_pairs.size)
-  lower_leaves = @choices.lower_leaves.filter(leaf => not @request.pile[leaf].has_eyes)
-  parallel.filled_by(top_pairs.size, number => {
-    var rng = random.new(number)
-    tops = top_pairs[number]
-    both = [tops.left, tops.right]
-    choices = Choices { tops: both, lower_leaves }
-    run = Run { request: @request, choices, taste: least_taste }
-    start = @request.starting_pair(tops)
-    hoped_for = run.anneal(start, share, :quick, edit rng)
-    checked = @request.solve_touching(hoped_for).pair
-    if checked.score.has_no_fault() or not hoped_for.score.has_no_fault() { return checked }
-    run.anneal(checked, share / careful_step_cost, careful_after(share), edit rng)
-  })
+fn Search.every_leaf(self) -> List<Int> { List.filled_by(@request.pile.size, at => at) }
+
+// The mode for going on from a quick run of this many steps.
+fn careful_after(steps: Size) -> Mode { :careful(touching_work_per_step * steps) }
+
+// Whether there seemed to be a pair to offer, until the touching stress was counted.
+fn fails_only_by_touching(hoped_for: Pair, solved: Pair) -> Bool {
+  hoped_for.score.has_no_fault() and not solved.score.has_no_fault()
 }
 
-// A kept spring's top leaf goes with each other one. Otherwise, if there are too many to pair them
-// all, each goes with those that are most like it.
-fn Search.top_pairs(self) -> List<Sides<Cut>> {
-  for side in Side.all {
-    own = (@request.kept.on(side) else continue)[0]
-    others = @choices.tops.filter(top => top != own)
-    return others.map(other => Sides.with_one_on(side, own, other))
-  }
-
-  alike = @choices.tops.sorted_by(
-    top => (@request.pile[top.leaf].thickness, @request.pile[top.leaf].arch)
-  )
-  partners = most_top_pairs.ceil_div(alike.size)
-  var pairs = List<Sides<Cut>>()
-  for at, top in alike {
-    for other in alike[(at + 1)..].first_items(partners) {
-      pairs.push(Sides { left: top, right: other })
-    }
-  }
-
-  pairs
+fn first_ranked(pairs: [Pair]) -> Pair {
+  pairs.min_by(pair => pair.rank()) else panic("there's at least one run")
 }

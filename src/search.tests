@@ -1,4 +1,3 @@
-import random { Rng }
 import ./car { Keep }
 import ./fixtures { leaf, on_side, sedan, with_eyes }
 import ./score { Score }
