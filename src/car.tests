@@ -1,8 +1,8 @@
-import ./fixtures { leaf, sedan, with_eyes }
+import ./fixtures { leaf, sedan, with_eyes, worked_leaf }
 
 test "a ride agrees with a hand calculation" {
   // Each end carries 1593.6 N, 650 mm from the clamp. With I = 14062.5, it sags 50.357 mm.
-  ride = sedan().ride([leaf(1400, 15.0, 120.0)], [Cut { leaf: 0, length: 1400 }])
+  ride = sedan().ride([worked_leaf()], [Cut { leaf: 0, length: 1400 }])
   expect ride.height.to_fixed(2) == "69.64"
   expect ride.full_height.to_fixed(2) == "44.46"
 
@@ -15,7 +15,7 @@ test "a ride agrees with a hand calculation" {
 
 test "a helper leaf that only touches at full load leaves the bounce alone" {
   // The helper's tip stands at 7.7 mm. The leaf above is at 12.0 mm parked, and would sink to 3.0.
-  pile = [leaf(1400, 15.0, 120.0), leaf(800, 15.0, 10.0)]
+  pile = [worked_leaf(), leaf(800, 15.0, 10.0)]
   alone = sedan().ride(pile, [Cut { leaf: 0, length: 1400 }])
   helped = sedan().ride(pile, [Cut { leaf: 0, length: 1400 }, Cut { leaf: 1, length: 800 }])
   expect helped.contact_forces == [0.0] and helped.full_contact_forces[0] > 0.0

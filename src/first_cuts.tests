@@ -1,8 +1,8 @@
 import random
-import ./fixtures { leaf, sedan }
+import ./fixtures { curved, leaf, sedan }
 
 // No stress would be refused, so only the leaves' lengths can hold a cut back.
-fn lenient() -> Car { Car { ..sedan(), stress_limit: 3000.0 } }
+fn strong_steel() -> Car { Car { ..sedan(), stress_limit: 3000.0 } }
 
 // The pile's leaves are stacked in order, and cut to these lengths.
 fn cut_to(lengths: [Int]) -> List<Cut> {
@@ -22,27 +22,28 @@ fn flat_leaves(lengths: [Int]) -> List<Leaf> { lengths.map(length => leaf(length
 test "only a lower leaf that's cut gets the allowance" {
   pile = flat_leaves([1500, 1200, 803, 700])
   final = [1400, 1000, 803, 500]
-  expect first_lengths(lenient(), pile, final, 30) == [1400, 1030, 803, 530]
-  expect cut_places(pile, stacked(lenient(), pile, final).cuts) == [1, 3]
+  expect first_lengths(strong_steel(), pile, final, 30) == [1400, 1030, 803, 530]
+  expect cut_places(pile, stacked(strong_steel(), pile, final).cuts) == [1, 3]
 }
 
 test "a leaf with too little to spare stays whole" {
   (whole, first) = each((1001, 1001), (1029, 1029), (1030, 1030), (1031, 1030))
-  expect first_lengths(lenient(), flat_leaves([1400, whole]), [1400, 1000], 30) == [1400, first]
+  expect first_lengths(strong_steel(), flat_leaves([1400, whole]), [1400, 1000], 30)
+    == [1400, first]
 }
 
 test "a first cut is shorter than the leaf above it" {
   (above, whole, first) =
     each((900, 1200, 895), (903, 1200, 900), (900, 900, 895), (900, 905, 895), (900, 899, 899))
   pile = flat_leaves([1400, above, whole])
-  expect first_lengths(lenient(), pile, [1400, above, 880], 30) == [1400, above, first]
+  expect first_lengths(strong_steel(), pile, [1400, above, 880], 30) == [1400, above, first]
 }
 
 test "a first cut has the room that the first cut above it leaves" {
   pile = flat_leaves([1500, 1500, 1500])
-  expect first_lengths(lenient(), pile, [1400, 1000, 995], 30) == [1400, 1030, 1025]
-  expect first_lengths(lenient(), pile, [1400, 1380, 1375], 30) == [1400, 1395, 1390]
-  expect first_lengths(lenient(), pile, [1400, 1395, 900], 30) == [1400, 1395, 930]
+  expect first_lengths(strong_steel(), pile, [1400, 1000, 995], 30) == [1400, 1030, 1025]
+  expect first_lengths(strong_steel(), pile, [1400, 1380, 1375], 30) == [1400, 1395, 1390]
+  expect first_lengths(strong_steel(), pile, [1400, 1395, 900], 30) == [1400, 1395, 930]
 }
 
 test "a first cut isn't overstressed where its leaves would meet" {
@@ -67,13 +68,13 @@ fn drawn(seed: Int, lower_leaves: Int) -> (Car, List<Leaf>, Spring) {
   var rng = random.new(seed), pile = List<Leaf>(), lengths = List<Int>(), length = 1400
   for _ in 0..=lower_leaves {
     whole = length + rng.below(150)
-    arch = F64((500 + rng.below(500)) * whole * whole) / 8e6
-    pile.push(leaf(whole, 9.0 + F64(rng.below(7)) / 2.0, arch))
+    curvature = 500 + rng.below(500)
+    pile.push(curved(whole, 9.0 + F64(rng.below(7)) / 2.0, curvature))
     lengths.push(length)
     length -= 5 + 5 * rng.below(240 / lower_leaves)
   }
 
-  final = stacked(lenient(), pile, lengths)
+  final = stacked(strong_steel(), pile, lengths)
   (Car { ..sedan(), stress_limit: final.worst_stress() + F64(rng.below(10)) }, pile, final)
 }
 

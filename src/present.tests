@@ -1,5 +1,5 @@
 import random
-import ./fixtures { leaf, on_side, sedan }
+import ./fixtures { leaf, on_side, sedan, worked_leaf }
 
 test "a present spring is its side's leaves, whole, with the longest on top" {
   pile = [
@@ -32,7 +32,7 @@ test "a present spring is a misfit just when an offer couldn't have its cuts" (s
 
 test "a correction moves its own side's two heights, and nothing else" {
   // By hand, the present spring stands at 69.64 mm.
-  pile = [on_side(:left, leaf(1400, 15.0, 120.0)), leaf(800, 12.0, 50.0)]
+  pile = [on_side(:left, worked_leaf()), leaf(800, 12.0, 50.0)]
   asked = Car { ..sedan(), keep: :left, measured_left: 65.0 }
   longer = [Cut { leaf: 0, length: 1400 }, Cut { leaf: 1, length: 700 }]
   plain = Spring(sedan(), pile, :left, longer)

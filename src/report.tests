@@ -1,9 +1,9 @@
 import random
-import ./fixtures { leaf, on_side, sedan, with_eyes }
+import ./fixtures { leaf, on_side, sedan, with_eyes, worked_leaf }
 
 fn pile() -> List<Leaf> {
   [
-    Leaf { ..leaf(1400, 15.0, 120.0), name: "camión" },
+    Leaf { ..worked_leaf(), name: "camión" },
     Leaf { ..leaf(1425, 15.0, 125.0), name: "bus" },
     Leaf { ..leaf(800, 12.5, 6.0), name: "helper" },
   ]
@@ -102,8 +102,7 @@ test "a present spring that doesn't fit is told by its side and what's wrong" {
     == "a leaf that sticks out of the 100 mm clamp by less than 50 mm at each end: b (199 mm)"
 }
 
-// Two leaves alike, which stand at 69.643 mm and reach 828.66 MPa.
-fn twins() -> List<Leaf> { [leaf(1400, 15.0, 120.0), leaf(1400, 15.0, 120.0)] }
+fn twins() -> List<Leaf> { [worked_leaf(), worked_leaf()] }
 
 // The sheet for these two leaves, one on each side, or the refusal if they don't match.
 fn answer_for(asked: Car, stock: [Leaf]) -> Text {
@@ -181,7 +180,7 @@ test "the printed figures meet the request just when the pair does" (seed: Int) 
   var rng = random.new(seed)
   for _ in 0..50 {
     // The thinner leaf is about 5% softer in bounce, and its arch makes up for that when parked.
-    stock = [leaf(1400, 15.0, 120.0), leaf(1400, 14.5 + 0.05 * rng.float(), 125.0 + rng.float())]
+    stock = [worked_leaf(), leaf(1400, 14.5 + 0.05 * rng.float(), 125.0 + rng.float())]
     thinner = sedan().ride(stock, [Cut { leaf: 1, length: 1400 }])
     tolerance = (1.5 + 1.5 * rng.float()).round_to(2)
     asked = Car {

@@ -1,11 +1,7 @@
 import ./car { Keep }
-import ./fixtures { leaf, on_side, sedan, with_eyes }
+import ./drawn { Shape }
+import ./fixtures { curved, leaf, on_side, sedan, with_eyes, worked_leaf }
 import ./score { Score }
-
-// A leaf with this curvature, in millionths per millimeter.
-fn curved(length: Int, thickness: F64, curvature: Int) -> Leaf {
-  leaf(length, thickness, F64(curvature * length * length) / 8e6)
-}
 
 // Makes up a spring, and a car that it only just suits. The pile has the makings of two such
 // springs, too long and mixed up with other leaves.
@@ -84,7 +80,7 @@ test "each side needs a top leaf" {
 
 test "an overstressed pair isn't offered, even at just the right height" {
   // These stand at 69.6 mm, and reach 828.7 MPa at full load.
-  pile = [leaf(1400, 15.0, 120.0), leaf(1400, 15.0, 120.0)]
+  pile = [worked_leaf(), worked_leaf()]
   _ = best_pair(Car { ..sedan(), height: 70.0, stress_limit: 829.0 }, pile, 100)
   expect best_pair(Car { ..sedan(), height: 70.0, stress_limit: 828.0 }, pile, 100) fails :too_weak(
     _
@@ -94,7 +90,7 @@ test "an overstressed pair isn't offered, even at just the right height" {
 
 test "one weak side is enough to refuse, and its stress is the one reported" {
   // By hand, the thinner leaf reaches 951.3 MPa and the thicker 828.7.
-  (strong, weak) = (leaf(1400, 15.0, 120.0), leaf(1400, 14.0, 131.0))
+  (strong, weak) = (worked_leaf(), leaf(1400, 14.0, 131.0))
   pile = each([strong, weak], [weak, strong])
   expect stress_of_refusal(Car { ..sedan(), height: 70.0 }, pile).to_fixed(1) == "951.3"
 }
@@ -203,22 +199,16 @@ test "a lower leaf is left whole, or cut to a multiple of 5 mm" {
   expect lower.all(cut => cut.length == pile[cut.leaf].length or cut.length % 5 == 0)
 }
 
-type TenthsOfMm = Int where 10 <= it <= 500
-type Percent = Int where -25 <= it <= 25
-data Drawn { length: leaves.Length, thickness: TenthsOfMm, arch: Percent, has_eyes: Bool }
+data Listed { length: leaves.Length, shape: Shape, has_eyes: Bool }
 
 test "any pile and car get a pair or a reason, and never a crash" (
-  draws: List<Drawn>,
+  draws: List<Listed>,
   load: car.Kilograms,
   height: car.Height,
   clamp_length: car.ClampLength,
   max_leaves: car.LeafCount,
 ) {
-  pile = draws.map(drawn => {
-    plain = leaf(drawn.length, F64(drawn.thickness) / 10.0, F64(drawn.length * drawn.arch) / 100.0)
-    Leaf { ..plain, has_eyes: drawn.has_eyes }
-  })
-
+  pile = draws.map(row => Leaf { ..row.shape.leaf(row.length), has_eyes: row.has_eyes })
   span = car.longest_span(pile) else 1400
   asked = Car {
     ..sedan(),
@@ -338,7 +328,7 @@ test "two kept springs that pass gain nothing, though a leaf would make them bet
 
 test "a kept spring that's overstressed is named, unless it may gain leaves" {
   // By hand, the thinner leaf reaches 951.3 MPa and the thicker 828.7.
-  pile = [on_side(:right, leaf(1400, 14.0, 131.0)), on_side(:left, leaf(1400, 15.0, 120.0))]
+  pile = [on_side(:right, leaf(1400, 14.0, 131.0)), on_side(:left, worked_leaf())]
   both = Car { ..sedan(), height: 70.0, keep: :both }
   expect best_pair(both, pile, 100) fails :kept_too_weak(:right, _)
   expect best_pair(Car { ..both, stress_limit: 828.0 }, pile, 100) fails :kept_too_weak(:left, _)
@@ -348,7 +338,7 @@ test "a kept spring that's overstressed is named, unless it may gain leaves" {
 }
 
 test "a side that isn't kept needs a top leaf of its own" {
-  pile = [on_side(:left, leaf(1400, 15.0, 120.0)), on_side(:right, leaf(1399))]
+  pile = [on_side(:left, worked_leaf()), on_side(:right, leaf(1399))]
   expect best_pair(Car { ..sedan(), keep: :left }, pile, 100) fails :no_top_leaves
 }
 

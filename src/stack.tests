@@ -1,16 +1,12 @@
 import random
-
-fn leaf(length: leaves.Length, thickness: leaves.Thickness, arch: F64) -> Leaf {
-  Leaf { name: "leaf", length, thickness, width: 50.0, arch }
-}
+import ./drawn { Draws, club_pile, pile_of }
+import ./fixtures { is_near, leaf }
 
 fn loaded(pile: [Leaf], load: F64, clamp_length: Int = 0) -> Stack {
   var stack = Stack.clamped(pile.map(each_leaf => Strip(each_leaf, each_leaf.length, clamp_length)))
   stack.load_to(load)
   stack
 }
-
-fn is_near(a: F64, b: F64) -> Bool { (a - b).abs() <= 1e-6 * (1.0 + b.abs()) }
 
 test "one leaf is the textbook's cantilever" {
   // I = 50 * 6^3 / 12 = 900, Z = 50 * 6^2 / 6 = 300, and it reaches 500 mm beyond the clamp.
@@ -66,22 +62,7 @@ test "bowing shows where leaves would meet short of the tip" {
 
 // The rest checks the solver against the beam equation, integrated numerically.
 
-type Step = Int where 1 <= it <= 300
-type TenthsOfMm = Int where 10 <= it <= 500
-type Percent = Int where -25 <= it <= 25
-data Drawn { shorter_by: Step, thickness: TenthsOfMm, arch: Percent, width: leaves.Width }
-type Draws = List<Drawn> where 1 <= it.size <= 8
-
 const clamp = 80
-
-fn pile_of(draws: [Drawn]) -> List<Leaf> {
-  var length = 2500
-  draws.map(drawn => {
-    length -= drawn.shorter_by
-    plain = leaf(length, F64(drawn.thickness) / 10.0, F64(length * drawn.arch) / 100.0)
-    Leaf { ..plain, width: drawn.width }
-  })
-}
 
 // One leaf, with a force down on its tip and a force up from the next leaf.
 data Beam { leaf: Leaf, reach: F64, down: F64, support: F64, up: F64 }
@@ -166,15 +147,6 @@ test "no lighter load stresses a leaf beyond its peak" (draws: Draws, load: u16)
 
 // Drawn stacks are mostly extreme ones, and a drawn load is seldom near one at which a gap closes.
 // So the rest uses leaves like a club's, in stacks of up to the most that's allowed.
-fn likely_pile(seed: Int) -> List<Leaf> {
-  var rng = random.new(seed), length = 1700
-  count = 2 + rng.below(29)
-  List.filled_by(count, _ => {
-    length -= 1 + rng.below(1500 / count)
-    arch = F64((200 + rng.below(900)) * length * length) / 8e6
-    Leaf { ..leaf(length, 5.0 + 7.0 * rng.float(), arch), width: 40.0 + 30.0 * rng.float() }
-  })
-}
 
 fn touching_count(pile: [Leaf], load: F64) -> Int {
   loaded(pile, load, clamp).contact_forces().count(force => force > 0.0)
@@ -191,7 +163,8 @@ fn closing_loads(pile: [Leaf], low: F64, high: F64) -> List<F64> {
 const heavy_load = 20_000.0
 
 test "a stack that's loaded in stages balances just before and after each gap closes" (seed: Int) {
-  pile = likely_pile(seed)
+  var rng = random.new(seed)
+  pile = club_pile(edit rng)
   near_closings = closing_loads(pile, 0.0, heavy_load).flat_map(at => [at * 0.9999, at * 1.0001])
   var stack = loaded(pile, 0.0, clamp)
   for load in ([0.0, heavy_load] + near_closings).sorted() {
@@ -201,7 +174,8 @@ test "a stack that's loaded in stages balances just before and after each gap cl
 }
 
 test "a peak is the greatest stress on the way, and no more" (seed: Int) {
-  pile = likely_pile(seed)
+  var rng = random.new(seed)
+  pile = club_pile(edit rng)
   loads =
     List.filled_by(21, part => heavy_load * F64(part) / 20.0) + closing_loads(pile, 0.0, heavy_load)
   stresses = loads.map(load => loaded(pile, load, clamp).stresses())

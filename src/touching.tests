@@ -1,5 +1,6 @@
 import random
-import ./fixtures { leaf }
+import ./drawn { Draws, club_pile, pile_of }
+import ./fixtures { is_near, leaf }
 import ./leaves { Leaf }
 
 const clamp = 80
@@ -7,8 +8,6 @@ const clamp = 80
 fn strips_of(pile: [Leaf]) -> List<Strip> { pile.map(whole => Strip(whole, whole.length, clamp)) }
 
 fn stress_of(pile: [Leaf], loads: [F64]) -> F64 { solve(strips_of(pile), loads).stress }
-
-fn is_near(a: F64, b: F64) -> Bool { (a - b).abs() <= 1e-6 * (1.0 + b.abs()) }
 
 test "one leaf is the textbook's cantilever, at the heaviest of the loads" {
   // Z = 50 * 6^2 / 6 = 300, and it reaches 500 mm beyond the clamp.
@@ -96,35 +95,17 @@ fn expect_balance(pile: [Leaf], loads: [F64], jumps: Size) {
 // Few stacks use up their jumps, so lower limits try the trials that follow.
 const jump_limits = [0, 2, most_jumps]
 
-type Step = Int where 1 <= it <= 300
-type TenthsOfMm = Int where 10 <= it <= 500
-type Percent = Int where -25 <= it <= 25
-data Drawn { shorter_by: Step, thickness: TenthsOfMm, arch: Percent, width: leaves.Width }
-type Draws = List<Drawn> where 1 <= it.size <= 8
-
 test "no leaf passes through another, or pushes across a gap" (draws: Draws, loads: [u16; 3]) {
-  var length = 2500
-  pile = draws.map(drawn => {
-    length -= drawn.shorter_by
-    plain = leaf(length, F64(drawn.thickness) / 10.0, F64(length * drawn.arch) / 100.0)
-    Leaf { ..plain, width: drawn.width }
-  })
-
+  pile = pile_of(draws)
   for jumps in jump_limits { expect_balance(pile, loads.map(load => F64(load)), jumps) }
 }
 
 // Drawn stacks are mostly extreme ones. Leaves with just the same curve are hard in another way,
 // since with no load every gap is zero.
 test "stacks like a club's balance too, up to the tallest that's allowed" (seed: Int) {
-  var rng = random.new(seed), length = 1700
-  count = 2 + rng.below(29)
+  var rng = random.new(seed)
   spread = [1, 50, 900][rng.below(3)]
-  pile = List.filled_by(count, _ => {
-    length -= 1 + rng.below(1500 / count)
-    arch = F64((200 + rng.below(spread)) * length * length) / 8e6
-    Leaf { ..leaf(length, 5.0 + 7.0 * rng.float(), arch), width: 40.0 + 30.0 * rng.float() }
-  })
-
+  pile = club_pile(edit rng, spread)
   load = 10_000.0 * rng.float()
   for jumps in jump_limits { expect_balance(pile, [0.0, load, 1.5 * load], jumps) }
 }

@@ -1,8 +1,5 @@
 import random
-import ./fixtures { leaf, on_side, sedan }
-
-// By hand, this stands at 69.64 mm parked and 44.46 mm full, and reaches 828.7 MPa.
-fn good() -> Leaf { leaf(1400, 15.0, 120.0) }
+import ./fixtures { leaf, on_side, sedan, worked_leaf }
 
 fn faults_of(left: Leaf, right: Leaf, stress_limit: F64 = 900.0) -> List<Fault> {
   asked = Car { ..sedan(), height: 70.0, stress_limit }
@@ -11,9 +8,9 @@ fn faults_of(left: Leaf, right: Leaf, stress_limit: F64 = 900.0) -> List<Fault> 
 
 test "each fault is found on its own side, and they come in order" {
   (low, high) = (leaf(1400, 15.0, 115.3), leaf(1400, 15.0, 125.4))
-  expect faults_of(good(), good()) == []
-  expect faults_of(low, good()) == [:too_low(:left)]
-  expect faults_of(good(), low) == [:too_low(:right)]
+  expect faults_of(worked_leaf(), worked_leaf()) == []
+  expect faults_of(low, worked_leaf()) == [:too_low(:left)]
+  expect faults_of(worked_leaf(), low) == [:too_low(:right)]
   expect faults_of(high, high) == [:too_high(:left), :too_high(:right)]
 
   // This one stands at 63.1 mm parked and 32.1 mm full, and bounces 10% slower.
