@@ -1,35 +1,26 @@
 import ./car { Keep }
 import ./drawn { Shape }
 import ./fixtures { curved, leaf, on_side, sedan, with_eyes, worked_leaf }
+import ./planted { Planted, alike_stock }
 import ./score { Score }
 
-// Makes up a spring, and a car that it only just suits. The pile has the makings of two such
-// springs, too long and mixed up with other leaves.
-fn planted(seed: Int) -> (Car, List<Leaf>) {
-  var rng = random.new(seed), pile = List<Leaf>(), cuts = List<Cut>()
+// A car that wants just this height, and allows little more than this stress.
+fn tight_car(height: F64, stress: F64) -> Car {
+  Car { ..sedan(), height, tolerance: 1.0, stress_limit: stress * 1.01 }
+}
+
+// A pile of spares, and a car that the pair planted in it only just suits.
+fn tight_request(seed: Int) -> (Car, List<Leaf>) {
+  var rng = random.new(seed)
   count = 3 + rng.below(4)
-  for i in 0..count {
-    length = 1400 - i * (1300 / count / 5 * 5)
-    thickness = 6.5 + F64(rng.below(7)) / 2.0
-    curvature = 650 + 20 * i + rng.below(100)
-    cuts.push(Cut { leaf: pile.size, length })
-    for _ in 0..2 {
-      pile.push(curved(length + rng.below(200), thickness, curvature))
-    }
-  }
-
-  ride = sedan().ride(pile, cuts)
-  for _ in 0..6 {
-    pile.push(curved(400 + rng.below(1100), 5.0 + F64(rng.below(10)) / 2.0, 200 + rng.below(800)))
-  }
-
-  rng.shuffle(edit pile)
-  stress_limit = ride.peak_stress() * 1.01
-  (Car { ..sedan(), height: ride.height, tolerance: 1.0, stress_limit, max_leaves: count }, pile)
+  twins = Planted(count, :assorted([]), edit rng)
+  ride = sedan().ride(twins.pile, twins.left)
+  asked = Car { ..tight_car(ride.height, ride.peak_stress()), max_leaves: count }
+  (asked, twins.among_strays(edit rng))
 }
 
 test "finds a pair when one is known to exist" {
-  (asked, pile) = planted(each(0..12))
+  (asked, pile) = tight_request(each(0..12))
   _ = best_pair(asked, pile, 20_000)
 }
 
@@ -67,7 +58,7 @@ fn stacks_of(pile: [Leaf], top: Size, lower: Size) -> List<List<Cut>> {
 }
 
 test "the same question gets the same answer" {
-  (tight, pile) = planted(0)
+  (tight, pile) = tight_request(0)
   asked = Car { ..tight, tolerance: 5.0, stress_limit: 900.0 }
   expect best_pair(asked, pile, 3000).left == best_pair(asked, pile, 3000).left
 }
@@ -192,7 +183,7 @@ fn stress_of_refusal(asked: Car, pile: [Leaf]) -> F64 {
 }
 
 test "a lower leaf is left whole, or cut to a multiple of 5 mm" {
-  (tight, pile) = planted(each(0..12))
+  (tight, pile) = tight_request(each(0..12))
   found = best_pair(Car { ..tight, tolerance: 1000.0, stress_limit: 3000.0 }, pile, 500)
   lower = found.left.cuts[1..] + found.right.cuts[1..]
   expect lower.any(cut => cut.length < pile[cut.leaf].length)
@@ -225,45 +216,20 @@ test "any pile and car get a pair or a reason, and never a crash" (
   expect found.left.ride.bounce > 0.0 and found.left.ride.full_height < found.left.ride.height
 }
 
-// Makes up two springs, and a car that they'd only just suit if each gained one or two leaves. The
-// pile has those, too long and mixed up with other leaves.
-fn planted_on_car(seed: Int, keep: Keep) -> (Car, List<Leaf>) {
-  var rng = random.new(seed), pile = List<Leaf>(), cuts = List<Cut>()
+// A car whose springs would only just suit it if each gained the one or two leaves that it lacks.
+fn tight_repair(seed: Int, keep: Keep) -> (Car, List<Leaf>) {
+  var rng = random.new(seed)
   count = 4 + rng.below(5)
   lacking = Set.of([1 + rng.below(count - 1), 1 + rng.below(count - 1)])
-  for i in 0..count {
-    length = 1400 - i * (1300 / (count + 1) / 5 * 5)
-    thickness = 6.5 + F64(rng.below(7)) / 2.0
-    curvature = 650 + 20 * i + rng.below(100)
-    cuts.push(Cut { leaf: pile.size, length })
-    for side in Side.all {
-      spare = curved(length + rng.below(200), thickness, curvature)
-      pile.push(
-        if lacking.has(i) { spare } else { on_side(side, curved(length, thickness, curvature)) }
-      )
-    }
-  }
-
-  mended = Spring(sedan(), pile, :left, cuts)
-  for _ in 0..6 {
-    pile.push(curved(400 + rng.below(1100), 5.0 + F64(rng.below(10)) / 2.0, 200 + rng.below(800)))
-  }
-
-  rng.shuffle(edit pile)
-  asked = Car {
-    ..sedan(),
-    height: mended.ride.height,
-    tolerance: 1.0,
-    stress_limit: mended.worst_stress() * 1.01,
-    keep,
-    most_added: lacking.size,
-  }
-
-  (asked, pile)
+  on_car = List.filled_by(count, place => place).filter(place => not lacking.has(place))
+  twins = Planted(count, :assorted(on_car), edit rng, room: 1)
+  mended = Spring(sedan(), twins.pile, :left, twins.left)
+  tight = tight_car(mended.ride.height, mended.worst_stress())
+  (Car { ..tight, keep, most_added: lacking.size }, twins.among_strays(edit rng))
 }
 
 test "finds the leaves to add when they're known to exist" {
-  (asked, pile) = planted_on_car(each(0..6), each(Keep.all))
+  (asked, pile) = tight_repair(each(0..6), each(Keep.all))
   _ = best_pair(asked, pile, 20_000)
 }
 
@@ -343,7 +309,7 @@ test "a side that isn't kept needs a top leaf of its own" {
 }
 
 test "the search goes by each side's corrected height" {
-  (planned, pile) = planted_on_car(each(0..4), :both)
+  (planned, pile) = tight_repair(each(0..4), :both)
   sagged = present.spring(planned, pile, :left).ride.height
   asked = Car {
     ..planned,
@@ -377,48 +343,14 @@ test "a kept spring that's only overstressed where its leaves meet is refused or
   expect mended.left.cuts.size == 4 and mended.right.cuts.size == 4
 }
 
-// Makes up two springs that are nearly alike, with main leaves on top. Each lower leaf is listed
-// this much longer than it should be, unless its side is kept.
-fn twin_springs(count: Size, waste: Size, keep: Keep?, edit rng: Rng) -> Twins {
-  var pile = List<Leaf>(), cuts: [List<Cut>; 2] = [[], []]
-  (thickness, curvature) = (7.0 + 3.0 * rng.float(), 500 + rng.below(300))
-  for i in 0..count {
-    for at, side in Side.all {
-      length = 1400 - i * (1300 / count / 5 * 5)
-      is_kept = keep is some(kept) and kept.has(side)
-      whole = if i == 0 or is_kept { length } else { length + waste }
-      cuts[at].push(Cut { leaf: pile.size, length })
-      plain = curved(whole, thickness + 0.05 * rng.float(), curvature + rng.below(5))
-      pile.push(Leaf { ..plain, has_eyes: i == 0, side })
-    }
-  }
-
-  Twins { pile, left: cuts[0], right: cuts[1] }
-}
-
-data Twins { pile: List<Leaf>, left: List<Cut>, right: List<Cut> }
-
-// A car that stresses the springs to about 800 MPa, and wants the left one's height.
-fn Twins.easy_car(self, keep: Keep?) -> Car {
-  load = sedan().load * 800.0 / sedan().ride(@pile, @left).peak_stress()
-  loaded = Car { ..sedan(), load, full_load: 1.5 * load, keep }
-  Car { ..loaded, height: loaded.ride(@pile, @left).height }
-}
-
-// These are stronger than the springs' own, and so easier to build on, but they stand too high.
-fn Twins.spare_mains(self, count: Size, edit rng: Rng) -> List<Leaf> {
-  own = @pile[0]
-  List.filled_by(count, _ => {
-    with_eyes(leaf(1400, own.thickness + 3.0 * rng.float(), own.arch + 20.0 + 50.0 * rng.float()))
-  })
-}
-
 const keeps: List<Keep?> = [none, :left, :right, :both]
 
 test "among twelve leaves, an uncut pair that only just fits is found with no search" (seed: Int) {
   var rng = random.new(seed)
   keep = keeps[rng.below(4)]
-  twins = twin_springs(1 + rng.below(6), 0, keep, edit rng)
+  count = 1 + rng.below(6)
+  stock = alike_stock(0, keep, edit rng)
+  twins = Planted(count, stock, edit rng)
   var pile = twins.pile + twins.spare_mains(12 - twins.pile.size, edit rng)
   for edit listed in pile[2..] {
     if rng.below(2) == 0 { listed.side = none }
@@ -442,7 +374,9 @@ test "among twelve leaves, an uncut pair that only just fits is found with no se
 test "spare main leaves don't hide an easy pair that needs cutting" {
   var rng = random.new(each(0..3))
   keep = each(keeps[..3])
-  twins = twin_springs(2 + rng.below(3), 100 + rng.below(200), keep, edit rng)
+  count = 2 + rng.below(3)
+  stock = alike_stock(100 + rng.below(200), keep, edit rng)
+  twins = Planted(count, stock, edit rng)
   asked = twins.easy_car(keep)
   var pile = twins.pile + twins.spare_mains(each(3, 8, 40), edit rng)
   expect offer.approve(asked, pile, twins.left, twins.right) is not none
@@ -458,7 +392,9 @@ test "a high stress limit doesn't leave the top leaves bare" {
 
 test "a pair that's known to exist is found however far the stress limit is raised" {
   var rng = random.new(each(0..6))
-  twins = twin_springs(5 + rng.below(6), 100, none, edit rng)
+  count = 5 + rng.below(6)
+  stock = alike_stock(100, none, edit rng)
+  twins = Planted(count, stock, edit rng)
   asked = Car { ..twins.easy_car(none), stress_limit: each(1200.0, 2000.0, 3000.0) }
   expect offer.approve(asked, twins.pile, twins.left, twins.right) is not none
 
