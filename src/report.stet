@@ -1,19 +1,16 @@
 // The sheet that a member takes to the workshop, or the reason why there isn't one.
 import unicode
-import ./car { Car, Cut, Ride, hair, shackle_play }
+import ./car { Car, Cut, Ride, shackle_play }
+import ./decimals { Places, figure, usual }
 import ./first_cuts
 import ./leaves { Leaf, Side }
 import ./offer { Offer, Spring, least_reach }
 import ./present { Correction, Misfit, most_correction }
-import ./score
 import ./search { NoPair }
 import ./verdict { Fault, Verdict }
 
 // A bounce that's further than this fraction from the wanted one gets a remark.
 const noticeable_bounce = 0.15
-
-// No figure gets more than this many decimals beyond its usual ones.
-const most_extra_places = 9
 
 pub fn sheet(car: Car, pile: [Leaf], pair: Offer) -> Text {
   pair_figures(car, pile, pair.left, pair.right)
@@ -43,7 +40,7 @@ fn fault_words(fault: Fault) -> Text {
 
 fn pair_figures(car: Car, pile: [Leaf], left: Spring, right: Spring) -> Text {
   loads = "{car.load.to_fixed(0)} kg parked and {car.full_load.to_fixed(0)} kg at full load"
-  places = Places.for_sheet(car, left, right)
+  places = decimals.for_sheet(car, left, right)
   "A pair with a span of {car.span} mm, for an axle that carries {loads}.\n\n"
     + summary(car, pile, left, right, places)
     + load_warning(car, pile)
@@ -104,7 +101,7 @@ fn summary(
 }
 
 fn correction(car: Car, pile: [Leaf], side: Side) -> Text {
-  figure(present.correction(car, pile, side)?.amount() else 0.0, 1)
+  figure(present.correction(car, pile, side)?.amount() else 0.0, usual.height)
 }
 
 fn load_warning(car: Car, pile: [Leaf]) -> Text {
@@ -162,8 +159,8 @@ pub fn first_cut_list(pile: [Leaf], pair: Offer, left: Spring, right: Spring) ->
   header: List<List<Text>> = [["Leaf", "Side", "Length", "Off each end"]]
   "\nFirst cuts, to try on the car\n"
     + unicode.format_table(header + rows, [:left, :left, :right, :right])
-    + "Parked on these: left {figure(left.ride.height, 1)} mm, "
-    + "right {figure(right.ride.height, 1)} mm.\n"
+    + "Parked on these: left {figure(left.ride.height, usual.height)} mm, "
+    + "right {figure(right.ride.height, usual.height)} mm.\n"
     + "Don't cut these longer, or trim a spring only part of the way. Either can overstress it.\n"
 }
 
@@ -188,7 +185,7 @@ pub fn refusal(car: Car, pile: [Leaf], reason: NoPair) -> Text {
       "no pair was found that stays within {car.stress_limit} MPa up to full load.\n"
         + "The strongest reaches {stress.ceil()} MPa."
     :no_match(left, right) => {
-      places = Places.for_refusal(car, left.ride, right.ride)
+      places = decimals.for_refusal(car, left.ride, right.ride)
       "no safe, matched pair was found that stands at {car.height} +/- {car.tolerance} mm.\n"
         + "The nearest safe pair has\n"
         + "  one side at {stance(left.ride, places)}\n"
@@ -234,11 +231,9 @@ pub fn no_leaves(side: Side) -> Text {
 }
 
 pub fn doubtful_measurement(side: Side, doubted: Correction) -> Text {
-  places = 1 + fewest_places(
-    more => (doubted.measured - doubted.modeled.round_to(1 + more)).abs() > most_correction + hair
-  )
+  places = decimals.for_doubtful(doubted)
   "the {side.name} spring measures {doubted.measured} mm, "
-    + "but stands at {figure(doubted.modeled, places)} mm in the model. "
+    + "but stands at {figure(doubted.modeled, places.height)} mm in the model. "
     + "That's a correction of over {most_correction} mm, so the load or a measurement must be wrong"
 }
 
@@ -249,52 +244,3 @@ fn stance(ride: Ride, places: Places) -> Text {
     + "{figure(ride.full_height, places.height)} mm at full load "
     + "and {figure(ride.bounce, places.bounce)} Hz"
 }
-
-// How many decimals each kind of figure is printed with.
-data Places { height: Int, bounce: Int, stress: Int }
-
-// The usual ones, or more where rounding would carry any figure across its limit, either way.
-fn Places.for_sheet(car: Car, left: Spring, right: Spring) -> Places {
-  rules_kept = score.misses(car, left.ride, right.ride).map(miss => miss == 0.0)
-  extra = fewest_places(more => {
-    misses = score.misses(car, rounded(left.ride, more), rounded(right.ride, more))
-    misses.map(miss => miss < hair) == rules_kept
-  })
-
-  stresses = left.ride.peak_stresses
-    + right.ride.peak_stresses
-    + [left.touching_stress, right.touching_stress]
-  stress = fewest_places(places => {
-    stresses.all(
-      exact => (exact.round_to(places) <= car.stress_limit) == (exact <= car.stress_limit)
-    )
-  })
-
-  Places { height: 1 + extra, bounce: 2 + extra, stress }
-}
-
-// A refusal only has to show that its pair fails, and gives no stress.
-fn Places.for_refusal(car: Car, left: Ride, right: Ride) -> Places {
-  extra = fewest_places(more => score.miss(car, rounded(left, more), rounded(right, more)) >= hair)
-  Places { height: 1 + extra, bounce: 2 + extra, stress: 0 }
-}
-
-fn fewest_places(is_enough: fn(Int) -> Bool) -> Int {
-  for places in 0..most_extra_places {
-    if is_enough(places) { return places }
-  }
-
-  most_extra_places
-}
-
-fn rounded(ride: Ride, extra_places: Int) -> Ride {
-  Ride {
-    ..ride,
-    height: ride.height.round_to(1 + extra_places),
-    full_height: ride.full_height.round_to(1 + extra_places),
-    bounce: ride.bounce.round_to(2 + extra_places),
-  }
-}
-
-// Near a tie, `to_fixed` alone can round the other way from `round_to`, which chose the places.
-fn figure(amount: F64, places: Int) -> Text { amount.round_to(places).to_fixed(places) }

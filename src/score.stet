@@ -1,7 +1,8 @@
 // How good a pair of springs is, for steering the search. Less is better.
 import ./car { Car, Ride }
 import ./leaves { Leaf }
-import ./offer { Spring, bounce_mismatch }
+import ./offer { Spring }
+import ./shortfall { miss, overstress }
 
 pub data Score {
   overstress: F64,        // How far the weaker side is over the limit, as a fraction of the limit.
@@ -30,27 +31,6 @@ pub fn Score.has_no_fault(self) -> Bool { @overstress == 0.0 and @miss == 0.0 }
 pub fn Score.blend(self, taste: F64) -> F64 {
   12.0 * @total_overstress + 0.05 * @miss + taste * @drawback
 }
-
-fn overstress(car: Car, spring: Spring) -> F64 {
-  excess(spring.worst_stress(), car.stress_limit) / car.stress_limit
-}
-
-pub fn miss(car: Car, left: Ride, right: Ride) -> F64 { misses(car, left, right).sum() }
-
-// How far the pair is from keeping each rule for its heights and bounce. A percent of difference in
-// bounce counts as a millimeter.
-pub fn misses(car: Car, left: Ride, right: Ride) -> [F64; 5] {
-  lower_bounce = min(left.bounce, right.bounce)
-  [
-    excess(left.height - car.height, car.leeway()),
-    excess(right.height - car.height, car.leeway()),
-    excess(left.height - right.height, car.leeway()),
-    excess(left.full_height - right.full_height, car.leeway()),
-    100.0 * excess(left.bounce - right.bounce, bounce_mismatch * lower_bounce) / lower_bounce,
-  ]
-}
-
-fn excess(amount: F64, allowed: F64) -> F64 { max(amount.abs() - allowed, 0.0) }
 
 // These weights are a matter of taste. One more leaf is as bad as 2.5 mm of height, 1% of bounce,
 // 2.5% of the stress limit, or five more leaves to cut. Bowing weighs heavily, or the search would

@@ -3,6 +3,7 @@ import ./drawn { Shape }
 import ./fixtures { curved, leaf, on_side, sedan, with_eyes, worked_leaf }
 import ./planted { Planted, alike_stock }
 import ./score { Score }
+import ./shortfall
 
 // A car that wants just this height, and allows little more than this stress.
 fn tight_car(height: F64, stress: F64) -> Car {
@@ -166,8 +167,8 @@ test "where leaves meet short of their tips, the answer is still the best of eve
   found = best_pair(asked, pile, 10_000) catch reason {
     match reason {
       :too_weak(stress) => expect (stress / asked.stress_limit - 1.0 - overstress).abs() < 1e-9
-      :no_match(left, right) =>
-        expect overstress == 0.0 and (score.miss(asked, left.ride, right.ride) - miss).abs() < 1e-9
+      :no_match(left, right) => expect overstress == 0.0
+        and (shortfall.miss(asked, left.ride, right.ride) - miss).abs() < 1e-9
       else => panic("there are two top leaves")
     }
 
