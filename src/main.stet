@@ -5,11 +5,13 @@
 import cli
 import io
 import system
+import ./bad_input
 import ./car { Car }
 import ./first_cuts
 import ./leaves { Leaf, Side }
 import ./offer
 import ./present
+import ./refusal
 import ./report
 import ./search
 import ./verdict { Verdict }
@@ -123,20 +125,20 @@ fn describe_car(options: Options, pile: [Leaf]) -> Car {
 fn usual_span(pile: [Leaf], keep: car.Keep?) -> leaves.Length {
   if keep is some(kept) {
     first: Side = if kept.has(:left) { :left } else { :right }
-    present.span(pile, kept) else fail Failure.bad_input(report.no_leaves(first))
+    present.span(pile, kept) else fail Failure.bad_input(bad_input.no_leaves(first))
   } else {
-    car.longest_span(pile) else fail Failure.no_pair(report.no_span(pile))
+    car.longest_span(pile) else fail Failure.no_pair(refusal.no_span(pile))
   }
 }
 
 fn check_present_spring(asked: Car, pile: [Leaf], side: Side) {
   if present.misfit(asked, pile, side) is some(reason) {
-    fail Failure.bad_input(report.misfit(asked, pile, side, reason))
+    fail Failure.bad_input(bad_input.misfit(asked, pile, side, reason))
   }
 
   correction = present.correction(asked, pile, side) else return
   if correction.amount().abs() > present.most_correction {
-    fail Failure.bad_input(report.doubtful_measurement(side, correction))
+    fail Failure.bad_input(bad_input.doubtful_measurement(side, correction))
   }
 }
 
@@ -229,7 +231,7 @@ fn run(options: Options) -> u8 {
   }
 
   pair = search.best_pair(asked, pile, options.effort * steps_per_effort) catch reason {
-    fail Failure.no_pair(report.refusal(asked, pile, reason))
+    fail Failure.no_pair(refusal.no_pair(asked, pile, reason))
   }
 
   // The sheet is out before any work on the first cuts, so that nothing there can lose it.

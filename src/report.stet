@@ -1,17 +1,19 @@
-// The sheet that a member takes to the workshop, or the reason why there isn't one.
+// The sheet that a member takes to the workshop, with its first cuts, or with the verdict
+// of --check.
 import unicode
-import ./car { Car, Cut, Ride, shackle_play }
+import ./car { Car, Cut, Ride }
 import ./decimals { Places, figure, usual }
 import ./first_cuts
 import ./leaves { Leaf, Side }
-import ./offer { Offer, Spring, least_reach }
-import ./present { Correction, Misfit, most_correction }
-import ./search { NoPair }
+import ./offer { Offer, Spring }
+import ./present
 import ./verdict { Fault, Verdict }
 
 // A bounce that's further than this fraction from the wanted one gets a remark.
 const noticeable_bounce = 0.15
 
+// This takes an Offer so that only an approved pair gets a cutting list with no verdict above it.
+// main's claims rely on that, which is why `pair_figures` is private.
 pub fn sheet(car: Car, pile: [Leaf], pair: Offer) -> Text {
   pair_figures(car, pile, pair.left, pair.right)
 }
@@ -170,77 +172,4 @@ fn first_cut_rows(pile: [Leaf], side: Side, final: Spring, first: Spring) -> Lis
     leaf = pile[cut.leaf]
     [leaf.name, side.name, "{cut.length} mm", off_each_end(leaf, cut)]
   })
-}
-
-// This names no leaves or cuts, so that a pair that was refused can't be built from it.
-pub fn refusal(car: Car, pile: [Leaf], reason: NoPair) -> Text {
-  match reason {
-    :kept_too_weak(side, stress) => "the {side.name} spring reaches {stress.ceil()} MPa"
-    :no_top_leaves if pile.any(leaf => leaf.has_eyes) =>
-      "each side needs a leaf with eyes that's within {shackle_play} mm of the {car.span} mm span"
-    :no_top_leaves => "each side needs a leaf that's at least as long as the {car.span} mm span"
-    :tops_within_clamp =>
-      "each side needs a top leaf that's longer than the {car.clamp_length} mm clamp"
-    :too_weak(stress) =>
-      "no pair was found that stays within {car.stress_limit} MPa up to full load.\n"
-        + "The strongest reaches {stress.ceil()} MPa."
-    :no_match(left, right) => {
-      places = decimals.for_refusal(car, left.ride, right.ride)
-      "no safe, matched pair was found that stands at {car.height} +/- {car.tolerance} mm.\n"
-        + "The nearest safe pair has\n"
-        + "  one side at {stance(left.ride, places)}\n"
-        + "  the other at {stance(right.ride, places)}"
-    }
-  }
-}
-
-// Why no span could be chosen, when none was given.
-pub fn no_span(pile: [Leaf]) -> Text {
-  if pile.any(leaf => leaf.has_eyes) {
-    "each side needs a leaf with eyes, and no two are within {shackle_play} mm of each other.\n"
-      + "If two are within {shackle_play} mm of the car's span, give it by --span."
-  } else {
-    "a pair needs at least two leaves"
-  }
-}
-
-// What's wrong with the spring that's on this side of the car.
-pub fn misfit(car: Car, pile: [Leaf], side: Side, reason: Misfit) -> Text {
-  problem = match reason {
-    :no_leaves => return no_leaves(side)
-    :too_many_leaves(count) => "{count} leaves, but --max-leaves is {car.max_leaves}"
-    :same_length(upper, lower) =>
-      "two leaves of the same length: {named(pile, upper)} and {named(pile, lower)}"
-    :eyes_below_top(cut) => "a leaf with eyes below its top leaf: {named(pile, cut)}"
-    :top_without_eyes(top) =>
-      "a top leaf with no eyes, though the list has leaves with eyes: {named(pile, top)}"
-    :top_off_span(top) if pile[top.leaf].has_eyes =>
-      "a top leaf that isn't within {shackle_play} mm of the {car.span} mm span: {named(pile, top)}"
-    :top_off_span(top) => "a top leaf that isn't exactly the {car.span} mm span: {named(pile, top)}"
-    :top_within_clamp(top) =>
-      "a top leaf that's no longer than the {car.clamp_length} mm clamp: {named(pile, top)}"
-    :stub(cut) => "a leaf that sticks out of the {car.clamp_length} mm clamp "
-      + "by less than {least_reach} mm at each end: {named(pile, cut)}"
-  }
-
-  "the {side.name} spring has {problem}"
-}
-
-pub fn no_leaves(side: Side) -> Text {
-  "the {side.name} spring has no leaves in the list's side column"
-}
-
-pub fn doubtful_measurement(side: Side, doubted: Correction) -> Text {
-  places = decimals.for_doubtful(doubted)
-  "the {side.name} spring measures {doubted.measured} mm, "
-    + "but stands at {figure(doubted.modeled, places.height)} mm in the model. "
-    + "That's a correction of over {most_correction} mm, so the load or a measurement must be wrong"
-}
-
-fn named(pile: [Leaf], cut: Cut) -> Text { "{pile[cut.leaf].name} ({cut.length} mm)" }
-
-fn stance(ride: Ride, places: Places) -> Text {
-  "{figure(ride.height, places.height)} mm parked, "
-    + "{figure(ride.full_height, places.height)} mm at full load "
-    + "and {figure(ride.bounce, places.bounce)} Hz"
 }
