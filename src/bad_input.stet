@@ -1,9 +1,11 @@
 // What a member is told when a kept or checked spring, or its measurement, can't be right.
-import ./car { Car, Cut, shackle_play }
+import ./car { Car }
+import ./cutting { Cut }
 import ./decimals { figure }
 import ./leaves { Leaf, Side }
 import ./offer { least_reach }
 import ./present { Correction, Misfit, most_correction }
+import ./top_leaves { shackle_play }
 
 // What's wrong with the spring that's on this side of the car.
 pub fn misfit(car: Car, pile: [Leaf], side: Side, reason: Misfit) -> Text {

@@ -1,6 +1,7 @@
 // The pairs that the search tries. Unlike an Offer, one may be overstressed or miss the height, and
 // its touching stress is only worked out on demand, since that's slow.
-import ./car { Car, Cut }
+import ./car { Car }
+import ./cutting { Cut }
 import ./leaves { Leaf, Side }
 import ./offer { Spring }
 import ./present { Correction }

@@ -1,17 +1,12 @@
 // What the member asks of the springs, and how a stack would ride on that car.
 import math { tau }
+import ./cutting { Cut }
 import ./leaves { Leaf, Length, Side }
 import ./stack { Stack, Strip }
 import ./statics { Loading }
 import ./touching
 
 const gravity = 9.80665
-
-// The shackle swings to take up this much difference between a leaf with eyes and the span.
-pub const shackle_play = 10
-
-// Cuts are marked to this many millimeters, unless a leaf is left whole.
-pub const cut_step = 5
 
 // A float is less than this off the decimal that it stands for.
 pub const hair = 1e-11
@@ -75,17 +70,6 @@ pub fn Car.leeway(self) -> F64 {
   if @is_measured() { @tolerance + hair } else { @tolerance }
 }
 
-// A leaf, by its position in the pile, and the length that it's cut to.
-pub data Cut { leaf: Size, length: Int }
-
-// The leaf at about the length that's wanted, or whole if it's no longer than that.
-pub fn marked_cut(pile: [Leaf], leaf: Size, wanted: Int) -> Cut {
-  claim result.leaf == leaf and (result.length == pile[leaf].length or result.length % 5 == 0)
-
-  whole = pile[leaf].length
-  Cut { leaf, length: if wanted >= whole { whole } else { wanted - wanted % cut_step } }
-}
-
 pub data Ride {
   height: F64,
   full_height: F64,
@@ -144,6 +128,7 @@ pub fn Car.touching_stress(self, pile: [Leaf], cuts: [Cut]) -> F64 {
   @solve_touching(pile, cuts).stress
 }
 
+// That stress, and the work that it took.
 pub fn Car.solve_touching(self, pile: [Leaf], cuts: [Cut]) -> touching.Solution {
   loads = [@full_load, @load, 0.0].map(axle_load => force_on_each_end(axle_load))
   touching.solve(@strips(pile, cuts), loads)
@@ -157,39 +142,6 @@ fn Car.strips(self, pile: [Leaf], cuts: [Cut]) -> List<Strip> {
 fn force_on_each_end(axle_load: F64) -> F64 { axle_load * gravity / 4.0 }
 
 pub fn Ride.peak_stress(self) -> F64 { @peak_stresses.max() else panic("a stack has a leaf") }
-
-// The leaves that can go on top, each with the length that it would have there. If the pile has
-// leaves with eyes, those are the only ones, and they can't be cut.
-pub fn top_cuts(pile: [Leaf], span: Int) -> List<Cut> {
-  claim every at, leaf in pile {
-    if leaf.has_eyes {
-      (leaf.length - span).abs() > 10 or result.has(Cut { leaf: at, length: leaf.length })
-    } else if leaf.length >= span and not pile.any(other => other.has_eyes) {
-      result.has(Cut { leaf: at, length: span })
-    }
-  }
-
-  needs_eyes = pile.any(leaf => leaf.has_eyes)
-  var tops = List<Cut>()
-  for at, leaf in pile {
-    if leaf.has_eyes and (leaf.length - span).abs() <= shackle_play {
-      tops.push(Cut { leaf: at, length: leaf.length })
-    } else if not needs_eyes and leaf.length >= span {
-      tops.push(Cut { leaf: at, length: span })
-    }
-  }
-
-  tops
-}
-
-// The longest leaf's length that both sides can have as their span. If any leaves have eyes, only
-// those count.
-pub fn longest_span(pile: [Leaf]) -> Length? {
-  needs_eyes = pile.any(leaf => leaf.has_eyes)
-  tops = pile.filter(leaf => leaf.has_eyes or not needs_eyes)
-  lengths = Set.of(tops.map(leaf => leaf.length)).keys().sorted().reversed()
-  Length.of(try lengths.first_where(span => top_cuts(pile, span).size >= 2))
-}
 
 // The terms that the claims use.
 

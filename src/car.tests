@@ -1,4 +1,4 @@
-import ./fixtures { leaf, sedan, with_eyes, worked_leaf }
+import ./fixtures { leaf, sedan, worked_leaf }
 
 test "a ride agrees with a hand calculation" {
   // Each end carries 1593.6 N, 650 mm from the clamp. With I = 14062.5, it sags 50.357 mm.
@@ -51,35 +51,4 @@ test "the touching stress can be greatest with no load, or parked" {
   )
   cuts = List.filled_by(3, i => Cut { leaf: i, length: pile[i].length })
   expect Car { ..sedan(), load, full_load: 600.0 }.touching_stress(pile, cuts).to_fixed(1) == stress
-}
-
-test "with no eyes in the pile, any long enough leaf is cut to the span" {
-  expect top_cuts([leaf(1500), leaf(1399), leaf(1400)], 1400)
-    == [Cut { leaf: 0, length: 1400 }, Cut { leaf: 2, length: 1400 }]
-}
-
-test "leaves with eyes go on top whole, if the shackle can reach them" {
-  pile = [leaf(1500)] + [1389, 1390, 1410, 1411].map(length => with_eyes(leaf(length)))
-  expect top_cuts(pile, 1400) == [Cut { leaf: 2, length: 1390 }, Cut { leaf: 3, length: 1410 }]
-}
-
-test "the longest span needs a top leaf for each side" {
-  expect longest_span([leaf(900), leaf(1500), leaf(1400)]) == 1400
-  expect longest_span([1500, 1204, 1200].map(length => with_eyes(leaf(length)))) == 1204
-  expect longest_span([with_eyes(leaf(1400)), leaf(1400)]) is none
-  expect longest_span([leaf(1400)]) is none
-  expect longest_span([]) is none
-}
-
-type NearSpan = Int where 1380 <= it <= 1420
-
-test "the longest span is the longest main leaf that has a mate, whatever else is listed" (
-  first_main: NearSpan,
-  other_mains: List<NearSpan>,
-  spares: List<NearSpan>,
-) {
-  mains = other_mains + [first_main]
-  mated = mains.filter(length => mains.count(other => (other - length).abs() <= 10) >= 2)
-  pile = spares.map(length => leaf(length)) + mains.map(length => with_eyes(leaf(length)))
-  expect longest_span(pile) == mated.max()
 }

@@ -3,7 +3,7 @@
 // list gets.
 import random { Rng }
 import ./candidate { Pair, Request, Sides }
-import ./car { Cut, cut_step, marked_cut }
+import ./cutting { Cut, cut_step, marked_cut }
 import ./leaves { Leaf, Side }
 import ./offer { Spring }
 

@@ -1,6 +1,6 @@
 // These read the figures back from what's printed, as a member would.
 import random
-import ./car { Cut }
+import ./cutting { Cut }
 import ./fixtures { leaf, sedan, worked_leaf }
 import ./leaves { Leaf, Side }
 import ./refusal

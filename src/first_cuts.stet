@@ -1,6 +1,7 @@
 // Cuts that leave something to trim. Members drive on them, so a spring that's built with them has
 // to keep every rule for an offer, apart from its height and its match with the other side.
-import ./car { Car, Cut, cut_step, marked_cut }
+import ./car { Car }
+import ./cutting { Cut, cut_step, marked_cut }
 import ./leaves { Leaf, Side }
 import ./offer { Spring }
 

@@ -14,6 +14,7 @@ import ./present
 import ./refusal
 import ./report
 import ./search
+import ./top_leaves { longest_span }
 import ./verdict { Verdict }
 
 const usual_overload = 1.5
@@ -127,7 +128,7 @@ fn usual_span(pile: [Leaf], keep: car.Keep?) -> leaves.Length {
     first: Side = if kept.has(:left) { :left } else { :right }
     present.span(pile, kept) else fail Failure.bad_input(bad_input.no_leaves(first))
   } else {
-    car.longest_span(pile) else fail Failure.no_pair(refusal.no_span(pile))
+    longest_span(pile) else fail Failure.no_pair(refusal.no_span(pile))
   }
 }
 

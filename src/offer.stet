@@ -1,9 +1,11 @@
 // The rules that a pair of springs has to meet. Only `approve` can make an Offer, and only an Offer
 // is offered, so the search is free to propose anything.
-import ./car { Car, Cut, Ride, shackle_play }
+import ./car { Car, Ride }
+import ./cutting { Cut }
 import ./leaves { Leaf, Side }
 import ./present
 import ./statics { Loading }
+import ./top_leaves { needs_eyes, shackle_play }
 
 // The two sides' bounce frequencies may differ by this fraction of the lower one.
 pub const bounce_mismatch = 0.05
@@ -103,7 +105,7 @@ fn has_top(car: Car, pile: [Leaf], cuts: [Cut]) -> Bool {
     return top.length == leaf.length and (top.length - car.span).abs() <= shackle_play
   }
 
-  top.length == car.span and not pile.any(other => other.has_eyes)
+  top.length == car.span and not needs_eyes(pile)
 }
 
 // Whether these cuts are the kept ones, with no more added below the top one than is allowed.

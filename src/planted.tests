@@ -1,6 +1,7 @@
 // Piles with a pair planted in them, so that the search's tests know that there's one to find.
 import random { Rng }
-import ./car { Car, Cut, Keep }
+import ./car { Car, Keep }
+import ./cutting { Cut }
 import ./fixtures { curved, leaf, on_side, sedan, with_eyes }
 import ./leaves { Leaf, Side }
 

@@ -1,7 +1,9 @@
 // The springs that are on the car now.
-import ./car { Car, Cut, Keep, Ride, shackle_play }
+import ./car { Car, Keep, Ride }
+import ./cutting { Cut }
 import ./leaves { Leaf, Length, Side }
 import ./offer { Spring, least_reach }
+import ./top_leaves { needs_eyes, shackle_play }
 
 // A greater correction, in millimeters, means that the load or a measurement is wrong.
 pub const most_correction = 30.0
@@ -92,7 +94,7 @@ pub fn misfit(car: Car, pile: [Leaf], side: Side) -> Misfit? {
   }
 
   has_eyes = pile[top.leaf].has_eyes
-  if not has_eyes and pile.any(leaf => leaf.has_eyes) { return :top_without_eyes(top) }
+  if not has_eyes and needs_eyes(pile) { return :top_without_eyes(top) }
   play = if has_eyes { shackle_play } else { 0 }
   if (top.length - car.span).abs() > play { :top_off_span(top) } else { none }
 }

@@ -1,14 +1,15 @@
 // What a member is told when there's no pair to offer.
-import ./car { Car, Ride, shackle_play }
+import ./car { Car, Ride }
 import ./decimals { Places, figure }
 import ./leaves { Leaf }
 import ./search { NoPair }
+import ./top_leaves { needs_eyes, shackle_play }
 
 // This names no leaves or cuts, so that a pair that was refused can't be built from it.
 pub fn no_pair(car: Car, pile: [Leaf], reason: NoPair) -> Text {
   match reason {
     :kept_too_weak(side, stress) => "the {side.name} spring reaches {stress.ceil()} MPa"
-    :no_top_leaves if pile.any(leaf => leaf.has_eyes) =>
+    :no_top_leaves if needs_eyes(pile) =>
       "each side needs a leaf with eyes that's within {shackle_play} mm of the {car.span} mm span"
     :no_top_leaves => "each side needs a leaf that's at least as long as the {car.span} mm span"
     :tops_within_clamp =>
@@ -28,7 +29,7 @@ pub fn no_pair(car: Car, pile: [Leaf], reason: NoPair) -> Text {
 
 // Why no span could be chosen, when none was given.
 pub fn no_span(pile: [Leaf]) -> Text {
-  if pile.any(leaf => leaf.has_eyes) {
+  if needs_eyes(pile) {
     "each side needs a leaf with eyes, and no two are within {shackle_play} mm of each other.\n"
       + "If two are within {shackle_play} mm of the car's span, give it by --span."
   } else {

@@ -1,6 +1,7 @@
-import ./car { Cut }
+import ./cutting { Cut }
 import ./fixtures { leaf, sedan, with_eyes, worked_leaf }
 import ./offer { Spring }
+import ./top_leaves { longest_span }
 
 test "a refusal says what's lacking" {
   pile = [worked_leaf(), leaf(1425, 15.0, 125.0)]
@@ -25,8 +26,8 @@ test "a refusal says what's lacking" {
 test "a refusal for want of main leaves is true of the pile" {
   lengths = [300, 300 + each(0..=25)]
   stock = lengths.map(length => with_eyes(leaf(length)))
-  expect (car.longest_span(stock) is none) == (lengths[1] - lengths[0] > 10)
-  if car.longest_span(stock) is none {
+  expect (longest_span(stock) is none) == (lengths[1] - lengths[0] > 10)
+  if longest_span(stock) is none {
     expect no_span(stock).contains("no two are within 10 mm of each other")
   }
 

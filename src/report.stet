@@ -1,7 +1,8 @@
 // The sheet that a member takes to the workshop, with its first cuts, or with the verdict
 // of --check.
 import unicode
-import ./car { Car, Cut, Ride }
+import ./car { Car, Ride }
+import ./cutting { Cut }
 import ./decimals { Places, figure, usual }
 import ./first_cuts
 import ./leaves { Leaf, Side }

@@ -1,4 +1,4 @@
-import ./car { Cut }
+import ./cutting { Cut }
 import ./fixtures { leaf, sedan }
 import ./offer
 

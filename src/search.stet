@@ -11,11 +11,13 @@ import parallel
 import random { Rng }
 import ./annealing { Mode, Run }
 import ./candidate { Pair, Request, Sides }
-import ./car { Car, Cut, top_cuts }
+import ./car { Car }
 import ./changes { Choices }
+import ./cutting { Cut }
 import ./leaves { Leaf, Side }
 import ./offer { Offer, Spring }
 import ./present
+import ./top_leaves { top_cuts }
 import ./uncut
 
 const runs = 16

@@ -4,6 +4,7 @@ import ./fixtures { curved, leaf, on_side, sedan, with_eyes, worked_leaf }
 import ./planted { Planted, alike_stock }
 import ./score { Score }
 import ./shortfall
+import ./top_leaves { longest_span }
 
 // A car that wants just this height, and allows little more than this stress.
 fn tight_car(height: F64, stress: F64) -> Car {
@@ -201,7 +202,7 @@ test "any pile and car get a pair or a reason, and never a crash" (
   max_leaves: car.LeafCount,
 ) {
   pile = draws.map(row => Leaf { ..row.shape.leaf(row.length), has_eyes: row.has_eyes })
-  span = car.longest_span(pile) else 1400
+  span = longest_span(pile) else 1400
   asked = Car {
     ..sedan(),
     load,

@@ -1,6 +1,7 @@
 // The stress that given forces put in a leaf. It's for claims only, and is written from the leaves'
 // measurements, apart from the solver, so that one slip can't change both.
-import ./car { Car, Cut, Ride }
+import ./car { Car, Ride }
+import ./cutting { Cut }
 import ./leaves { Leaf }
 
 // What presses on a spring: the axle's load in kilograms, and the force in newtons with which each

@@ -1,10 +1,12 @@
 // Tries every pair that needs no lower leaf cut. A small pile has few enough: twelve leaves make at
 // most 2048 such stacks.
-import ./car { Car, Cut, top_cuts }
+import ./car { Car }
+import ./cutting { Cut }
 import ./leaves { Leaf, Side }
 import ./offer { Offer, Spring }
 import ./present
 import ./score { Score }
+import ./top_leaves { top_cuts }
 
 // Each leaf beyond this could double the work.
 pub const largest_pile = 12

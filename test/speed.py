@@ -22,7 +22,7 @@ for label in ["Peak stress (MPa)", "Touching anywhere (MPa)"]:
 refused = ask(truck, "--load 2500 --stress-limit 100 --tolerance 1000")
 assert refused.returncode == 1 and "stays within 100 MPa" in refused.stderr
 
-# However slow the second check is, the wait stays in proportion to the effort. Two minutes of four
+# However slow the touching stress is, the wait stays in proportion to the effort. Two minutes of four
 # cores at the usual effort are 24 seconds of one at --effort 1.
 for seed in range(10):
     rng = random.Random(seed)
