@@ -33,7 +33,8 @@ pub data Pair { springs: Sides<Spring>, score: Score }
 pub fn Pair.rank(self) -> (F64, F64, F64) { @score.rank() }
 
 pub fn Pair.uses_leaf(self, leaf: Size) -> Bool {
-  Side.all.any(side => @springs.on(side).cuts.any(cut => cut.leaf == leaf))
+  @springs.left.cuts.any(cut => cut.leaf == leaf)
+    or @springs.right.cuts.any(cut => cut.leaf == leaf)
 }
 
 // A car and a pile, with what every step needs to know of the present springs.

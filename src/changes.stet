@@ -25,7 +25,8 @@ const weighted: List<Change> = Change.all.flat_map(change => List.filled(change.
 pub fn neighbor(request: Request, choices: Choices, pair: Pair, edit rng: Rng) -> Pair? {
   pile = request.pile
   side = Side.all[rng.below(2)]
-  var cuts = copy pair.springs.on(side).cuts, others = copy pair.springs.on(side.other()).cuts
+  across = pair.springs.on(side.other())
+  var cuts = copy pair.springs.on(side).cuts, traded: List<Cut>? = none
   at = place_to_change(request, side, cuts, edit rng)
   old_cut = cuts[at]
 
@@ -48,9 +49,11 @@ pub fn neighbor(request: Request, choices: Choices, pair: Pair, edit rng: Rng) -
       cuts[other] = try choices.in_place_of(pile, cuts, other, old_cut.leaf)
     }
     :trade => {
+      var others = copy across.cuts
       other = place_to_change(request, side.other(), others, edit rng)
       cuts[at] = try choices.in_place_of(pile, cuts, at, others[other].leaf)
       others[other] = try choices.in_place_of(pile, others, other, old_cut.leaf)
+      traded = others
     }
     :recut => {
       most = 10 << rng.below(6)
@@ -60,7 +63,10 @@ pub fn neighbor(request: Request, choices: Choices, pair: Pair, edit rng: Rng) -
   }
 
   changed = try rebuilt(request, pair, side, cuts)
-  other = try rebuilt(request, pair, side.other(), others)
+  other = match take traded {
+    some(others) => try rebuilt(request, pair, side.other(), others)
+    none => across
+  }
 
   // If neither is kept, the springs have no sides yet, and the changed one goes on the left. Either
   // would do, but the other would give a different sheet for the same list.
