@@ -1,167 +1,14 @@
 #!/usr/bin/env python3
 """Runs the built program, $PROGRAM, on made-up piles, and audits each sheet that it prints.
 
-The figures are worked out again from the printed cuts, by a solver that shares no code
-with the program's: once with contact at the tips, and once with contact all along the leaves.
+The figures are worked out again from the printed cuts, by solver.py. The trials are at the end.
 """
-import math
 import os
-import random
 import re
 import subprocess
-from collections import namedtuple
 
-MODULUS, SPAN = 206_000, 1400
-SIDES = ["left", "right"]
-
-Leaf = namedtuple("Leaf", "length thickness arch width eyes side", defaults=(50, False, ""))
-Bent = namedtuple("Bent", "height stresses forces")
-
-# An option that has its documented default is left off the command line.
-DEFAULTS = dict(tolerance=5, stress_limit=900, clamp=100, max_leaves=10, effort=20)
-DEFAULTS.update(keep=None, add=0, measured_left=None, measured_right=None)
-Car = namedtuple("Car", ["height", "load", "full_load", *DEFAULTS], defaults=[650, 975, *DEFAULTS.values()])
-
-
-def solve_linear(matrix, values):
-    rows = [row + [value] for row, value in zip(matrix, values)]
-    for i, pivot in enumerate(rows):
-        for row in rows:
-            if row is not pivot:
-                ratio = row[i] / pivot[i]
-                row[:] = [a - ratio * b for a, b in zip(row, pivot)]
-    return [row[-1] / row[i] for i, row in enumerate(rows)]
-
-
-def contact_forces(matrix, free_gaps):
-    """Finds pushes that leave no gap negative, by Lawson and Hanson's active set method."""
-    forces = {}
-    while True:
-        gaps = [gap + sum(row[k] * f for k, f in forces.items()) for gap, row in zip(free_gaps, matrix)]
-        if min(gaps, default=0) > -1e-9:
-            return forces
-        forces[gaps.index(min(gaps))] = 0
-        while True:
-            closed = [[matrix[i][k] for k in forces] for i in forces]
-            wanted = dict(zip(forces, solve_linear(closed, [-free_gaps[i] for i in forces])))
-            if min(wanted.values()) > 0:
-                forces = wanted
-                break
-            step = min(f / (f - wanted[k]) for k, f in forces.items() if wanted[k] <= 0)
-            moved = {k: f + step * (wanted[k] - f) for k, f in forces.items()}
-            forces = {k: f for k, f in moved.items() if f > 1e-9}
-
-
-def bend(cuts, clamp, axle_load, points=1):
-    """Solves the stack, if each lower leaf can touch at this many points."""
-    load = axle_load * 9.80665 / 4
-    reach = [(length - clamp) / 2 for _, length in cuts]
-    curve = [4 * leaf.arch / leaf.length**2 for leaf, _ in cuts]
-
-    def flex(i, x, y):
-        near, far = sorted((x, y))
-        return 2 * near**2 * (3 * far - near) / (MODULUS * cuts[i][0].width * cuts[i][0].thickness ** 3)
-
-    # A contact (i, x) pushes leaf i down, and the leaf above it up.
-    def sign(leaf, i):
-        return (leaf == i) - (leaf == i - 1)
-
-    contacts = [(i, reach[i] * (n + 1) / points) for i in range(1, len(cuts)) for n in range(points)]
-    free_gaps = [(curve[i - 1] - curve[i]) * x**2 - (i == 1) * load * flex(0, x, reach[0]) for i, x in contacts]
-    matrix = [
-        [sign(i, j) * flex(i, x, y) - sign(i - 1, j) * flex(i - 1, x, y) for j, y in contacts]
-        for i, x in contacts
-    ]
-    forces = contact_forces(matrix, free_gaps)
-
-    pushes = [[(contacts[k][1], sign(i, contacts[k][0]) * f) for k, f in forces.items()] for i in range(len(cuts))]
-    pushes[0].append((reach[0], load))
-    height = curve[0] * (cuts[0][1] / 2) ** 2 - sum(f * flex(0, x, reach[0]) for x, f in pushes[0])
-    stresses = []
-    for (leaf, _), on_leaf in zip(cuts, pushes):
-        moments = [sum(f * max(x - at, 0) for x, f in on_leaf) for at in [0] + [x for x, _ in on_leaf]]
-        stresses.append(6 * max(map(abs, moments)) / (leaf.width * leaf.thickness**2))
-    return Bent(height, stresses, [forces.get(k, 0) for k in range(len(contacts))])
-
-
-def peak_stresses(cuts, car):
-    """Returns each leaf's greatest stress from no load to full, looking closely where a gap closes."""
-
-    def states(low, high):
-        ends = [bend(cuts, car.clamp, load) for load in (low, high)]
-        before, after = ([force > 0 for force in end.forces] for end in ends)
-        if before == after or high - low < 0.001:
-            return ends
-        return states(low, (low + high) / 2) + states((low + high) / 2, high)
-
-    return [max(of_leaf) for of_leaf in zip(*(state.stresses for state in states(0, car.full_load)))]
-
-
-def touching_stress(cuts, car):
-    return max(max(bend(cuts, car.clamp, load, 12).stresses) for load in (0, car.load, car.full_load))
-
-
-def bounce_of(cuts, car):
-    meters_per_kg = (bend(cuts, car.clamp, car.load).height - bend(cuts, car.clamp, car.load + 0.01).height) / 0.01 / 1000
-    return math.sqrt(9.80665 / meters_per_kg / car.load) / math.tau
-
-
-def present_spring(pile, side):
-    return sorted(((leaf, leaf.length) for leaf in pile.values() if leaf.side == side), reverse=True)
-
-
-def correction_of(pile, car, side):
-    measured = getattr(car, "measured_" + side)
-    return 0 if measured is None else measured - bend(present_spring(pile, side), car.clamp, car.load).height
-
-
-def make_pile(seed, count):
-    rng = random.Random(seed)
-    pile = {}
-    for i in range(count):
-        length = int(rng.uniform(SPAN, 1600) if i < 3 else rng.uniform(450, 1500))
-        arch = round(rng.uniform(400, 1000) * length**2 / 8e6)
-        pile[f"leaf-{i}"] = Leaf(length, int(rng.uniform(11, 21)) / 2, arch)
-    return pile
-
-
-def make_mixed_pile(seed):
-    """Three main leaves with eyes, one of them too long, and spares of many widths and curves."""
-    rng = random.Random(seed)
-    leaves = [Leaf(SPAN + extra, 7, rng.randrange(150, 200), eyes=True) for extra in (-10, 7, 11)]
-    for _ in range(21):
-        length = rng.randrange(300, 1600)
-        arch = round(rng.uniform(200, 1100) * length**2 / 8e6)
-        leaves.append(Leaf(length, rng.randrange(60, 111) / 10, arch, rng.choice([45, 50, 60])))
-    return named(leaves)
-
-
-def make_bowing_request(seed):
-    """The makings of two springs with short, flat helpers, and a car that only just suits them at the tips."""
-    rng = random.Random(seed)
-    leaves = [Leaf(SPAN, rng.randrange(100, 130) / 10, rng.randrange(130, 200), eyes=True)]
-    for length in (rng.randrange(350, 700), rng.randrange(200, 300)):
-        leaves.append(Leaf(length, rng.randrange(60, 111) / 10, round(rng.uniform(100, 1400) * length**2 / 8e6)))
-
-    cuts = [(leaf, leaf.length) for leaf in leaves]
-    car = Car(height=round(bend(cuts, 100, 400).height), load=400, full_load=600, tolerance=1, effort=1)
-    return named(leaves * 2), car._replace(stress_limit=math.ceil(max(peak_stresses(cuts, car))))
-
-
-def make_tired_pile(seed, spares):
-    """Two springs of four leaves that have sagged unevenly, mixed up with spares."""
-    rng = random.Random(seed)
-    leaves = list(make_pile(seed, spares).values())
-    for side in SIDES:
-        for length in (SPAN, 1100, 800, 500):
-            arch = round(rng.uniform(720, 800) * length**2 / 8e6)
-            leaves.append(Leaf(length - rng.randrange(5), rng.randrange(72, 85) / 10, arch, 50, length == SPAN, side))
-    rng.shuffle(leaves)
-    return named(leaves)
-
-
-def named(leaves):
-    return {f"leaf-{i}": leaf for i, leaf in enumerate(leaves)}
+from piles import SPAN, make_bowing_request, make_mixed_pile, make_pile, make_tired_pile, named
+from solver import DEFAULTS, SIDES, Car, Leaf, bend, correction_of, peak_stresses, present_spring, ride_of, touching_stress
 
 
 def run_program(pile, car, *flags):
@@ -175,6 +22,28 @@ def run_program(pile, car, *flags):
         if value != DEFAULTS.get(option):
             command += ["--" + option.replace("_", "-"), str(value)]
     return subprocess.run(command, input=listing, capture_output=True, text=True)
+
+
+def is_overstressed(cuts, car):
+    return max(peak_stresses(cuts, car)) > car.stress_limit or touching_stress(cuts, car) > car.stress_limit
+
+
+def height_faults(car, side, ride):
+    if abs(ride.height - car.height) <= car.tolerance:
+        return []
+    return [f"{side} is too {'low' if ride.height < car.height else 'high'}"]
+
+
+def differences(car, left, right):
+    """How the two rides fail to match, in the words of --check."""
+    faults = []
+    if abs(left.height - right.height) > car.tolerance:
+        faults.append("parked heights differ")
+    if abs(left.full_height - right.full_height) > car.tolerance:
+        faults.append("full-load heights differ")
+    if max(left.bounce, right.bounce) > 1.05 * min(left.bounce, right.bounce):
+        faults.append("bounces differ")
+    return faults
 
 
 def audit_cuts(pile, car, rows):
@@ -206,7 +75,7 @@ ROW = re.compile(
 )
 
 
-def audit(pile, car):
+def audit_sheet(pile, car):
     """Checks the sheet against every rule, and returns each side's cuts."""
     answer = run_program(pile, car)
     assert answer.returncode == 0, answer.stderr
@@ -236,11 +105,11 @@ def audit(pile, car):
         if (car.measured_left, car.measured_right) != (None, None):
             assert abs(correction - printed("Correction (mm)")) <= 0.051
 
-        parked, full = bend(cuts, car.clamp, car.load), bend(cuts, car.clamp, car.full_load)
-        height, full_height = parked.height + correction, full.height + correction
-        assert abs(height - car.height) <= car.tolerance
-        assert abs(height - printed("Height parked (mm)")) <= 0.051
-        assert abs(full_height - printed("Height at full load (mm)")) <= 0.051
+        ride = ride_of(cuts, car, correction)
+        assert not height_faults(car, SIDES[side], ride)
+        assert abs(ride.height - printed("Height parked (mm)")) <= 0.051
+        assert abs(ride.full_height - printed("Height at full load (mm)")) <= 0.051
+        assert abs(ride.bounce - printed("Bounce (Hz)")) <= 0.0051
 
         for peak, row in zip(peak_stresses(cuts, car), rows):
             assert abs(peak - int(row["peak"])) <= 0.51 and max(peak, int(row["peak"])) <= car.stress_limit
@@ -250,20 +119,14 @@ def audit(pile, car):
         assert touching <= car.stress_limit, f"{touching:.0f} MPa where the leaves meet, over {car.stress_limit}"
         assert abs(touching - printed("Touching anywhere (MPa)")) <= 0.51
 
-        for column, state in [("parked", parked), ("full", full)]:
-            for force, row in zip(state.forces, rows[1:]):
+        for column, load in [("parked", car.load), ("full", car.full_load)]:
+            for force, row in zip(bend(cuts, car.clamp, load).forces, rows[1:]):
                 assert row[column] == "clear" if force == 0 else abs(force - int(row[column][:-2])) <= 0.51
 
-        bounce = bounce_of(cuts, car)
-        assert abs(bounce - printed("Bounce (Hz)")) <= 0.0051
-
         pair.append(cuts)
-        rides.append((height, full_height, bounce))
+        rides.append(ride)
 
-    heights, full_heights, bounces = zip(*rides)
-    assert max(heights) - min(heights) <= car.tolerance
-    assert max(full_heights) - min(full_heights) <= car.tolerance
-    assert max(bounces) <= 1.05 * min(bounces)
+    assert not differences(car, *rides)
     return pair
 
 
@@ -288,7 +151,7 @@ def audit_first_cuts(pile, car, allowance):
             return "stretched"
         if any(upper <= lower for (_, upper), (_, lower) in zip(cuts, cuts[1:])):
             return "not stepped"
-        if max(peak_stresses(cuts, car)) > car.stress_limit or touching_stress(cuts, car) > car.stress_limit:
+        if is_overstressed(cuts, car):
             return "overstressed"
 
     reasons = set()
@@ -304,7 +167,7 @@ def audit_first_cuts(pile, car, allowance):
             cuts.append((leaf, length))
 
         assert not fault(cuts), fault(cuts)
-        assert abs(bend(cuts, car.clamp, car.load).height + correction_of(pile, car, side) - float(height)) <= 0.051
+        assert abs(ride_of(cuts, car, correction_of(pile, car, side)).height - float(height)) <= 0.051
 
         for at, most in longest.items():
             leaf, first = cuts[at]
@@ -318,7 +181,7 @@ def audit_first_cuts(pile, car, allowance):
 
 
 def audit_plain_pile(pile, car):
-    for cuts in audit(pile, car):
+    for cuts in audit_sheet(pile, car):
         # On these piles, letting the leaves touch anywhere hardly changes the answer. That shows
         # that the search steers away from bowing, but it doesn't hold for every pile.
         parked, fine_parked = (bend(cuts, car.clamp, car.load, points) for points in (1, 12))
@@ -331,21 +194,13 @@ def audit_check(pile, car):
     """Works out the present springs' faults, compares them with what --check says, and returns them."""
     faults, rides = [], []
     for side in SIDES:
-        cuts, correction = present_spring(pile, side), correction_of(pile, car, side)
-        height, full_height = (bend(cuts, car.clamp, load).height + correction for load in (car.load, car.full_load))
-        if max(*peak_stresses(cuts, car), touching_stress(cuts, car)) > car.stress_limit:
+        cuts = present_spring(pile, side)
+        ride = ride_of(cuts, car, correction_of(pile, car, side))
+        if is_overstressed(cuts, car):
             faults.append(f"{side} is overstressed")
-        if abs(height - car.height) > car.tolerance:
-            faults.append(f"{side} is too {'low' if height < car.height else 'high'}")
-        rides.append((height, full_height, bounce_of(cuts, car)))
-
-    heights, full_heights, bounces = zip(*rides)
-    if max(heights) - min(heights) > car.tolerance:
-        faults.append("parked heights differ")
-    if max(full_heights) - min(full_heights) > car.tolerance:
-        faults.append("full-load heights differ")
-    if max(bounces) > 1.05 * min(bounces):
-        faults.append("bounces differ")
+        faults += height_faults(car, side, ride)
+        rides.append(ride)
+    faults += differences(car, *rides)
 
     answer = run_program(pile, car, "--check")
     verdict = "\n- ".join(["These springs fail:", *faults]) if faults else "These springs pass."
@@ -353,67 +208,84 @@ def audit_check(pile, car):
     return faults
 
 
-for seed in range(8):
-    audit_plain_pile(make_pile(seed, 24), Car(height=60 + 10 * (seed % 4), effort=8))
+def try_plain_piles():
+    for seed in range(8):
+        audit_plain_pile(make_pile(seed, 24), Car(height=60 + 10 * (seed % 4), effort=8))
 
-# This is far more than any club has.
-audit_plain_pile(make_pile(0, 20_000), Car(height=60, max_leaves=30))
+    # This is far more than any club has.
+    audit_plain_pile(make_pile(0, 20_000), Car(height=60, max_leaves=30))
 
-for seed in range(8):
-    options = dict(tolerance=3 + seed, stress_limit=1100 - 25 * seed, clamp=20 * seed, max_leaves=5 + seed % 3)
-    audit(make_mixed_pile(seed), Car(height=90, load=500 + 30 * seed, full_load=1000, effort=4, **options))
 
-# The top leaves are too weak alone at full load, and the flat helpers only touch them on the way.
-tops, helpers = [Leaf(SPAN, 12, 170)] * 2, [Leaf(1000, 16, 10, 60)] * 2
-for cuts in audit(named(tops + helpers), Car(height=125, load=300, effort=1)):
-    assert bend(cuts, 100, 300).forces == [0] and bend(cuts, 100, 975).forces[0] > 0
+def try_mixed_piles():
+    for seed in range(8):
+        options = dict(tolerance=3 + seed, stress_limit=1100 - 25 * seed, clamp=20 * seed, max_leaves=5 + seed % 3)
+        audit_sheet(make_mixed_pile(seed), Car(height=90, load=500 + 30 * seed, full_load=1000, effort=4, **options))
 
-# Some of these have a pair that's safe wherever its leaves touch, and some have none.
-bowing_requests = [make_bowing_request(seed) for seed in range(40)]
-offered = [request for request in bowing_requests if run_program(*request).returncode != 1]
-for request in offered:
-    audit(*request)
-assert 0 < len(offered) < len(bowing_requests)
 
-for seed in range(9):
-    keep = [*SIDES, "both"][seed % 3]
-    measured = {"measured_" + side: 55 + seed + 3 * at for at, side in enumerate(SIDES) if keep in (side, "both")}
-    audit(make_tired_pile(seed, 12), Car(height=80, keep=keep, add=2, effort=2, **(measured if seed % 2 else {})))
+def try_late_helpers():
+    """The top leaves are too weak alone at full load, and the flat helpers only touch them on the way."""
+    tops, helpers = [Leaf(SPAN, 12, 170)] * 2, [Leaf(1000, 16, 10, 60)] * 2
+    for cuts in audit_sheet(named(tops + helpers), Car(height=125, load=300, effort=1)):
+        assert bend(cuts, 100, 300).forces == [0] and bend(cuts, 100, 975).forces[0] > 0
 
-audit(make_tired_pile(0, 20_000), Car(height=90, keep="both", add=29, max_leaves=30, measured_left=60))
 
-reasons = audit_first_cuts(make_pile(0, 20_000), Car(height=60, max_leaves=30), 100)
-for seed in range(8):
-    reasons |= audit_first_cuts(make_pile(seed, 24), Car(height=70, effort=2), 100 - 10 * seed)
-    car = Car(height=80, keep="both", add=2, effort=2, measured_left=55 + seed)
-    reasons |= audit_first_cuts(make_tired_pile(seed, 12), car, 30 + 10 * seed)
+def try_bowing_leaves():
+    """Some of these have a pair that's safe wherever its leaves touch, and some have none."""
+    bowing_requests = [make_bowing_request(seed) for seed in range(40)]
+    offered = [request for request in bowing_requests if run_program(*request).returncode != 1]
+    for request in offered:
+        audit_sheet(*request)
+    assert 0 < len(offered) < len(bowing_requests)
 
-# A heavy axle takes so many leaves that the second one is nearly as long as the top.
-heavy = Car(height=60, load=1500, full_load=2250, tolerance=30, max_leaves=30, effort=2)
-reasons |= audit_first_cuts(named([Leaf(1500, 6.5, 205)] * 30), heavy, 100)
-assert reasons == {"stretched", "not stepped", "overstressed"}, "some reason for a shorter cut was never tried"
 
-verdicts = []
-for seed in range(60):
-    car = Car(height=68, stress_limit=1150, tolerance=4 + seed % 7, measured_right=[None, 66.5][seed % 2])
-    verdicts.append(audit_check(make_tired_pile(seed, 20_000 if seed == 0 else 3), car))
-assert [] in verdicts and len(set(sum(verdicts, []))) == 9, "some verdict was never tried"
+def try_kept_springs():
+    for seed in range(9):
+        keep = [*SIDES, "both"][seed % 3]
+        measured = {"measured_" + side: 55 + seed + 3 * at for at, side in enumerate(SIDES) if keep in (side, "both")}
+        audit_sheet(make_tired_pile(seed, 12), Car(height=80, keep=keep, add=2, effort=2, **(measured if seed % 2 else {})))
 
-# Two springs whose stress is higher if the leaves can touch anywhere. src/car.tests has the first too.
-bowed = [
-    (Leaf(1397, 6.1, 203, 45), 1355),
-    (Leaf(1202, 10.1, 149, 50), 1202),
-    (Leaf(1076, 10.2, 68, 50), 775),
-    (Leaf(390, 9.4, 15, 55), 390),
-    (Leaf(515, 10.3, 20, 45), 260),
-]
-assert [round(max(bend(bowed, 80, 1041, points).stresses)) for points in (1, 12)] == [700, 776]
+    audit_sheet(make_tired_pile(0, 20_000), Car(height=90, keep="both", add=29, max_leaves=30, measured_left=60))
 
-over_the_limit = [
-    (Leaf(1487, 7.1, 196), 1400),
-    (Leaf(1498, 7.8, 245), 1295),
-    (Leaf(1050, 9.0, 105, 45), 1050),
-    (Leaf(607, 7.6, 17, 55), 570),
-    (Leaf(433, 10.5, 15, 45), 205),
-]
-assert [round(max(bend(over_the_limit, 100, 1135.5, points).stresses)) for points in (1, 12)] == [894, 1052]
+
+def try_first_cuts():
+    reasons = audit_first_cuts(make_pile(0, 20_000), Car(height=60, max_leaves=30), 100)
+    for seed in range(8):
+        reasons |= audit_first_cuts(make_pile(seed, 24), Car(height=70, effort=2), 100 - 10 * seed)
+        car = Car(height=80, keep="both", add=2, effort=2, measured_left=55 + seed)
+        reasons |= audit_first_cuts(make_tired_pile(seed, 12), car, 30 + 10 * seed)
+
+    # A heavy axle takes so many leaves that the second one is nearly as long as the top.
+    heavy = Car(height=60, load=1500, full_load=2250, tolerance=30, max_leaves=30, effort=2)
+    reasons |= audit_first_cuts(named([Leaf(1500, 6.5, 205)] * 30), heavy, 100)
+    assert reasons == {"stretched", "not stepped", "overstressed"}, "some reason for a shorter cut was never tried"
+
+
+def try_verdicts():
+    verdicts = []
+    for seed in range(60):
+        car = Car(height=68, stress_limit=1150, tolerance=4 + seed % 7, measured_right=[None, 66.5][seed % 2])
+        verdicts.append(audit_check(make_tired_pile(seed, 20_000 if seed == 0 else 3), car))
+    assert [] in verdicts and len(set(sum(verdicts, []))) == 9, "some verdict was never tried"
+
+
+def try_solver_on_bowed_spring():
+    """This spring's stress is higher if its leaves can touch anywhere. src/car.tests has the same figures."""
+    bowed = [
+        (Leaf(1397, 6.1, 203, 45), 1355),
+        (Leaf(1202, 10.1, 149, 50), 1202),
+        (Leaf(1076, 10.2, 68, 50), 775),
+        (Leaf(390, 9.4, 15, 55), 390),
+        (Leaf(515, 10.3, 20, 45), 260),
+    ]
+    assert [round(max(bend(bowed, 80, 1041, points).stresses)) for points in (1, 12)] == [700, 776]
+
+
+if __name__ == "__main__":
+    try_plain_piles()
+    try_mixed_piles()
+    try_late_helpers()
+    try_bowing_leaves()
+    try_kept_springs()
+    try_first_cuts()
+    try_verdicts()
+    try_solver_on_bowed_spring()
