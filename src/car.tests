@@ -38,12 +38,12 @@ test "a ride is that of contact at the tips, even where the leaves would meet sh
   ride = asked.ride(pile, cuts)
   expect ride.peak_stress().to_fixed(1) == "699.6" and ride.bowing > 0.0
 
-  // test/audit.py finds the same with its own solver.
+  // test/solver.py finds the same.
   expect asked.touching_stress(pile, cuts).to_fixed(0) == "776"
 }
 
 test "the touching stress can be greatest with no load, or parked" {
-  // With no load, parked and full, test/audit.py's solver gives the first of these 1396.5, 1266.2
+  // With no load, parked and full, test/solver.py gives the first of these 1396.5, 1266.2
   // and 1286.6 MPa, and the second 901.9, 936.8 and 915.4.
   (pile, load, stress) = each(
     ([leaf(1400, 11.0, 10.0), leaf(1200, 14.0, 227.0), leaf(400, 9.0, 5.0)], 300.0, "1396.5"),

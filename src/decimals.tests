@@ -27,7 +27,7 @@ test "a figure that's close to its limit gets the decimals that show which side 
 }
 
 test "the touching stress alone can call for more decimals" {
-  // test/audit.py's solver gives this spring 898.62 MPa at the tips and 1168.51 anywhere.
+  // test/solver.py gives this spring 898.62 MPa at the tips and 1168.51 anywhere.
   stock = [
     leaf(1100, 11.0, 105.0),
     leaf(400, 7.0, 3.0),

@@ -47,7 +47,7 @@ test "a first cut has the room that the first cut above it leaves" {
 }
 
 test "a first cut isn't overstressed where its leaves would meet" {
-  // test/audit.py's solver gives under 790 MPa at the tips. Anywhere, it gives over 938.65 just
+  // test/solver.py gives under 790 MPa at the tips. Anywhere, it gives over 938.65 just
   // when the second leaf is from 335 to 345 mm long.
   pile = [leaf(1200, 9.5, 170.0), leaf(360, 8.0, 3.0), leaf(200, 9.5, 6.0)]
   asked = Car { ..sedan(), span: 1200, load: 300.0, full_load: 450.0, stress_limit: 938.65 }

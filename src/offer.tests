@@ -107,7 +107,7 @@ test "a stack that's only overstressed on the way to the load is refused" {
 }
 
 test "a stack is held to the greater of its two stresses" {
-  // test/audit.py's solver gives the first of these 898.6 MPa at the tips and 1168.5 anywhere, and
+  // test/solver.py gives the first of these 898.6 MPa at the tips and 1168.5 anywhere, and
   // the second 1030.5 and 975.7.
   bowed = [leaf(1100, 11.0, 105.0), leaf(400, 7.0, 3.0), leaf(210, 9.0, 7.0)]
   eased = [leaf(1100, 10.0, 95.0), leaf(240, 7.5, 9.0), leaf(380, 5.5, 5.0)]

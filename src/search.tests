@@ -324,8 +324,8 @@ test "the search goes by each side's corrected height" {
 }
 
 test "a kept spring that's only overstressed where its leaves meet is refused or mended" {
-  // It reaches 785 MPa with contact at the tips, and just over 938 anywhere. By test/audit.py's
-  // solver, the spare's best cut brings that down to 922.1.
+  // It reaches 785 MPa with contact at the tips, and just over 938 anywhere. By test/solver.py,
+  // the spare's best cut brings that down to 922.1.
   spring = [leaf(1200, 9.5, 170.0), leaf(360, 8.0, 3.0), leaf(200, 9.5, 6.0)]
   pile = Side.all.flat_map(side => spring.map(own => on_side(side, own)) + [leaf(500, 7.0, 20.0)])
   asked = Car {
