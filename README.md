@@ -134,9 +134,9 @@ The search isn't proved, but its answer goes through a final check on every run.
 
 - A leaf's peak stress is at least its stress at the clamp's edge and at the next leaf's tip, with no load, parked and at full load. This supposes that the contact forces are right.
 - No contact pulls. The model counts a pull as zero, so this doesn't show that the forces are right.
-- `--check` passes the car's springs, and exits with 0, exactly when they keep the rules. If both are kept and already pass, nothing is added.
+- When `--check` gives a verdict, it passes the car's springs and exits with 0 exactly if they keep the rules. If both are kept and already pass, nothing is added.
 - If neither spring is kept, the left one's top leaf comes first in the list.
-- With up to twelve leaves listed, there's no refusal if a pair keeps the rules with all its lower leaves whole. That's only for the given or default span.
+- With up to twelve leaves listed, the search never refuses if a pair keeps the rules with its sides in that order and all its lower leaves whole. That's only for the given or default span.
 - A refusal prints nothing on standard output, and its "nearest safe pair" is within the stress limit.
 - First cuts go through the final check too, and keep every rule but the one for height and matching. Each is at least the sheet's length, and longer by at most the allowance. The sheet is printed before any work on them begins.
 - A spring's first cuts get the full allowance, or stay whole, if the spring would then pass. This supposes that the sheet's cuts are multiples of 5 mm.
