@@ -148,7 +148,7 @@ The search isn't proved, but its answer goes through a final check on every run.
 - Finding a pair that needs cutting, or one among more than twelve leaves, is tried on piles with a pair planted in them, and against every possible pair of a small pile. On a larger pile, the stress that a refusal gives for the strongest pair can be 10% or so above the least.
 - Tests show that a lower leaf is whole or cut to a multiple of 5 mm, and that the same question always gets the same sheet.
 - Tests cover the default span, the faults that a check lists, the limit on a correction, the warnings, that an allowance changes no sheet, and how far a first cut is held back.
-- A truck's spring of 30 equal leaves is timed, and has to be answered within two minutes. It takes about 20 seconds on four cores.
+- A truck's spring of 30 equal leaves is timed, and has to be answered within two minutes. It takes 20 to 30 seconds on four cores.
 - Reading the list and the options is only tested, and so is printing. test/audit.py works the built program's sheets, first cuts and verdicts out again with a separate solver, on piles of up to 20,000 leaves.
 
 ## Working on the program
